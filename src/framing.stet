@@ -1,0 +1,70 @@
+// Finds where a record and each of its fields end. It accepts any bytes, and leaves it to the
+// fields module to say whether a field is well formed.
+import ./syntax { Syntax }
+
+type State =
+  | field_start
+  | bare
+  | bare_escape
+  | after_cr
+  | quoted
+  | quoted_escape
+  | after_quote
+  | ended
+
+fn step(syntax: Syntax, state: State, byte: u8) -> State {
+  match state {
+    :ended => :ended
+    :bare_escape => :bare
+    :quoted_escape => :quoted
+    :quoted if syntax.is_escape(byte) => :quoted_escape
+    :quoted => if syntax.is_quote(byte) { :after_quote } else { :quoted }
+    :field_start | :after_quote if syntax.is_quote(byte) => :quoted
+    :field_start | :after_quote | :bare | :after_cr => {
+      if byte == syntax.delimiter { return :field_start }
+      if byte == '\n' and (state is :after_cr or syntax.line_end is not :crlf) { return :ended }
+      if byte == '\r' and syntax.line_end is not :lf { return :after_cr }
+      if syntax.is_escape(byte) { :bare_escape } else { :bare }
+    }
+  }
+}
+
+pub data Record {
+  bytes: [u8],         // These include the line end.
+  fields: List<[u8]>,  // Each still has its quotes and escapes.
+  has_line_end: Bool,
+}
+
+// Returns the record that `input` starts with. If it has no line end, it's all of the input.
+pub fn first_record(syntax: Syntax, input: [u8]) -> Record {
+  var state = State.field_start, fields = List<[u8]>(), start = 0
+  for at, byte in input {
+    next = step(syntax, state, byte)
+    if next is :ended {
+      fields.push(input[start..if state is :after_cr { at - 1 } else { at }])
+      return Record { bytes: input[..at + 1], fields, has_line_end: true }
+    }
+
+    if next is :field_start {
+      fields.push(input[start..at])
+      start = at + 1
+    }
+
+    state = next
+  }
+
+  fields.push(input[start..])
+  Record { bytes: input, fields, has_line_end: false }
+}
+
+// Makes a record of fields that are already quoted and escaped.
+pub fn join(syntax: Syntax, fields: [List<u8>]) -> List<u8> {
+  var bytes = List<u8>()
+  for index, field in fields {
+    if index > 0 { bytes.push(syntax.delimiter) }
+    bytes.extend(field)
+  }
+
+  bytes.extend(syntax.line_end.written)
+  bytes
+}
