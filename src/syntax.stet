@@ -14,8 +14,23 @@ pub data Syntax {
   quote: u8? = none,
   backslash: Backslash = :literal,
   line_end: LineEnd = :lf,
+  null_markers: List<Text> = [],  // Each is read as a missing value, and the first is written.
+  null_after_unescaping: Bool = false,  // Quotes and escapes don't hide a marker.
+  empty_is_null: Bool = false,
+  end_marker: Text? = none,  // A line that ends the data.
+  skips_bom: Bool = false,
 }
+
+pub const byte_order_mark: [u8] = [0xef, 0xbb, 0xbf]
 
 pub fn Syntax.is_quote(self, byte: u8) -> Bool { @quote is some(quote) and byte == quote }
 
 pub fn Syntax.is_escape(self, byte: u8) -> Bool { byte == '\\' and @backslash is not :literal }
+
+pub fn Syntax.is_null_marker(self, bytes: [u8]) -> Bool {
+  @null_markers.any(marker => marker.bytes == bytes)
+}
+
+pub fn Syntax.is_end_marker(self, line: [u8]) -> Bool {
+  @end_marker is some(marker) and marker.bytes == line
+}
