@@ -1,0 +1,102 @@
+// Exact decimal numbers of any length.
+
+const decimal_digits = ascii_set("0123456789")
+
+// The number is `digits` divided by ten to the power of `scale`.
+pub type Number {
+  is_negative: Bool,  // A float can be a negative zero.
+  digits: Text,       // These have no leading zeros, so zero has none at all.
+  pub readonly scale: Size,
+}
+
+pub Number is Equal
+
+fn is_digits(text: [u8]) -> Bool { text.skip(0, decimal_digits) == text.size }
+
+fn split_sign(text: Str) -> (Bool, Str) {
+  if text.strip_prefix("-") is some(rest) { (true, rest) } else { (false, text.trim_prefix("+")) }
+}
+
+// Three digits cover every float. With more, a few bytes could stand for gigabytes of zeros.
+fn parse_exponent(text: Str) -> Int? {
+  (_, digits) = split_sign(text)
+  if digits.size <= 3 { text.to_int() } else { none }
+}
+
+// Reads forms such as 12, -0.50, .5 and 1.5e+20.
+pub fn Number.parse(text: Str) -> Number? {
+  (is_negative, unsigned) = split_sign(text)
+  (mantissa, exponent_text) = unsigned.cut(if unsigned.has('E') { 'E' } else { 'e' })
+  exponent = if exponent_text is some(written) { try parse_exponent(written) } else { 0 }
+  (whole, after_point) = mantissa.cut('.')
+  fraction = after_point else ""
+  var digits = whole + fraction
+  if digits.is_empty() or not is_digits(digits) { return none }
+
+  scale = fraction.size - exponent
+  if scale < 0 { digits += "0".repeat(-scale) }
+  Number { is_negative, digits: digits.trim_start_chars("0"), scale: max(scale, 0) }
+}
+
+pub fn Number.text(self) -> Text {
+  padded = @digits.pad_start(@scale + 1, '0')
+  point = padded.size - @scale
+  sign = if @is_negative { "-" } else { "" }
+  if @scale == 0 { "{sign}{padded}" } else { "{sign}{padded[..point]}.{padded[point..]}" }
+}
+
+pub fn Number.whole_digit_count(self) -> Int { max(@digits.size - @scale, 0) }
+
+pub fn Number.without_negative_zero(take self) -> Number {
+  if @digits.is_empty() { @is_negative = false }
+  self
+}
+
+// Drops the trailing zeros that are beyond `places`, which doesn't change the number's value.
+pub fn Number.without_spare_zeros(take self, places: Size) -> Number {
+  while @scale > places and (@digits.is_empty() or @digits.ends_with("0")) {
+    _ = @digits.pop()
+    @scale -= 1
+  }
+
+  self
+}
+
+pub fn Number.rounded(self, places: Size, mode: Round) -> Number {
+  require places < @scale
+  claim result.scale == places
+
+  dropped_count = @scale - places
+  padded = @digits.pad_start(dropped_count + 1, '0')
+  kept = padded[..padded.size - dropped_count]
+  is_away = rounds_away(mode, @is_negative, kept, padded[kept.size..])
+  digits: Text = if is_away { plus_one(kept) } else { kept }
+  Number {
+    is_negative: @is_negative,
+    digits: digits.trim_start_chars("0"),
+    scale: places,
+  }.without_negative_zero()
+}
+
+// Whether a number that loses the digits `dropped` is rounded away from zero.
+fn rounds_away(mode: Round, is_negative: Bool, kept: Str, dropped: Str) -> Bool {
+  // Without trailing zeros, fractions compare as their digits do.
+  lost = dropped.trim_end_chars("0")
+  if lost.is_empty() { return false }
+  match mode {
+    :up => true
+    :down => false
+    :ceiling => not is_negative
+    :floor => is_negative
+    :half_up => lost >= "5"
+    :half_down => lost > "5"
+    :half_even => lost > "5" or (lost == "5" and "13579".has(kept[kept.size - 1]))
+  }
+}
+
+fn plus_one(digits: Str) -> Text {
+  before_nines = digits.trim_end_chars("9")
+  zeros = "0".repeat(digits.size - before_nines.size)
+  last = before_nines.bytes.last() else return "1{zeros}"
+  "{before_nines[..before_nines.size - 1]}{Char(last + 1)}{zeros}"
+}
