@@ -35,10 +35,11 @@ pub fn Encoding.encode(self, text: Str) -> List<u8>? {
   }
 }
 
-pub fn Encoding.size_of(self, char: Char) -> Int {
+// Returns as many whole characters as would fit in `max_bytes` once they're encoded.
+pub fn Encoding.prefix_within(self, max_bytes: Size, text: Str) -> Str {
   match self {
-    :utf8 | :utf8mb3 => char.utf8_size()
-    :latin1 | :windows1252 | :ascii => 1
+    :utf8 | :utf8mb3 => text.first_bytes(max_bytes)
+    :latin1 | :windows1252 | :ascii => text.first_chars(max_bytes)
   }
 }
 

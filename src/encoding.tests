@@ -28,5 +28,8 @@ test "text that encodes reads back, and has the size that was predicted" (
 ) {
   bytes = encoding.encode(text) else return
   expect encoding.decode(bytes) == text
-  expect bytes.size == text.char_list().sum(char => encoding.size_of(char))
+  expect encoding.prefix_within(bytes.size, text) == text
+  if bytes.size > 0 {
+    expect encoding.prefix_within(bytes.size - 1, text).size < text.size
+  }
 }

@@ -45,16 +45,18 @@ pub fn Number.text(self) -> Text {
   if @scale == 0 { "{sign}{padded}" } else { "{sign}{padded[..point]}.{padded[point..]}" }
 }
 
+pub fn Number.is_zero(self) -> Bool { @digits.is_empty() }
+
 pub fn Number.whole_digit_count(self) -> Int { max(@digits.size - @scale, 0) }
 
 pub fn Number.without_negative_zero(take self) -> Number {
-  if @digits.is_empty() { @is_negative = false }
+  if @is_zero() { @is_negative = false }
   self
 }
 
 // Drops the trailing zeros that are beyond `places`, which doesn't change the number's value.
 pub fn Number.without_spare_zeros(take self, places: Size) -> Number {
-  while @scale > places and (@digits.is_empty() or @digits.ends_with("0")) {
+  while @scale > places and (@is_zero() or @digits.ends_with("0")) {
     _ = @digits.pop()
     @scale -= 1
   }

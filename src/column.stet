@@ -1,0 +1,130 @@
+// Decides whether a destination's column can store a value. This is the only place where a value is
+// changed on purpose.
+import ./column_type { ColumnType, FloatSize, Length }
+import ./dialect { Dialect }
+import ./encoding { Encoding }
+import ./number { Number }
+import ./pattern { Shape }
+import ./problem { Problem }
+import ./stamp { Stamp }
+import ./value { Value }
+
+pub data Column {
+  name: Text,
+  column_type: ColumnType,
+  is_nullable: Bool = true,
+  rounding: Round? = none,
+  may_truncate: Bool = false,
+}
+
+pub table Change | explanation: Str {
+  rounded        | "the column's rule rounded the value"
+  truncated      | "the column's rule shortened the value"
+}
+
+pub type Fit = exact | changed(Change, Value)
+
+// Fails if the column can't store the value, even by its rule.
+pub fn Column.fit(self, destination: Dialect, value: Value) -> Fit {
+  // No value is rounded or shortened without a rule.
+  claim if succeeds and result is :changed(:rounded, _) { @rounding is not none }
+  claim if succeeds and result is :changed(:truncated, _) { @may_truncate }
+
+  // No rule turns a value into a missing one or an empty string, or changes a missing one.
+  claim if succeeds and result is :changed(_, changed) {
+    value is not :missing
+      and changed is not :missing
+      and not (changed is :text(text) and text.is_empty())
+  }
+
+  match (value, @column_type) {
+    (:missing, _) => if @is_nullable { :exact } else { fail Problem.not_nullable }
+    (:text(text), :text(length)) => @fit_text(destination, text, length)
+    (:binary(bytes), :binary(some(max_bytes))) if bytes.size > max_bytes => {
+      if not @may_truncate { fail Problem.too_long }
+      :changed(:truncated, :binary(bytes[..max_bytes]))
+    }
+    (:binary(_), :binary(_)) | (:boolean(_), :boolean) | (:number(_), :any_decimal) => :exact
+    (:number(number), :integer(low, high)) =>
+      @fit_number(number, 0, whole => is_between(low, high, whole))
+    (:number(number), :decimal(precision, scale)) =>
+      @fit_number(number, scale, stored => stored.whole_digit_count() <= precision - scale)
+    (:number(number), :float(size)) => @fit_float(number, size)
+    (:non_finite(_), :float(_)) if destination.stores_non_finite => :exact
+    (:non_finite(_), _) => fail Problem.not_finite
+    (:stamp(_, stamp), :stamp(shape, places, has_offset)) => {
+      check_stamp(destination, shape, stamp)
+      if has_offset and stamp.offset_minutes is none { fail Problem.offset_missing }
+      if not has_offset and stamp.offset_minutes is not none { fail Problem.offset_lost }
+      @fit_stamp(stamp, shape, places)
+    }
+    else => panic("a value is read as its column's type")
+  }
+}
+
+fn Column.fit_text(self, destination: Dialect, text: Str, length: Length) -> Fit {
+  kept = prefix_within(length, destination.encoding, text)
+  if not destination.stores_nul and kept.has(0) { fail Problem.nul_character }
+  if kept.size == text.size { return :exact }
+  if not @may_truncate or kept.is_empty() { fail Problem.too_long }
+  :changed(:truncated, :text(kept))
+}
+
+fn prefix_within(length: Length, encoding: Encoding, text: Str) -> Str {
+  match length {
+    :unlimited => text
+    :chars(max_chars) => text.first_chars(max_chars)
+    :bytes(max_bytes) => encoding.prefix_within(max_bytes, text)
+  }
+}
+
+// The range is tested after rounding, which can give 99.995 another digit.
+fn Column.fit_number(self, number: Number, scale: Size, is_in_range: fn(Number) -> Bool) -> Fit {
+  if number.scale <= scale {
+    return if is_in_range(number) { :exact } else { fail Problem.out_of_range }
+  }
+
+  mode = @rounding else fail Problem.too_precise
+  rounded = number.rounded(scale, mode)
+  if not is_in_range(rounded) { fail Problem.out_of_range }
+  :changed(:rounded, :number(rounded))
+}
+
+fn is_between(low: i128, high: i128, whole: Number) -> Bool {
+  integer = i128.parse(whole.text()) catch _ { return false }  // It can only be too large.
+  low <= integer <= high
+}
+
+// A float fits if the destination would print the same number, so 0.1 does.
+fn Column.fit_float(self, number: Number, size: FloatSize) -> Fit {
+  if number.is_zero() { return :exact }  // A float keeps the sign of zero, but doesn't print it.
+  printed = match size {
+    :single => (number.text().to_f32() else fail Problem.out_of_range).text()
+    :double => (number.text().to_float() else fail Problem.out_of_range).text()
+  }
+
+  nearest = Number.parse(printed) else panic("a finite float prints as a number")
+  if nearest == number { return :exact }
+  if @rounding is none { fail Problem.too_precise }
+  :changed(:rounded, :number(nearest))
+}
+
+fn check_stamp(destination: Dialect, shape: Shape, stamp: Stamp) {
+  if not stamp.has_real_time() { fail Problem.impossible_date }
+  if shape is :time { return }
+  if stamp.is_zero_date() {
+    if not destination.stores_zero_dates { fail Problem.zero_date }
+    return
+  }
+
+  if stamp.date() is none { fail Problem.impossible_date }
+  if stamp.year < destination.min_year { fail Problem.out_of_range }
+}
+
+fn Column.fit_stamp(self, stamp: Stamp, shape: Shape, places: Size) -> Fit {
+  if stamp.fraction.size <= places { return :exact }
+  mode = @rounding else fail Problem.too_precise
+  rounded = stamp.rounded(places, mode) else fail Problem.out_of_range
+  if shape is :time and rounded.day != stamp.day { fail Problem.out_of_range }
+  :changed(:rounded, :stamp(shape, rounded))
+}
