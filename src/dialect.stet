@@ -70,7 +70,8 @@ pub fn Dialect.write(self, value: Value) -> List<u8> {
     :binary(bytes) => @binary.encode(bytes)
     :number(number) => number.text().into_bytes()
     :non_finite(special) => special.spelling.bytes
-    :boolean(is_true) => if is_true { @true_as[0].bytes } else { @false_as[0].bytes }
+    :boolean(is_true) =>
+      return fields.encode(@syntax, if is_true { @true_as[0] } else { @false_as[0] })
     :stamp(shape, stamp) => @pattern(shape).write(stamp).into_bytes()
   }
 

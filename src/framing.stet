@@ -68,3 +68,14 @@ pub fn join(syntax: Syntax, fields: [List<u8>]) -> List<u8> {
   bytes.extend(syntax.line_end.written)
   bytes
 }
+
+// Whether these bytes would be read as one field, and leave no quote or escape open after it.
+pub fn is_one_field(syntax: Syntax, bytes: [u8]) -> Bool {
+  var state = State.field_start
+  for byte in bytes {
+    state = step(syntax, state, byte)
+    if state is :field_start | :ended { return false }
+  }
+
+  state is :field_start | :bare | :after_quote
+}

@@ -36,3 +36,10 @@ test "only the declared line end ends a record" {
 }
 
 expect join(Syntax { line_end: :crlf }, [['a'], [], ['b']]) == "a,,b\r\n".bytes
+
+test "one field ends where its bytes do" {
+  expect is_one_field(quoted, each("", "a", "\"a,\n\""))
+  expect not is_one_field(quoted, each("a,b", "a\n", "\"a"))
+  expect not is_one_field(escaped, "a\\")
+  expect not is_one_field(Syntax { line_end: :either }, "a\r")
+}

@@ -1,0 +1,192 @@
+// Reads a plan: the JSON file in which support staff describe two dialects and a table's columns.
+import json { Json }
+import time
+import ./binary { BinaryFormat }
+import ./column { Column }
+import ./column_type { ColumnType }
+import ./dialect { Dialect, Spellings }
+import ./encoding { Encoding }
+import ./framing
+import ./pattern { Pattern, Shape }
+import ./preset { Preset }
+import ./syntax { Backslash, LineEnd, Syntax }
+
+pub data Plan { source: Dialect, destination: Dialect, columns: List<Column> }
+pub data BadPlan { message: Text }
+
+data PlanEntry { source: DialectEntry, destination: DialectEntry, columns: List<ColumnEntry> }
+
+// Whatever is left out comes from the preset.
+data DialectEntry {
+  preset: Preset,
+  delimiter: Text?,
+  quote: Text??,
+  backslash: Backslash?,
+  line_end: LineEnd?,
+  null_markers: List<Text>?,
+  null_after_unescaping: Bool?,
+  empty_is_null: Bool?,
+  end_marker: Text??,
+  skips_bom: Bool?,
+  encoding: Encoding?,
+  binary: BinaryFormat?,
+  true_as: Spellings?,
+  false_as: Spellings?,
+  date_pattern: Text?,
+  time_pattern: Text?,
+  timestamp_pattern: Text?,
+  century_start: time.Year = 1970,
+  min_year: time.Year?,
+  stores_zero_dates: Bool?,
+  stores_non_finite: Bool?,
+  stores_nul: Bool?,
+}
+
+data ColumnEntry {
+  name: Text,
+  type_name: Text,
+  nullable: Bool = true,
+  round: Round?,
+  truncate: Bool = false,
+}
+
+PlanEntry is Json
+ColumnEntry is Json { type_name as "type" }
+
+pub fn Plan.parse(text: [u8]) -> Plan {
+  entry = json.decode_strict<PlanEntry>(text) catch e { fail BadPlan { message: "{e}" } }
+  if entry.columns.is_empty() { fail BadPlan { message: "there are no columns" } }
+
+  var columns = List<Column>(), names = Set<Text>()
+  for column in entry.columns {
+    place = "column {json.quote(column.name)}"
+    if names.has(column.name) { fail BadPlan { message: "{place} is listed twice" } }
+    names.add(column.name)
+    columns.push(column.resolve() catch e { fail e.inside(place) })
+  }
+
+  Plan {
+    source: entry.source.resolve() catch e { fail e.inside("source") },
+    destination: entry.destination.resolve() catch e { fail e.inside("destination") },
+    columns,
+  }
+}
+
+fn BadPlan.inside(self, place: Str) -> BadPlan { BadPlan { message: "{place}: {@message}" } }
+
+fn ensure(is_valid: Bool, message: Str) {
+  if not is_valid { fail BadPlan { message } }
+}
+
+fn ColumnEntry.resolve(self) -> Column {
+  // A column has only the rules that its entry gives it.
+  claim if succeeds {
+    result.rounding == @round and result.may_truncate == @truncate
+  }
+
+  column_type = ColumnType.parse(@type_name)
+    else fail BadPlan { message: "{json.quote(@type_name)} isn't a type, or needs a size" }
+  if @round is some(mode) {
+    ensure(can_round(column_type, mode), "{@type_name} can't be rounded {mode}")
+  }
+
+  ensure(not @truncate or column_type is :text(_) | :binary(_), "{@type_name} can't be truncated")
+  Column {
+    name: @name,
+    column_type,
+    is_nullable: @nullable,
+    rounding: @round,
+    may_truncate: @truncate,
+  }
+}
+
+fn can_round(column_type: ColumnType, mode: Round) -> Bool {
+  match column_type {
+    :integer(_, _) | :decimal(_, _) => true
+    :float(_) => mode is :half_even
+    :stamp(shape, _, _) => shape is not :date
+    :text(_) | :binary(_) | :any_decimal | :boolean => false
+  }
+}
+
+fn DialectEntry.resolve(self) -> Dialect {
+  base = @preset.dialect()
+  dialect = Dialect {
+    syntax: @syntax(base.syntax),
+    encoding: @encoding else base.encoding,
+    binary: @binary else base.binary,
+    true_as: @true_as else base.true_as,
+    false_as: @false_as else base.false_as,
+    date_pattern: @pattern(@date_pattern, :date) else base.date_pattern,
+    time_pattern: @pattern(@time_pattern, :time) else base.time_pattern,
+    timestamp_pattern: @pattern(@timestamp_pattern, :timestamp) else base.timestamp_pattern,
+    min_year: @min_year else base.min_year,
+    stores_zero_dates: @stores_zero_dates else base.stores_zero_dates,
+    stores_non_finite: @stores_non_finite else base.stores_non_finite,
+    stores_nul: @stores_nul else base.stores_nul,
+  }
+
+  check_spellings(dialect)
+  dialect
+}
+
+fn DialectEntry.syntax(self, base: Syntax) -> Syntax {
+  delimiter = if @delimiter is some(text) { symbol("delimiter", text) } else { base.delimiter }
+  quote: u8? = match @quote {
+    some(some(text)) => symbol("quote", text)
+    some(none) => none
+    none => base.quote
+  }
+
+  ensure(quote != delimiter, "the quote and the delimiter have to differ")
+  Syntax {
+    delimiter,
+    quote,
+    backslash: @backslash else base.backslash,
+    line_end: @line_end else base.line_end,
+    null_markers: @null_markers else base.null_markers,
+    null_after_unescaping: @null_after_unescaping else base.null_after_unescaping,
+    empty_is_null: @empty_is_null else base.empty_is_null,
+    end_marker: @end_marker else base.end_marker,
+    skips_bom: @skips_bom else base.skips_bom,
+  }
+}
+
+// After a backslash, a letter, a digit or a period would mean something other than itself.
+fn symbol(name: Str, text: Str) -> u8 {
+  [byte] = text.bytes else fail BadPlan { message: "the {name} has to be one ASCII character" }
+  ensure(
+    not (byte.is_letter() or byte.is_digit() or byte is '.' | '\\' | '\r' | '\n'),
+    "the {name} can't be a letter, a digit, a period, a backslash or a line break",
+  )
+  byte
+}
+
+fn DialectEntry.pattern(self, text: Text?, shape: Shape) -> Pattern? {
+  Pattern.parse(try text, shape, @century_start) catch e {
+    fail BadPlan { message: "{shape.name}_pattern {e.message}" }
+  }
+}
+
+fn check_spellings(dialect: Dialect) {
+  for marker in dialect.syntax.null_markers { check_marker(dialect.syntax, marker) }
+  if dialect.syntax.end_marker is some(marker) {
+    ensure(not marker.is_empty(), "end_marker can't be empty, but it can be null")
+    check_marker(dialect.syntax, marker)
+  }
+
+  for word in dialect.true_as + dialect.false_as {
+    ensure(word.bytes.is_ascii(), "{json.quote(word)} isn't ASCII")
+    ensure(
+      dialect.true_as.has(word) != dialect.false_as.has(word),
+      "{json.quote(word)} can't be both true and false",
+    )
+  }
+}
+
+fn check_marker(syntax: Syntax, marker: Str) {
+  ensure(
+    marker.bytes.is_ascii() and framing.is_one_field(syntax, marker),
+    "the marker {json.quote(marker)} has to be one whole field, in ASCII",
+  )
+}

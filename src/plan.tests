@@ -1,0 +1,55 @@
+import ./plans { plan_json }
+
+fn refusal(text: Str) -> Text {
+  _ = Plan.parse(text) catch e { return e.message }
+  "accepted"
+}
+
+fn source_refusal(settings: Str) -> Text { refusal(plan_json("csv; {settings}", "csv", ["text"])) }
+
+fn column_refusal(column: Str) -> Text { refusal(plan_json("csv", "csv", [column])) }
+
+test "a preset needs no settings, and a column has no rules unless they're given" {
+  preset = each(Preset.all)
+  plan = Plan.parse(plan_json(preset.name, "csv", ["text"]))
+  expect plan.source == preset.dialect()
+  expect plan.columns == [Column { name: "a", column_type: :text(:unlimited) }]
+}
+
+test "settings replace the preset's" {
+  settings = `"delimiter": "|", "quote": null, "end_marker": null, "encoding": "latin1"`
+  plan = Plan.parse(plan_json("csv", "postgres_csv; {settings}", [`integer; "round": "floor"`]))
+  expect plan.destination.syntax == Syntax { delimiter: '|', null_markers: [""] }
+  expect plan.destination.encoding == :latin1 and plan.destination.binary == :postgres_hex
+  expect plan.columns[0].rounding == :floor
+}
+
+test "a dialect that contradicts itself is refused" {
+  expect source_refusal(`"delimiter": "||"`)
+    == "source: the delimiter has to be one ASCII character"
+  expect source_refusal(`"delimiter": "n"`).contains("can't be a letter")
+  expect source_refusal(`"quote": ","`).contains("have to differ")
+  expect source_refusal(each(`"null_markers": ["a,b"]`, `"end_marker": "é"`))
+    .contains("one whole field")
+  expect source_refusal(each(`"true_as": []`, `"end_marker": ""`)).contains("can't be empty")
+  expect source_refusal(`"true_as": ["false"]`).contains("both true and false")
+  expect source_refusal(`"date_pattern": "YYYY"`).contains("date_pattern has a part")
+}
+
+test "a misspelled setting is refused" {
+  expect source_refusal(`"delimeter": ";"`).contains("delimeter")
+  expect column_refusal(`text; "trunkate": true`).contains("trunkate")
+}
+
+test "a rule has to suit its column" {
+  expect column_refusal(`text; "round": "up"`) == `column "a": text can't be rounded up`
+  expect column_refusal(`real; "round": "up"`) == `column "a": real can't be rounded up`
+  expect column_refusal(`date; "truncate": true`) == `column "a": date can't be truncated`
+}
+
+test "columns need known types and names of their own" {
+  expect column_refusal("timestamp") == `column "a": "timestamp" isn't a type, or needs a size`
+  expect refusal(plan_json("csv", "csv", [])) == "there are no columns"
+  expect refusal(plan_json("csv", "csv", ["text", "text"]).replace(`"b"`, `"a"`))
+    == `column "a" is listed twice`
+}

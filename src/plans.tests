@@ -1,0 +1,24 @@
+// Helps other tests to write plans briefly.
+
+// A dialect is a preset's name, and a column is a type's name. Either may go on with a semicolon
+// and more JSON members. The columns are called a, b, c and so on.
+pub fn plan_json(source: Str, destination: Str, columns: [Str]) -> Text {
+  var entries = List<Text>()
+  for index, column in columns {
+    entries.push("\{\"name\": \"{Char('a' + u8(index))}\", {members("type", column)}}")
+  }
+
+  """
+    \{
+      "source": \{{members("preset", source)}},
+      "destination": \{{members("preset", destination)}},
+      "columns": [{entries.join(", ")}]
+    }
+    """
+}
+
+fn members(first_name: Str, brief: Str) -> Text {
+  (first_value, rest) = brief.cut(';')
+  first = "\"{first_name}\": \"{first_value}\""
+  if rest is some(others) { "{first}, {others}" } else { first }
+}
