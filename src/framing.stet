@@ -58,7 +58,7 @@ pub fn first_record(syntax: Syntax, input: [u8]) -> Record {
 }
 
 // Makes a record of fields that are already quoted and escaped.
-pub fn join(syntax: Syntax, fields: [List<u8>]) -> List<u8> {
+pub fn join(syntax: Syntax, fields: [[u8]]) -> List<u8> {
   var bytes = List<u8>()
   for index, field in fields {
     if index > 0 { bytes.push(syntax.delimiter) }

@@ -14,6 +14,7 @@ pub data Syntax {
   quote: u8? = none,
   backslash: Backslash = :literal,
   line_end: LineEnd = :lf,
+  last_line_end_optional: Bool = false,
   null_markers: List<Text> = [],  // Each is read as a missing value, and the first is written.
   null_after_unescaping: Bool = false,  // Quotes and escapes don't hide a marker.
   empty_is_null: Bool = false,
@@ -33,4 +34,11 @@ pub fn Syntax.is_null_marker(self, bytes: [u8]) -> Bool {
 
 pub fn Syntax.is_end_marker(self, line: [u8]) -> Bool {
   @end_marker is some(marker) and marker.bytes == line
+}
+
+// psql stops at such a line even inside quotes. Bytes after the last line break aren't a line yet.
+pub fn Syntax.has_end_marker_line(self, bytes: [u8]) -> Bool {
+  if @end_marker is none { return false }
+  (lines, some(_)) = bytes.cut_last('\n') else return false
+  lines.split('\n').any(line => @is_end_marker(line.strip_suffix("\r") else line))
 }

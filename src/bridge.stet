@@ -1,0 +1,126 @@
+// Takes one record from the source's dialect to the destination's, or says why it has to be held.
+// Nothing that's written is trusted: it's read back as the destination would read it.
+import ./column { Change, Column }
+import ./dialect { Dialect }
+import ./framing { Record }
+import ./plan { Plan }
+import ./problem { Problem }
+import ./syntax { Syntax, byte_order_mark }
+import ./value { Value }
+
+// A field for the destination, and what its column's rule did to the value, if anything.
+pub data Converted { field: List<u8>, change: Change? }
+
+// A problem with the record as a whole has no column.
+pub data Finding { column: Size?, problem: Problem }
+
+pub type Verdict = loadable(record: List<u8>, values: List<Converted>) | held(List<Finding>)
+
+// The destination reads the value that the source held, or else the change is on record and it
+// reads what the column's rule made.
+spec fn is_faithful(plan: Plan, column: Column, field: [u8], converted: Converted) -> Bool {
+  plan.source.read(column.column_type, field) returns original
+    and plan.destination.read(column.column_type, converted.field) returns loaded
+    and column.fit(plan.destination, original) returns fit
+    and match fit {
+      :exact => converted.change is none and loaded == original
+      :changed(change, changed) => converted.change == change and loaded == changed
+    }
+}
+
+pub fn convert(plan: Plan, record: Record) -> Verdict {
+  claim if result is :loadable(bytes, values) {
+    values.size == plan.columns.size
+      and record.fields.size == plan.columns.size
+      and splits_into(plan.destination.syntax, bytes, values)
+      and every at in 0..values.size {
+        is_faithful(plan, plan.columns[at], record.fields[at], values[at])
+      }
+  }
+
+  // No row is held without a reason.
+  claim if result is :held(findings) { findings.size > 0 }
+
+  if not record.has_line_end and not plan.source.syntax.last_line_end_optional {
+    return hold_for(:no_line_end)
+  }
+
+  if record.fields.size != plan.columns.size { return hold_for(:wrong_field_count) }
+
+  var values = List<Converted>(), findings = List<Finding>()
+  values.reserve(plan.columns.size)
+  for index, column in plan.columns {
+    invariant if findings.is_empty() {
+      values.size == index and every at in 0..index {
+        is_faithful(plan, plan.columns[at], record.fields[at], values[at])
+      }
+    }
+
+    converted = convert_value(plan, column, record.fields[index]) catch problem {
+      findings.push(Finding { column: index, problem })
+      continue
+    }
+
+    values.push(converted)
+  }
+
+  if not findings.is_empty() { return :held(findings) }
+  bytes = assemble(plan.destination.syntax, values) catch problem { return hold_for(problem) }
+  :loadable(bytes, values)
+}
+
+pub fn hold_for(problem: Problem) -> Verdict { :held([Finding { column: none, problem }]) }
+
+fn convert_value(plan: Plan, column: Column, field: [u8]) -> Converted {
+  claim if succeeds { is_faithful(plan, column, field, result) }
+
+  value = plan.source.read(column.column_type, field)
+  match column.fit(plan.destination, value) {
+    :exact => Converted { field: write_checked(plan.destination, column, value), change: none }
+    :changed(change, changed) => Converted {
+      field: write_checked(plan.destination, column, changed),
+      change,
+    }
+  }
+}
+
+fn write_checked(destination: Dialect, column: Column, value: Value) -> List<u8> {
+  claim if succeeds {
+    destination.read(column.column_type, result) returns loaded and loaded == value
+  }
+
+  field = destination.write(value)
+  if not framing.is_one_field(destination.syntax, field) { fail Problem.unwritable }
+
+  // A field's first line is shared with the fields before it, so `assemble` looks at that one.
+  if field.cut('\n') is (_, some(rest)) and destination.syntax.has_end_marker_line(rest) {
+    fail Problem.ends_the_data
+  }
+
+  loaded = destination.read(column.column_type, field) catch problem {
+    fail if problem is :unreadable { Problem.reads_back_changed } else { Problem.unwritable }
+  }
+
+  if loaded == value { return field }
+  fail if loaded is :missing { Problem.becomes_missing } else { Problem.reads_back_changed }
+}
+
+fn assemble(syntax: Syntax, values: [Converted]) -> List<u8> {
+  claim if succeeds { splits_into(syntax, result, values) }
+
+  bytes = framing.join(syntax, values.map(converted => converted.field[..]))
+  if not splits_into(syntax, bytes, values) { fail Problem.unwritable }
+  if syntax.has_end_marker_line(bytes) { fail Problem.ends_the_data }
+
+  // Any record may come first in a chunk.
+  if syntax.skips_bom and bytes.starts_with(byte_order_mark) { fail Problem.reads_back_changed }
+  bytes
+}
+
+// Whether the bytes are one whole record, with just these fields.
+fn splits_into(syntax: Syntax, bytes: [u8], values: [Converted]) -> Bool {
+  record = framing.first_record(syntax, bytes)
+  if not record.has_line_end or record.bytes.size != bytes.size { return false }
+  if record.fields.size != values.size { return false }
+  every at in 0..values.size { record.fields[at] == values[at].field }
+}

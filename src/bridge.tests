@@ -1,0 +1,87 @@
+import ./plans { plan_json }
+
+// Returns the converted record, or the reasons to hold it.
+fn bridged(source: Str, destination: Str, columns: [Str], input: [u8]) -> Text {
+  plan = Plan.parse(plan_json(source, destination, columns))
+  match convert(plan, framing.first_record(plan.source.syntax, input)) {
+    :loadable(record, _) => record.utf8_lossy()
+    :held(findings) => findings
+      .map(finding => {
+        place: Str = if finding.column is some(index) { plan.columns[index].name } else { "row" }
+        "{place}: {finding.problem.name}"
+      })
+      .join(", ")
+  }
+}
+
+fn text_into(destination: Str, postgres_field: Str) -> Text {
+  bridged("postgres", destination, ["text"], postgres_field + "\n")
+}
+
+test "a row of every type crosses" {
+  columns: List<Str> = [
+    "integer", "text", "binary", "boolean", "decimal(5,2)", "timestamp(3)", "date",
+  ]
+  row = "7\ta,\\\nb\t\\0\t1\t1.50\t2020-01-02 03:04:05.600\t\\N\n"
+  expect bridged("mysql", "postgres_csv", columns, row)
+    == "7,\"a,\nb\",\\x00,t,1.50,2020-01-02 03:04:05.6,\n"
+}
+
+test "every bad value in a row is found" {
+  columns: List<Str> = ["tinyint", "text", "varchar(1)", "date"]
+  expect bridged("mysql", "postgres", columns, "128\tfine\tab\t0000-00-00\n")
+    == "a: out_of_range, c: too_long, d: zero_date"
+}
+
+test "a damaged record is held whole" {
+  expect bridged("csv", "csv", ["text", "text"], each("a\n", "a,b,c\n", "\n"))
+    == "row: wrong_field_count"
+  expect bridged("csv", "csv", ["text"], each("a", "\"a\n")) == "row: no_line_end"
+
+  relaxed = `csv; "last_line_end_optional": true`
+  expect bridged(relaxed, "csv", ["text"], "a") == "a\n"
+  expect bridged(relaxed, "csv", ["text"], "\"a") == "a: bad_quoting"
+}
+
+test "a value that would become a missing one is held" {
+  expect text_into(each("tsv", `csv; "empty_is_null": true`), "") == "a: becomes_missing"
+  expect text_into(`tsv; "null_markers": ["NULL"]`, "NULL") == "a: becomes_missing"
+  expect text_into(`mysql_csv; "null_after_unescaping": true`, "NULL") == "a: becomes_missing"
+  expect text_into(`csv; "null_markers": []`, `\N`) == "a: no_null_marker"
+  expect bridged("csv", `tsv; "null_markers": ["-1"]`, ["integer"], "-1\n") == "a: becomes_missing"
+}
+
+test "a rule can't shorten text into the marker unnoticed" {
+  column = `varchar(4); "truncate": true`
+  expect bridged("csv", `tsv; "null_markers": ["NULL"]`, [column], "NULLIFY\n")
+    == "a: becomes_missing"
+  expect bridged("csv", "mysql_csv", [column], "NULLIFY\n") == "\"NULL\"\n"
+}
+
+test "a value that would break its record is held" {
+  expect text_into("tsv", each(`a\tb`, `a\nb`, `a\r`, `a\rb`)) == "a: unwritable"
+  expect text_into("tsv", "\u{feff}a") == "row: reads_back_changed"
+}
+
+test "no value ends the data early" {
+  expect text_into("postgres_csv", `\\.`) == "\"\\.\"\n"
+  expect text_into("postgres_csv", each(`a\n\\.\nb`, `a\r\n\\.\r\n`)) == "a: ends_the_data"
+  expect text_into("postgres", `a\n\\.\nb`) == `a\n\\.\nb` + "\n"
+  expect text_into(`tsv; "end_marker": "END"`, "END") == "row: ends_the_data"
+}
+
+test "a pattern that would lose part of a date holds the row" {
+  short_years = `csv; "date_pattern": "DD-MON-YY", "century_start": 1950`
+  expect bridged("csv", short_years, ["date"], "1950-03-04\n") == "04-MAR-50\n"
+  expect bridged("csv", short_years, ["date"], "1949-03-04\n") == "a: reads_back_changed"
+
+  days = `csv; "timestamp_pattern": "YYYYMMDD"`
+  expect bridged("csv", days, ["timestamp(6)"], "2020-01-02 00:00:00\n") == "20200102\n"
+  expect bridged("csv", days, ["timestamp(6)"], "2020-01-02 00:00:00.1\n")
+    == "a: reads_back_changed"
+}
+
+test "text changes encoding, or is held" {
+  expect bridged(`csv; "encoding": "windows1252"`, "csv", ["text"], [0x80, '\n']) == "€\n"
+  expect text_into(`mysql; "encoding": "utf8mb3"`, "😀") == "a: unencodable"
+}
