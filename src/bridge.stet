@@ -41,6 +41,15 @@ pub fn convert(plan: Plan, record: Record) -> Verdict {
   // No row is held without a reason.
   claim if result is :held(findings) { findings.size > 0 }
 
+  // Every value that can't cross is named, and not just the first.
+  claim if record.has_line_end and record.fields.size == plan.columns.size {
+    every at in 0..plan.columns.size {
+      if convert_value(plan, plan.columns[at], record.fields[at]) fails {
+        result is :held(findings) and findings.any(finding => finding.column == at)
+      }
+    }
+  }
+
   if not record.has_line_end and not plan.source.syntax.last_line_end_optional {
     return hold_for(:no_line_end)
   }
@@ -53,6 +62,12 @@ pub fn convert(plan: Plan, record: Record) -> Verdict {
     invariant if findings.is_empty() {
       values.size == index and every at in 0..index {
         is_faithful(plan, plan.columns[at], record.fields[at], values[at])
+      }
+    }
+
+    invariant every at in 0..index {
+      if convert_value(plan, plan.columns[at], record.fields[at]) fails {
+        findings.any(finding => finding.column == at)
       }
     }
 
@@ -81,6 +96,27 @@ fn convert_value(plan: Plan, column: Column, field: [u8]) -> Converted {
       field: write_checked(plan.destination, column, changed),
       change,
     }
+  }
+}
+
+// Whatever the dialects and the rules, a value arrives as missing only if it was missing, and as an
+// empty string only if it was one. So no other text, such as a marker's, can arrive as either.
+pub proof fn missing_and_empty_stay_distinct(plan: Plan, column: Column, field: [u8]) {
+  claim if convert_value(plan, column, field) returns converted {
+    plan.source.read(column.column_type, field) returns original
+      and plan.destination.read(column.column_type, converted.field) returns loaded
+      and (loaded is :missing) == (original is :missing)
+      and loaded.is_empty_text() == original.is_empty_text()
+  }
+}
+
+pub proof fn nothing_changes_without_a_rule(plan: Plan, column: Column, field: [u8]) {
+  require column.rounding is none, not column.may_truncate
+
+  claim if convert_value(plan, column, field) returns converted {
+    plan.source.read(column.column_type, field) returns original
+      and plan.destination.read(column.column_type, converted.field) returns loaded
+      and loaded == original
   }
 }
 

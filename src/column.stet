@@ -30,11 +30,12 @@ pub fn Column.fit(self, destination: Dialect, value: Value) -> Fit {
   claim if succeeds and result is :changed(:rounded, _) { @rounding is not none }
   claim if succeeds and result is :changed(:truncated, _) { @may_truncate }
 
-  // No rule turns a value into a missing one or an empty string, or changes a missing one.
+  // No rule turns a value into a missing one or an empty string, or changes either of those.
   claim if succeeds and result is :changed(_, changed) {
     value is not :missing
       and changed is not :missing
-      and not (changed is :text(text) and text.is_empty())
+      and not value.is_empty_text()
+      and not changed.is_empty_text()
   }
 
   match (value, @column_type) {

@@ -29,6 +29,13 @@ fn step(syntax: Syntax, state: State, byte: u8) -> State {
   }
 }
 
+spec fn state_after(syntax: Syntax, input: [u8], size: Int) -> State {
+  require size <= input.size
+
+  if size <= 0 { return :field_start }
+  step(syntax, state_after(syntax, input, size - 1), input[size - 1])
+}
+
 pub data Record {
   bytes: [u8],         // These include the line end.
   fields: List<[u8]>,  // Each still has its quotes and escapes.
@@ -37,8 +44,16 @@ pub data Record {
 
 // Returns the record that `input` starts with. If it has no line end, it's all of the input.
 pub fn first_record(syntax: Syntax, input: [u8]) -> Record {
+  claim input.starts_with(result.bytes)
+  claim result.has_line_end or result.bytes.size == input.size
+  claim result.has_line_end == (state_after(syntax, input, result.bytes.size) is :ended)
+  claim every size in 0..result.bytes.size { state_after(syntax, input, size) is not :ended }
+
   var state = State.field_start, fields = List<[u8]>(), start = 0
   for at, byte in input {
+    invariant state == state_after(syntax, input, at)
+    invariant every size in 0..=at { state_after(syntax, input, size) is not :ended }
+
     next = step(syntax, state, byte)
     if next is :ended {
       fields.push(input[start..if state is :after_cr { at - 1 } else { at }])
@@ -55,6 +70,21 @@ pub fn first_record(syntax: Syntax, input: [u8]) -> Record {
 
   fields.push(input[start..])
   Record { bytes: input, fields, has_line_end: false }
+}
+
+// A record ends at the same byte whatever follows it. So records can be put one after another in a
+// chunk, and a dump can be read a piece at a time.
+pub proof fn later_bytes_move_no_end(syntax: Syntax, piece: [u8], whole: [u8]) {
+  require whole.starts_with(piece)
+
+  claim if first_record(syntax, piece).has_line_end {
+    first_record(syntax, whole).has_line_end
+      and first_record(syntax, whole).bytes == first_record(syntax, piece).bytes
+  }
+
+  prove every size in 0..=piece.size {
+    state_after(syntax, piece, size) == state_after(syntax, whole, size)
+  }
 }
 
 // Makes a record of fields that are already quoted and escaped.

@@ -12,6 +12,8 @@ pub type Value =
   | boolean(Bool)
   | stamp(Shape, Stamp)
 
+pub spec fn Value.is_empty_text(self) -> Bool { self is :text(text) and text.size == 0 }
+
 pub table NonFinite | spelling: Str {
   nan               | "NaN"
   infinity          | "Infinity"
