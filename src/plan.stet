@@ -24,6 +24,7 @@ data DialectEntry {
   backslash: Backslash?,
   line_end: LineEnd?,
   last_line_end_optional: Bool?,
+  header: Bool?,
   null_markers: List<Text>?,
   null_after_unescaping: Bool?,
   empty_is_null: Bool?,
@@ -146,6 +147,7 @@ fn DialectEntry.syntax(self, base: Syntax) -> Syntax {
     backslash: @backslash else base.backslash,
     line_end: @line_end else base.line_end,
     last_line_end_optional: @last_line_end_optional else base.last_line_end_optional,
+    has_header: @header else base.has_header,
     null_markers: @null_markers else base.null_markers,
     null_after_unescaping: @null_after_unescaping else base.null_after_unescaping,
     empty_is_null: @empty_is_null else base.empty_is_null,

@@ -2,6 +2,7 @@
 
 pub table Problem    | explanation: Str {
   no_line_end        | "the dump ends inside this record, so it may be cut short"
+  after_end_marker   | "the record comes after the line that ends the data"
   wrong_field_count  | "the record doesn't have one field for each column"
   bad_quoting        | "a quote is misplaced or never closed"
   bad_escape         | "a backslash starts no escape that the source has"

@@ -15,6 +15,7 @@ pub data Syntax {
   backslash: Backslash = :literal,
   line_end: LineEnd = :lf,
   last_line_end_optional: Bool = false,
+  has_header: Bool = false,
   null_markers: List<Text> = [],  // Each is read as a missing value, and the first is written.
   null_after_unescaping: Bool = false,  // Quotes and escapes don't hide a marker.
   empty_is_null: Bool = false,

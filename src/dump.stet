@@ -1,0 +1,99 @@
+// Reads a dump one row at a time, and keeps little more than that row in memory.
+import io
+import json
+import ./framing { Record }
+import ./plan { Plan }
+import ./syntax { Syntax, byte_order_mark }
+
+// Rows and lines are counted from 1. A header has a line, but isn't a row.
+pub data Row { number: Int, line: Int, record: Record, is_past_end: Bool }
+
+pub data WrongHeader { message: Text }
+
+pub unique type Dump {
+  // The byte-order mark and the header, as far as the dump has them.
+  pub readonly preamble: List<u8> = [],
+  reader: io.Reader,
+  syntax: Syntax,
+  is_exhausted: Bool = false,
+  is_past_end: Bool = false,
+  row_count: Int = 0,
+  line: Int = 1,
+}
+
+pub fn Dump.open(take reader: io.Reader, plan: Plan) -> Dump {
+  var dump = Dump { reader, syntax: plan.source.syntax }
+  if dump.syntax.skips_bom { dump.skip_bom() }
+  if dump.syntax.has_header { dump.read_header(plan) }
+  dump
+}
+
+fn Dump.skip_bom(edit self) {
+  _ = @reader.fill(byte_order_mark.size)
+  if not @reader.buffered().starts_with(byte_order_mark) { return }
+  @reader.skip(byte_order_mark.size)
+  @preamble.extend(byte_order_mark)
+}
+
+fn Dump.read_header(edit self, plan: Plan) {
+  header = @read_row(row => {
+    check_header(plan, row.record.fields)
+    copy row.record.bytes
+  })
+
+  @preamble.append(header
+    else fail WrongHeader { message: "the dump is empty, so it has no header" })
+  @row_count = 0
+}
+
+// Columns in the wrong order would load without complaint, so the names have to match.
+fn check_header(plan: Plan, fields: [[u8]]) {
+  if fields.size != plan.columns.size {
+    found = fields.size.with_noun("column", "columns")
+    fail WrongHeader { message: "the header has {found}, but the plan has {plan.columns.size}" }
+  }
+
+  for index, column in plan.columns {
+    mismatch = WrongHeader {
+      message: "column {index + 1} of the header isn't {json.quote(column.name)}",
+    }
+
+    name = plan.source.read(:text(:unlimited), fields[index]) catch _ { fail mismatch }
+    if name != :text(column.name) { fail mismatch }
+  }
+}
+
+// Passes the next row to `handle`, and returns its result. Returns none after the last row.
+pub fn Dump.read_row<T: Owned, E>(edit self, handle: fn(Row) -> T fails E) -> T? {
+  loop {
+    record = framing.first_record(@syntax, @reader.buffered())
+    if not record.has_line_end and not @is_exhausted {
+      @read_more()
+      continue
+    }
+
+    size = record.bytes.size
+    if size == 0 { return none }
+    line = @line
+    @line += record.bytes.count(byte => byte == '\n')
+
+    // pg_dump puts blank lines after its end marker.
+    if record.fields is [only]
+        and (@syntax.is_end_marker(only) or (@is_past_end and only.is_empty())) {
+      @is_past_end = true
+      @reader.skip(size)
+      continue
+    }
+
+    @row_count += 1
+    handled = handle(Row { number: @row_count, line, record, is_past_end: @is_past_end })
+    @reader.skip(size)
+    return some(handled)
+  }
+}
+
+// The record is scanned again from its start, so doubling keeps a long one's cost linear.
+fn Dump.read_more(edit self) {
+  wanted = 2 * @reader.buffered().size + 1
+  @is_exhausted = @reader.fill(wanted) < wanted
+}

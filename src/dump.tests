@@ -1,0 +1,51 @@
+import system { FakeDisk, FakeStdin }
+import ./plans { plan_json }
+
+with Fs, Disk, FileInfo, FileControl = FakeDisk.new(), Stdin = FakeStdin.new("")
+
+const with_header = `csv; "header": true`
+
+fn open(source: Str, contents: Str) -> Dump {
+  io.save("dump", contents)
+  Dump.open(io.reader("dump"), Plan.parse(plan_json(source, "csv", ["text", "text"])))
+}
+
+// Shows a row as its number, its line and its bytes. One past the end marker has a "!".
+fn show(row: Row) -> Text {
+  mark = if row.is_past_end { "!" } else { "" }
+  "{row.number}@{row.line}{mark} {row.record.bytes.utf8_lossy()}"
+}
+
+fn rows(source: Str, contents: Str) -> List<Text> {
+  var dump = open(source, contents), shown = List<Text>()
+  while dump.read_row(show) is some(row) { shown.push(row) }
+  shown
+}
+
+test "rows have numbers and lines" {
+  expect rows("csv", "").is_empty()
+  expect rows("csv", "\"a\nb\"\n\nc") == ["1@1 \"a\nb\"\n", "2@3 \n", "3@4 c"]
+}
+
+test "rows after the end marker are marked, and not dropped" {
+  expect rows("postgres", "a\n\\.\n\n\n") == ["1@1 a\n"]
+  expect rows("postgres", "a\n\\.\n\nb\n") == ["1@1 a\n", "2@4! b\n"]
+  expect rows("postgres_csv", "\"\\.\"\n") == ["1@1 \"\\.\"\n"]
+}
+
+test "a header and a byte-order mark are kept apart from the rows" {
+  contents = "\u{feff}\"a\",b\r\n1,2\r\n"
+  expect rows(with_header, contents) == ["1@2 1,2\r\n"]
+  expect open(with_header, contents).preamble == "\u{feff}\"a\",b\r\n".bytes
+  expect rows("postgres", "\u{feff}a\n") == ["1@1 \u{feff}a\n"]
+}
+
+test "the header has to name the plan's columns, in order" {
+  expect open(with_header, each("", "a\n", "b,a\n", "a,b\"\n", "1,2\n")) fails WrongHeader { .. }
+}
+
+test "a record may straddle any number of reads" {
+  padding = "x".repeat(each(4090, 4091, 4092, 4093, 4094, 4095, 300_000))
+  first = "\"{padding}\"\"\"\r\n"
+  expect rows("csv", first + "b\n") == ["1@1 {first}", "2@2 b\n"]
+}
