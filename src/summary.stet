@@ -1,0 +1,61 @@
+// Counts the rows, and the problems in each column.
+import unicode
+import ./column { Column }
+import ./incident { Cause, Incident }
+
+pub data Tally { problem: Text, action: Text, count: Int, first_row: Int, explanation: Text }
+pub data ColumnSummary { name: Text, problems: List<Tally> = [] }
+
+pub data Summary {
+  loadable_rows: Int = 0,
+  held_rows: Int = 0,
+  record_problems: List<Tally> = [],  // These belong to no one column.
+  columns: List<ColumnSummary>,
+}
+
+pub fn Summary.new(columns: [Column]) -> Summary {
+  Summary { columns: columns.map(column => ColumnSummary { name: column.name }) }
+}
+
+pub fn Summary.count(edit self, row_number: Int, incident: Incident) {
+  edit tallies = if incident.column is some(index) {
+    @columns[index].problems
+  } else {
+    @record_problems
+  }
+
+  if edit tallies.first_where(tally => tally.problem == incident.cause.label()) is some(tally) {
+    tally.count += 1
+  } else {
+    tallies.push(first_tally(incident.cause, row_number))
+  }
+}
+
+fn first_tally(cause: Cause, first_row: Int) -> Tally {
+  Tally {
+    problem: cause.label(),
+    action: cause.action(),
+    count: 1,
+    first_row,
+    explanation: cause.explanation(),
+  }
+}
+
+pub fn Summary.report(self) -> Text {
+  total = (@loadable_rows + @held_rows).with_noun("row", "rows")
+  headline = "{total}: {@loadable_rows.with_commas()} loadable, {@held_rows.with_commas()} held"
+
+  var lines = @record_problems.map(tally => tally.cells("(record)"))
+  for column in @columns {
+    lines.append(column.problems.map(tally => tally.cells(column.name)))
+  }
+
+  if lines.is_empty() { return headline }
+
+  lines.insert(0, ["column", "count", "action", "first row", "problem"])
+  "{headline}\n\n{unicode.format_table(lines, [:left, :right, :left, :right]).trim_end()}"
+}
+
+fn Tally.cells(self, column_name: Str) -> List<Text> {
+  [column_name, @count.with_commas(), @action, "{@first_row}", "{@problem}: {@explanation}"]
+}
