@@ -1,6 +1,7 @@
 // Takes one record from the source's dialect to the destination's, or says why it has to be held.
 // Nothing that's written is trusted: it's read back as the destination would read it.
 import ./column { Change, Column }
+import ./column_type { ColumnType }
 import ./dialect { Dialect }
 import ./framing { Record }
 import ./plan { Plan }
@@ -86,14 +87,28 @@ pub fn convert(plan: Plan, record: Record) -> Verdict {
 
 pub fn hold_for(problem: Problem) -> Verdict { :held([Finding { column: none, problem }]) }
 
+// Returns what each chunk starts with, which is nothing unless the destination has a header.
+pub fn header(plan: Plan) -> List<u8> {
+  if not plan.destination.syntax.has_header { return [] }
+  names = plan.columns.map(column => Converted {
+    field: write_checked(plan.destination, :text(:unlimited), :text(column.name)),
+    change: none,
+  })
+
+  assemble(plan.destination.syntax, names)
+}
+
 fn convert_value(plan: Plan, column: Column, field: [u8]) -> Converted {
   claim if succeeds { is_faithful(plan, column, field, result) }
 
   value = plan.source.read(column.column_type, field)
   match column.fit(plan.destination, value) {
-    :exact => Converted { field: write_checked(plan.destination, column, value), change: none }
+    :exact => Converted {
+      field: write_checked(plan.destination, column.column_type, value),
+      change: none,
+    }
     :changed(change, changed) => Converted {
-      field: write_checked(plan.destination, column, changed),
+      field: write_checked(plan.destination, column.column_type, changed),
       change,
     }
   }
@@ -120,9 +135,9 @@ pub proof fn nothing_changes_without_a_rule(plan: Plan, column: Column, field: [
   }
 }
 
-fn write_checked(destination: Dialect, column: Column, value: Value) -> List<u8> {
+fn write_checked(destination: Dialect, column_type: ColumnType, value: Value) -> List<u8> {
   claim if succeeds {
-    destination.read(column.column_type, result) returns loaded and loaded == value
+    destination.read(column_type, result) returns loaded and loaded == value
   }
 
   field = destination.write(value)
@@ -133,7 +148,7 @@ fn write_checked(destination: Dialect, column: Column, value: Value) -> List<u8>
     fail Problem.ends_the_data
   }
 
-  loaded = destination.read(column.column_type, field) catch problem {
+  loaded = destination.read(column_type, field) catch problem {
     fail if problem is :unreadable { Problem.reads_back_changed } else { Problem.unwritable }
   }
 

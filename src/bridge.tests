@@ -85,3 +85,9 @@ test "text changes encoding, or is held" {
   expect bridged(`csv; "encoding": "windows1252"`, "csv", ["text"], [0x80, '\n']) == "€\n"
   expect text_into(`mysql; "encoding": "utf8mb3"`, "😀") == "a: unencodable"
 }
+
+test "a header is written only for a destination that has one" {
+  with_header = `csv; "header": true, "null_markers": ["b"]`
+  expect header(Plan.parse(plan_json("csv", with_header, ["date", "text"]))) == "a,\"b\"\n".bytes
+  expect header(Plan.parse(plan_json(with_header, "csv", ["date", "text"]))).is_empty()
+}
