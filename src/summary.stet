@@ -1,5 +1,7 @@
 // Counts the rows, and the problems in each column.
+import json { Json }
 import unicode
+import ./chunks { Chunk }
 import ./column { Column }
 import ./incident { Cause, Incident }
 
@@ -11,7 +13,10 @@ pub data Summary {
   held_rows: Int = 0,
   record_problems: List<Tally> = [],  // These belong to no one column.
   columns: List<ColumnSummary>,
+  chunks: List<Chunk> = [],
 }
+
+pub Summary is Json
 
 pub fn Summary.new(columns: [Column]) -> Summary {
   Summary { columns: columns.map(column => ColumnSummary { name: column.name }) }

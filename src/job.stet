@@ -1,0 +1,107 @@
+// Sorts a whole dump into an output folder, which appears complete or not at all.
+import file_changes { Spool }
+import file_trees { TreeWriter }
+import io
+import json
+import system { TreeOptions }
+import ./bridge
+import ./chunks { Limits }
+import ./dump { Dump, Row }
+import ./incident { incidents_of }
+import ./plan { BadPlan, Plan }
+import ./summary { Summary }
+
+const tree_options = TreeOptions {
+  max_total_bytes: Size.largest(),
+  max_entries: Size.largest(),
+  mode: 0o666,
+  allow_empty_target: true,
+}
+
+const spool_memory_bytes = 1 << 20
+
+pub fn run(plan: Plan, edit dump: Dump, limits: Limits, out: Path) -> Summary {
+  header = bridge.header(plan) catch problem {
+    fail BadPlan { message: "a column's name can't go in the header: {problem.explanation}" }
+  }
+
+  var summary = Summary.new(plan.columns)
+  with_spools((edit held, edit incidents) => {
+    file_trees.save_tree_with(out, tree_options, (edit tree) => {
+      held.add(dump.preamble)
+      summary.chunks = chunks.save(
+        edit tree,
+        limits,
+        header,
+        () => next_loadable(plan, edit dump, edit summary, edit held, edit incidents),
+      )
+      save_spool(edit tree, "held.dump", edit held)
+      save_spool(edit tree, "problems.jsonl", edit incidents)
+      tree.add_file("summary.json", add => add(json.pretty(json.encode(summary)) + "\n"))
+    })
+  })
+
+  summary
+}
+
+// A tree takes one file at a time, so held rows and incidents wait until the chunks are written.
+fn with_spools<E>(work: fn(edit Spool, edit Spool) fails E) {
+  file_changes.spool_with(
+    io.temp_folder(),
+    spool_memory_bytes,
+    (edit first) => file_changes.spool_with(
+      io.temp_folder(),
+      spool_memory_bytes,
+      (edit second) => work(edit first, edit second),
+    ),
+  )
+}
+
+fn save_spool(edit tree: TreeWriter, name: Str, edit spool: Spool) {
+  tree.add_file(name, add => {
+    var at: Size = 0
+    while spool.next(edit at) is some(piece) { add(piece) }
+  })
+}
+
+fn next_loadable(
+  plan: Plan,
+  edit dump: Dump,
+  edit summary: Summary,
+  edit held: Spool,
+  edit incidents: Spool,
+) -> List<u8>? {
+  loop {
+    record = try dump.read_row(row => sort_row(plan, row, edit summary, edit held, edit incidents))
+    if record is not none { return record }
+  }
+}
+
+// Reports on a row, and then returns its record for a chunk, or else holds it.
+fn sort_row(
+  plan: Plan,
+  row: Row,
+  edit summary: Summary,
+  edit held: Spool,
+  edit incidents: Spool,
+) -> List<u8>? {
+  verdict = if row.is_past_end {
+    bridge.hold_for(:after_end_marker)
+  } else {
+    bridge.convert(plan, row.record)
+  }
+
+  for incident in incidents_of(verdict) {
+    incidents.add(incident.json_line(plan, row))
+    summary.count(row.number, incident)
+  }
+
+  if take verdict is :loadable(record, _) {
+    summary.loadable_rows += 1
+    return record
+  }
+
+  held.add(row.record.bytes)
+  summary.held_rows += 1
+  none
+}
