@@ -35,7 +35,7 @@ pub fn run(plan: Plan, edit dump: Dump, limits: Limits, out: Path) -> Summary {
         header,
         () => next_loadable(plan, edit dump, edit summary, edit held, edit incidents),
       )
-      save_spool(edit tree, "held.dump", edit held)
+      save_spool(edit tree, "held.rows", edit held)
       save_spool(edit tree, "problems.jsonl", edit incidents)
       tree.add_file("summary.json", add => add(json.pretty(json.encode(summary)) + "\n"))
     })

@@ -33,7 +33,7 @@ test "a run writes chunks, held rows, problems and a summary" with scenarios {
     expect result.exit_code == 1 and result.stdout.starts_with("4 rows: 3 loadable, 1 held\n")
     expect read_file("o/chunk-000001.dump") == "a,b\n1,\"a\nb\"\n3.3,\n"
     expect read_file("o/chunk-000002.dump") == "a,b\n4,\"\"\n"
-    expect read_file("o/held.dump") == "2\ttoo long\n"
+    expect read_file("o/held.rows") == "2\ttoo long\n"
     expect output("problems.jsonl").lines().size == 2
 
     summary = json.decode<Summary>(output("summary.json"))
@@ -46,7 +46,7 @@ test "a rule's changes hold no rows, so the exit code is 0" with scenarios {
   with_tool(() => {
     expect run_command(each("plan --out o", "plan - --out o"), input: "0.05\tx\n").exit_code == 0
     expect read_file("o/chunk-000001.dump") == "a,b\n0.1,x\n"
-    expect read_file("o/held.dump") == ""
+    expect read_file("o/held.rows") == ""
   })
 }
 
@@ -55,7 +55,7 @@ test "the held file is a dump that can be run again" with scenarios {
     write_file("narrow", plan_json(`csv; "header": true`, "postgres", ["varchar(1)"]))
     write_file("wide", plan_json(`csv; "header": true`, "postgres", ["text"]))
     expect run_command("narrow --out first", input: "a\r\nx\r\n\"y\nz\"\r\n").exit_code == 1
-    expect run_command("wide first/held.dump --out second")
+    expect run_command("wide first/held.rows --out second")
       == CommandResult { stdout: "1 row: 1 loadable, 0 held\n" }
     expect read_file("second/chunk-000001.dump") == "y\\nz\n"
   })
@@ -80,10 +80,10 @@ test "a run that can't start says why, and writes nothing" with scenarios {
 
 test "no file is overwritten" with scenarios {
   with_tool(() => {
-    write_file("o/held.dump", "mine")
+    write_file("o/held.rows", "mine")
     expect run_command("plan dump --out o") == failure("o: it already exists")
     expect run_command("plan dump --out dump").exit_code == 2
-    expect read_file("o/held.dump") == "mine" and read_file("dump") == sample_dump
+    expect read_file("o/held.rows") == "mine" and read_file("dump") == sample_dump
   })
 }
 

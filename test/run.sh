@@ -30,7 +30,7 @@ printf '\\N\t2024-02-29\nzero\t0000-00-00\n\t\\N\n' > dump
 expect_exit 1 "$PROGRAM" plan.json dump --out result
 expect_text out '3 rows: 2 loadable, 1 held'
 printf ',2024-02-29\n"",\n' | cmp - result/chunk-000001.dump
-printf 'zero\t0000-00-00\n' | cmp - result/held.dump
+printf 'zero\t0000-00-00\n' | cmp - result/held.rows
 
 cat dump | expect_exit 1 "$PROGRAM" plan.json --out piped
 diff -r result piped
@@ -39,7 +39,7 @@ mkdir empty
 expect_exit 1 "$PROGRAM" plan.json dump --out empty/
 diff -r result empty
 
-expect_exit 2 "$PROGRAM" plan.json result/held.dump --out result
+expect_exit 2 "$PROGRAM" plan.json result/held.rows --out result
 diff -r result piped
 
 expect_exit 0 "$PROGRAM" --help
