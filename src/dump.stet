@@ -14,6 +14,7 @@ pub unique type Dump {
   // The byte-order mark and the header, as far as the dump has them.
   pub readonly preamble: List<u8> = [],
   reader: io.Reader,
+  file: DumpFile?,
   syntax: Syntax,
   is_exhausted: Bool = false,
   is_past_end: Bool = false,
@@ -21,8 +22,24 @@ pub unique type Dump {
   line: Int = 1,
 }
 
-pub fn Dump.open(take reader: io.Reader, plan: Plan) -> Dump {
-  var dump = Dump { reader, syntax: plan.source.syntax }
+type DumpFile { path: Path, at_start: io.Stat }
+
+// Returns none for a pipe.
+fn DumpFile.at(path: Path) -> DumpFile? {
+  at_start = try io.stat(path)
+  if at_start.kind is :file { DumpFile { path, at_start } } else { none }
+}
+
+// A reader stops at the size that the file had at first, so a dump that's still being copied would
+// seem to be complete.
+fn DumpFile.check_unchanged(self) {
+  if io.stat(@path) != @at_start { fail io.error(@path, :changed) }
+}
+
+// Reads standard input if there's no path.
+pub fn Dump.open(path: Path?, plan: Plan) -> Dump {
+  file = if path is some(named) { DumpFile.at(named) } else { none }
+  var dump = Dump { reader: io.reader_or_stdin(path), file, syntax: plan.source.syntax }
   if dump.syntax.skips_bom { dump.skip_bom() }
   if dump.syntax.has_header { dump.read_header(plan) }
   dump
@@ -96,4 +113,5 @@ pub fn Dump.read_row<T: Owned, E>(edit self, handle: fn(Row) -> T fails E) -> T?
 fn Dump.read_more(edit self) {
   wanted = 2 * @reader.buffered().size + 1
   @is_exhausted = @reader.fill(wanted) < wanted
+  if @is_exhausted and @file is some(file) { file.check_unchanged() }
 }

@@ -7,7 +7,7 @@ const with_header = `csv; "header": true`
 
 fn open(source: Str, contents: Str) -> Dump {
   io.save("dump", contents)
-  Dump.open(io.reader("dump"), Plan.parse(plan_json(source, "csv", ["text", "text"])))
+  Dump.open("dump", Plan.parse(plan_json(source, "csv", ["text", "text"])))
 }
 
 // Shows a row as its number, its line and its bytes. One past the end marker has a "!".
@@ -48,4 +48,11 @@ test "a record may straddle any number of reads" {
   padding = "x".repeat(each(4090, 4091, 4092, 4093, 4094, 4095, 300_000))
   first = "\"{padding}\"\"\"\r\n"
   expect rows("csv", first + "b\n") == ["1@1 {first}", "2@2 b\n"]
+}
+
+test "a file that grows while it's read doesn't pass for complete" {
+  var dump = open("postgres", "a\n")
+  expect dump.read_row(show) == "1@1 a\n"
+  io.append_lines("dump", "b\n")
+  expect dump.read_row(show) fails io.Error { reason: :changed, .. }
 }

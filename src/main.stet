@@ -33,7 +33,7 @@ fn Options.limits(self) -> Limits? {
 
 fn run(options: Options, limits: Limits) -> Summary {
   plan = Plan.parse(io.reader(options.plan.path()).read_all())
-  var dump = Dump.open(io.reader_or_stdin(options.dump?.path()), plan)
+  var dump = Dump.open(options.dump?.path(), plan)
   job.run(plan, edit dump, limits, options.out.path())
 }
 
