@@ -1,4 +1,5 @@
 import ./plans { plan_json }
+import ./preset { Preset }
 
 // Returns the converted record, or the reasons to hold it.
 fn bridged(source: Str, destination: Str, columns: [Str], input: [u8]) -> Text {
@@ -90,4 +91,39 @@ test "a header is written only for a destination that has one" {
   with_header = `csv; "header": true, "null_markers": ["b"]`
   expect header(Plan.parse(plan_json("csv", with_header, ["date", "text"]))) == "a,\"b\"\n".bytes
   expect header(Plan.parse(plan_json(with_header, "csv", ["date", "text"]))).is_empty()
+}
+
+const columns_with_rules: [Str] = [
+  `tinyint; "round": "up"`,
+  `decimal(3,1); "round": "half_even"`,
+  `real; "round": "half_even"`,
+  `varchar(3 bytes); "truncate": true`,
+  `varbinary(1); "truncate": true`,
+  `timestamptz(1); "round": "half_up"`,
+  `time(0); "round": "up"`,
+]
+
+const row_near_limits =
+  "126.5\t-9.95\t1e-38\té\\n\\101\t\\\\x00ff\t9998-12-31 23:59:59.96-01:30\t22:59:59.1\n"
+
+test "a damaged row is held, or becomes one that the destination takes as it is" {
+  destination = each(Preset.all).name
+  outward = Plan.parse(plan_json("postgres", destination, columns_with_rules))
+  again = Plan.parse(plan_json(destination, destination, columns_with_rules))
+  var loadable_count = 0
+  for position in 0..row_near_limits.size {
+    for byte in concat(["019-+.:eNx \\\"\t\r\n", [0, 0xff]]) {
+      var input = copy row_near_limits.bytes
+      input[position] = byte
+      verdict = convert(outward, framing.first_record(outward.source.syntax, input))
+      :loadable(written, _) = verdict else continue
+      loadable_count += 1
+      expect convert(again, framing.first_record(again.source.syntax, written))
+          is :loadable(same, values)
+        and same == written
+        and values.all(converted => converted.change is none)
+    }
+  }
+
+  expect loadable_count > 0
 }

@@ -96,3 +96,57 @@ test "two runs into one folder don't mix their files" with scenarios {
     "busy",
   ]))
 }
+
+// The model is this table, written by hand from each format's rules. The plain dialect has no
+// quotes or escapes, and its marker is NULL. Where it has none, the row has to be held.
+table Sample  | postgres: Str | csv: Str   | plain: Str? {
+  missing     | `\N`          | ""         | "NULL"
+  empty       | ""            | `""`       | ""
+  backslash_n | `\\N`         | `\N`       | `\N`
+  null_word   | "NULL"        | "NULL"     | none
+  comma       | "a,b"         | `"a,b"`    | "a,b"
+  quote       | `"`           | `""""`     | `"`
+  tab         | `\t`          | "\t"       | none
+  line_break  | `a\nb`        | "\"a\nb\"" | none
+}
+
+fn model_record(left: Sample, right: Sample, is_csv: Bool) -> Text? {
+  if is_csv { "{left.csv},{right.csv}\n" } else { "{try left.plain}\t{try right.plain}\n" }
+}
+
+test "every row is in a chunk or the held file, as a simple model says" (
+  rows: List<(Sample, Sample)>,
+  is_csv: Bool,
+  spare_bytes: u8,
+) with scenarios {
+  max_bytes = Int(spare_bytes) + 1
+  var input = "", held = "", expected_chunks = List<Text>()
+  for (left, right) in rows {
+    line = "{left.postgres}\t{right.postgres}\n"
+    input += line
+    record = model_record(left, right, is_csv) else {
+      held += line
+      continue
+    }
+
+    if edit expected_chunks.last() is some(chunk) and chunk.size + record.size <= max_bytes {
+      chunk += record
+    } else {
+      expected_chunks.push(record)
+    }
+  }
+
+  destination = if is_csv { "postgres_csv" } else { `tsv; "null_markers": ["NULL"]` }
+  with_tool(() => {
+    write_file("plan", plan_json("postgres", destination, ["text", "text"]))
+    result = run_command("plan --out o --chunk-bytes {max_bytes}", input: input)
+    expect result.exit_code == if held.is_empty() { 0 } else { 1 }
+    expect output("held.rows") == held
+    for index in 0..=expected_chunks.size {
+      expect read_file("o/chunk-{(index + 1).zero_pad(6)}.dump") == expected_chunks.get(index)
+    }
+
+    lost_count = rows.sum(row => Int(row.0.plain is none) + Int(row.1.plain is none))
+    expect output("problems.jsonl").count("\n") == if is_csv { 0 } else { lost_count }
+  })
+}

@@ -1,0 +1,94 @@
+#!/usr/bin/env python3
+"""Runs large dumps through the built program, and checks them with Python's own readers."""
+import base64
+import csv
+import decimal
+import glob
+import json
+import os
+import random
+import struct
+import subprocess
+from datetime import datetime, timedelta
+
+ROW_COUNT = 100_000
+COLUMNS = [
+    {"name": "note", "type": "text"},
+    {"name": "data", "type": "binary"},
+    {"name": "price", "type": "decimal(40,2)", "round": "half_even"},
+    {"name": "ratio", "type": "double"},
+    {"name": "seen", "type": "timestamp(3)", "round": "half_up"},
+]
+CSV = {"preset": "csv", "null_markers": ["(null)"], "binary": "base64"}
+LETTERS = bytes(range(1, 256)).decode("cp1252", "ignore") + '\\N",\t\r\n' * 20
+
+decimal.getcontext().prec = 50
+
+
+def bridge(source, destination, dump, out):
+    """Returns the exit code and the paths of the chunks."""
+    with open("plan.json", "w") as file:
+        json.dump({"source": source, "destination": destination, "columns": COLUMNS}, file)
+    command = [os.environ["PROGRAM"], "plan.json", "--out", out, "--chunk-bytes", "1M"]
+    return subprocess.run(command, input=dump).returncode, sorted(glob.glob(f"{out}/*.dump"))
+
+
+def read(path):
+    with open(path, "rb") as file:
+        return file.read()
+
+
+def random_row(rng):
+    return (
+        "".join(rng.choices(LETTERS, k=rng.randrange(40))),
+        rng.randbytes(rng.randrange(20)),
+        decimal.Decimal(rng.randrange(-10**30, 10**30)).scaleb(-rng.randrange(35)),
+        struct.unpack("d", struct.pack("Q", rng.randrange(0x7FF << 52)))[0],
+        datetime(1000, 1, 1) + timedelta(microseconds=rng.randrange(10**17)),
+    )
+
+
+def expected(note, data, price, ratio, seen):
+    seen += timedelta(microseconds=500)
+    seen -= timedelta(microseconds=seen.microsecond % 1000)
+    return note, data, price.quantize(decimal.Decimal("0.01")), ratio, seen
+
+
+def parsed(note, data, price, ratio, seen):
+    when = datetime.strptime(seen, "%Y-%m-%d %H:%M:%S" + (".%f" if "." in seen else ""))
+    return note, base64.b64decode(data), decimal.Decimal(price), float(ratio), when
+
+
+def test_values_survive_a_tour_of_the_dialects():
+    rng = random.Random(1)
+    rows = [random_row(rng) for _ in range(ROW_COUNT)]
+    with open("start.csv", "w", newline="", encoding="cp1252") as file:
+        csv.writer(file).writerows(
+            (note, base64.b64encode(data).decode(), *rest) for note, data, *rest in rows
+        )
+
+    presets = [{"preset": name} for name in ["mysql", "postgres", "mysql_csv", "postgres_csv"]]
+    tour = [{**CSV, "encoding": "windows1252"}, *presets, CSV]
+    chunks = ["start.csv"]
+    for source, destination in zip(tour, tour[1:]):
+        dump = b"".join(map(read, chunks))
+        code, chunks = bridge(source, destination, dump, destination["preset"])
+        assert code == 0, destination
+
+    arrived = []
+    for chunk in chunks:  # Each chunk has to make sense by itself.
+        assert os.path.getsize(chunk) <= 1 << 20
+        with open(chunk, newline="", encoding="utf-8") as file:
+            arrived += [parsed(*fields) for fields in csv.reader(file, strict=True)]
+    assert arrived == [expected(*row) for row in rows]
+
+
+def test_held_rows_are_kept_byte_for_byte():
+    dump = b"too,few\n" * ROW_COUNT + b'"never closed' + b"a,b\n" * 10_000_000
+    assert bridge(CSV, CSV, dump, "damaged") == (1, [])
+    assert read("damaged/held.rows") == dump
+    assert read("damaged/problems.jsonl").count(b"\n") == ROW_COUNT + 1
+
+
+test_values_survive_a_tour_of_the_dialects()
+test_held_rows_are_kept_byte_for_byte()
