@@ -3,6 +3,7 @@
 ## Open questions about the spec
 - **May a chunk be larger than its limit?** Today a row that's larger than `--chunk-bytes` gets a chunk to itself. If the limit is a hard one at the destination, the row should be held instead.
 - **Does a column have one type or two?** Today it has one, the destination's, and the source is read as the same kind of value at any size.
+- **Is a CHAR column's padding part of its value?** Databases disagree, so there's no `char(N)`. Declared as `varchar(N)`, its spaces count as data, and padding or trimming by the destination isn't reported.
 
 ## Rules that must always hold
 1. Every row of my dump is in exactly one place, in its order: a chunk, or the held file, byte for byte.
@@ -12,3 +13,21 @@
 5. Chunks end only between records, so each one loads by itself.
 6. Every value that's held or changed is reported, with its row and column.
 7. A run that fails leaves nothing that looks like a result, and no run overwrites my files.
+
+## Other rules
+- A dump is one table's delimited rows. SQL statements aren't read.
+- A source's header has to name the plan's columns exactly and in order, or the run fails.
+- A blank line is a row with one empty field. After the end marker, blank lines are ignored and other rows are held.
+- A quote in the middle of an unquoted field holds its row, and doesn't hide later line ends.
+- A backslash before a letter or digit that's no escape in the dialect holds the row, though a loader would just drop the backslash.
+- A CR or LF that isn't quoted, escaped or the declared line end holds the row, except with MySQL's escapes, where it's data.
+- Spaces around a value are never trimmed, and an empty string isn't a number, a date or a boolean.
+- A new spelling of the same value isn't a change: `+012.00` is the integer 12. Numbers are written without exponents, and an exponent of over three digits is unreadable.
+- A float fits if its shortest spelling is the same number. So 0.1 fits a `double`, and 0.10000000000000001 needs a rule.
+- No rule moves a value into range, replaces a character, or makes a value missing or empty.
+- `truncate` cuts between code points, so it may separate an accent from its letter.
+- 24:00:00, leap seconds, BC dates, infinite dates, and offsets with seconds or beyond 14 hours are held.
+- A `timestamptz` needs an offset, and no other type may have one. Times are never moved between zones.
+- A rule's changes are reported only for loadable rows, since a held row is kept as it was.
+- A chunk's header counts toward `--chunk-bytes`, where K is 1,024. With no loadable rows, there are no chunks.
+- A run fails if the named dump changes while it's read. A dump that was cut exactly between records looks complete.
