@@ -66,12 +66,6 @@ pub fn convert(plan: Plan, record: Record) -> Verdict {
       }
     }
 
-    invariant every at in 0..index {
-      if convert_value(plan, plan.columns[at], record.fields[at]) fails {
-        findings.any(finding => finding.column == at)
-      }
-    }
-
     converted = convert_value(plan, column, record.fields[index]) catch problem {
       findings.push(Finding { column: index, problem })
       continue

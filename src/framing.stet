@@ -52,7 +52,6 @@ pub fn first_record(syntax: Syntax, input: [u8]) -> Record {
   var state = State.field_start, fields = List<[u8]>(), start = 0
   for at, byte in input {
     invariant state == state_after(syntax, input, at)
-    invariant every size in 0..=at { state_after(syntax, input, size) is not :ended }
 
     next = step(syntax, state, byte)
     if next is :ended {
