@@ -92,7 +92,8 @@ fn ColumnEntry.resolve(self) -> Column {
     ensure(can_round(column_type, mode), "{@type_name} can't be rounded {mode}")
   }
 
-  ensure(not @truncate or column_type is :text(_) | :binary(_), "{@type_name} can't be truncated")
+  has_length = column_type is :text(:chars(_) | :bytes(_)) | :binary(some(_))
+  ensure(not @truncate or has_length, "{@type_name} can't be truncated")
   Column {
     name: @name,
     column_type,

@@ -45,6 +45,7 @@ test "a rule has to suit its column" {
   expect column_refusal(`text; "round": "up"`) == `column "a": text can't be rounded up`
   expect column_refusal(`real; "round": "up"`) == `column "a": real can't be rounded up`
   expect column_refusal(`date; "truncate": true`) == `column "a": date can't be truncated`
+  expect column_refusal(`text; "truncate": true`) == `column "a": text can't be truncated`
 }
 
 test "columns need known types and names of their own" {
