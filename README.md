@@ -97,10 +97,10 @@ Any of these settings can go beside it.
 - A value arrives as missing only if it was missing, and as empty text only if it was empty text, and each of those arrives as itself.
 
 **Proved:**
-- A column has only the rules that its entry in the plan gives it. Without one, fitting a value to the column never changes it.
+- Fitting a value to its column rounds or shortens it only if the column has that rule.
 - A record ends at the same byte whatever follows it.
 - Conversion gives a reason for each row that it holds. If the record has its line end and the right number of fields, it names every column whose value was refused.
 
-**Only tested:** that the reader for each dialect, which those checks use, follows that dialect's rules; that good rows aren't held; whether a value fits its type, and what a rule makes of it; that each row reaches one chunk or the held file, whole and in order; the reports; and that the folder appears whole or not at all, despite a kill, a power cut or a second run.
+**Only tested:** reading the plan; that the reader for each dialect, which those checks use, follows that dialect's rules; that good rows aren't held; whether a value fits its type, and what a rule makes of it; that each row reaches one chunk or the held file, whole and in order; the reports; and that the folder appears whole or not at all, despite a kill, a power cut or a second run.
 
 "Reads back" means by the destination as the plan declares it. The program contacts no database, and the presets haven't been tried against a live one.
