@@ -3,6 +3,7 @@
 import ./column_type { ColumnType, FloatSize, Length }
 import ./dialect { Dialect }
 import ./encoding { Encoding }
+import ./fitting { is_longest_prefix, stores_text }
 import ./number { Number }
 import ./pattern { Shape }
 import ./problem { Problem }
@@ -64,6 +65,14 @@ pub fn Column.fit(self, destination: Dialect, value: Value) -> Fit {
 }
 
 fn Column.fit_text(self, destination: Dialect, text: Str, length: Length) -> Fit {
+  claim (succeeds and result is :exact) == stores_text(destination, length, text)
+  claim if succeeds and result is :changed(change, changed) {
+    change is :truncated
+      and changed is :text(kept)
+      and is_longest_prefix(length, destination.encoding, text, kept)
+      and stores_text(destination, length, kept)
+  }
+
   kept = prefix_within(length, destination.encoding, text)
   if not destination.stores_nul and kept.has(0) { fail Problem.nul_character }
   if kept.size == text.size { return :exact }
@@ -72,6 +81,14 @@ fn Column.fit_text(self, destination: Dialect, text: Str, length: Length) -> Fit
 }
 
 fn prefix_within(length: Length, encoding: Encoding, text: Str) -> Str {
+  claim is_longest_prefix(length, encoding, text, result) by {
+    prove every size in result.size + 1..=text.size {
+      result.char_count() < text.bytes[..size].char_count()
+    } by {
+      fitting.longer_prefix_has_more_chars(text, result.size, size)
+    }
+  }
+
   match length {
     :unlimited => text
     :chars(max_chars) => text.first_chars(max_chars)

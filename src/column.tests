@@ -29,6 +29,13 @@ test "long values are shortened only by rule, and only between characters" {
   expect outcome("varbinary(2)", "abc", may_truncate: true) == "truncated to ab"
 }
 
+test "a length in bytes is measured in the destination's encoding" {
+  latin = Dialect { ..Preset.csv.dialect(), encoding: each(:latin1, :windows1252) }
+  column = Column { name: "c", column_type: :text(:bytes(2)), may_truncate: true }
+  expect column.fit(latin, :text("éé")) == :exact
+  expect column.fit(latin, :text("ééé")) == :changed(:truncated, :text("éé"))
+}
+
 test "integers fit up to the ends of their range" {
   expect outcome("bigint", each("-9223372036854775808", "9223372036854775807")) == "exact"
   expect outcome("bigint", each("-9223372036854775809", "9223372036854775808", "1e99"))
