@@ -1,4 +1,5 @@
 // Exact decimal numbers of any length.
+import ./digits { are_digits, leading_zeros_add_nothing, trailing_zeros_multiply, value_of }
 
 const decimal_digits = ascii_set("0123456789")
 
@@ -8,8 +9,28 @@ pub type Number {
   digits: Text,       // These have no leading zeros, so zero has none at all.
   pub readonly scale: Size,
 }
+  claim are_digits(@digits) and (@digits.size == 0 or @digits[0] != '0')
 
 pub Number is Equal
+
+// The number in units of its last place, so -1.50 has -150.
+pub spec fn Number.units(self) -> Int {
+  if @is_negative { -value_of(@digits) } else { value_of(@digits) }
+}
+
+// Whether the text is this very number, with no digit lost.
+pub spec fn spells(text: [u8], number: Number) -> Bool {
+  unsigned = if text.starts_with("-") or text.starts_with("+") { text[1..] } else { text }
+  (mantissa, exponent_text) = unsigned.cut(if unsigned.has('E') { 'E' } else { 'e' })
+  exponent = parsed_int(exponent_text else "0") else return false
+  (whole, after_point) = mantissa.cut('.')
+  fraction = after_point else []
+  places = fraction.size - exponent
+  are_digits(whole + fraction)
+    and number.is_negative == text.starts_with("-")
+    and number.scale == max(places, 0)
+    and value_of(number.digits) == value_of(whole + fraction) * pow10(number.scale - places)
+}
 
 fn is_digits(text: [u8]) -> Bool { text.skip(0, decimal_digits) == text.size }
 
@@ -25,6 +46,8 @@ fn parse_exponent(text: Str) -> Int? {
 
 // Reads forms such as 12, -0.50, .5 and 1.5e+20.
 pub fn Number.parse(text: Str) -> Number? {
+  claim if result is some(number) { spells(text, number) }
+
   (is_negative, unsigned) = split_sign(text)
   (mantissa, exponent_text) = unsigned.cut(if unsigned.has('E') { 'E' } else { 'e' })
   exponent = if exponent_text is some(written) { try parse_exponent(written) } else { 0 }
@@ -35,11 +58,20 @@ pub fn Number.parse(text: Str) -> Number? {
 
   scale = fraction.size - exponent
   if scale < 0 { digits += "0".repeat(-scale) }
+  proof {
+    prove digits.bytes[..whole.size + fraction.size] == whole.bytes + fraction.bytes
+    trailing_zeros_multiply(digits, whole.size + fraction.size)
+    leading_zeros_add_nothing(digits, digits.skip(0, "0"))
+  }
+
   Number { is_negative, digits: digits.trim_start_chars("0"), scale: max(scale, 0) }
 }
 
 pub fn Number.text(self) -> Text {
+  claim spells(result, self)
+
   padded = @digits.pad_start(@scale + 1, '0')
+  proof leading_zeros_add_nothing(padded, padded.size - @digits.size)
   point = padded.size - @scale
   sign = if @is_negative { "-" } else { "" }
   if @scale == 0 { "{sign}{padded}" } else { "{sign}{padded[..point]}.{padded[point..]}" }
@@ -56,6 +88,10 @@ pub fn Number.without_negative_zero(take self) -> Number {
 
 // Drops the trailing zeros that are beyond `places`, which doesn't change the number's value.
 pub fn Number.without_spare_zeros(take self, places: Size) -> Number {
+  claim result.scale <= old @scale
+  claim result.units() * pow10(old @scale - result.scale) == (old self).units()
+  claim result.scale <= places or result.units() % 10 != 0
+
   while @scale > places and (@is_zero() or @digits.ends_with("0")) {
     _ = @digits.pop()
     @scale -= 1

@@ -1,0 +1,48 @@
+// The numbers that decimal digits spell, for claims and proofs.
+
+pub spec fn are_digits(text: [u8]) -> Bool {
+  every byte in text { '0' <= byte <= '9' }
+}
+
+pub spec fn value_of(digits: [u8]) -> Int { value_of_digits(digits, 10) }
+
+pub proof fn value_of_join(high: [u8], low: [u8]) {
+  decreases low.size
+  claim value_of(high + low) == value_of(high) * pow10(low.size) + value_of(low)
+
+  if low.size > 0 {
+    prove (high + low)[..high.size + low.size - 1] == high + low[..low.size - 1]
+    value_of_join(high, low[..low.size - 1])
+  }
+}
+
+pub proof fn value_of_split(digits: [u8], at: Int) {
+  require 0 <= at <= digits.size
+  claim value_of(digits)
+    == value_of(digits[..at]) * pow10(digits.size - at) + value_of(digits[at..])
+
+  prove digits == digits[..at] + digits[at..]
+
+  value_of_join(digits[..at], digits[at..])
+}
+
+pub proof fn value_of_zeros(zeros: [u8]) {
+  require every byte in zeros { byte == '0' }
+  claim value_of(zeros) == 0
+}
+
+pub proof fn leading_zeros_add_nothing(digits: [u8], count: Int) {
+  require 0 <= count <= digits.size, every at in 0..count { digits[at] == '0' }
+  claim value_of(digits) == value_of(digits[count..])
+
+  value_of_split(digits, count)
+  value_of_zeros(digits[..count])
+}
+
+pub proof fn trailing_zeros_multiply(digits: [u8], from: Int) {
+  require 0 <= from <= digits.size, every at in from..digits.size { digits[at] == '0' }
+  claim value_of(digits) == value_of(digits[..from]) * pow10(digits.size - from)
+
+  value_of_split(digits, from)
+  value_of_zeros(digits[from..])
+}
