@@ -46,3 +46,34 @@ pub proof fn trailing_zeros_multiply(digits: [u8], from: Int) {
   value_of_split(digits, from)
   value_of_zeros(digits[from..])
 }
+
+pub proof fn value_bounds(digits: [u8]) {
+  require are_digits(digits)
+  decreases digits.size
+  claim value_of(digits) < pow10(digits.size)
+  claim if digits.size > 0 and digits[0] != '0' { value_of(digits) >= pow10(digits.size - 1) }
+
+  if digits.size > 0 { value_bounds(digits[..digits.size - 1]) }
+}
+
+pub proof fn value_of_nines(nines: [u8]) {
+  require every byte in nines { byte == '9' }
+  claim value_of(nines) == pow10(nines.size) - 1
+}
+
+// Without trailing zeros, a fraction compares with a half as its digits compare with "5".
+pub proof fn fraction_against_half(digits: [u8]) {
+  require are_digits(digits), digits.size > 0, digits[digits.size - 1] != '0'
+  claim value_of(digits) > 0
+  claim digits.less("5") == (2 * value_of(digits) < pow10(digits.size))
+  claim (digits == "5") == (2 * value_of(digits) == pow10(digits.size))
+
+  rest = digits[1..]
+  value_of_split(digits, 1)
+  value_bounds(rest)
+  prove value_of(digits[..1]) == digits[0] - '0'
+  prove (value_of(rest) > 0) == (rest.size > 0)
+  prove pow10(digits.size) == 10 * pow10(rest.size)
+  prove digits.less("5") == (digits[0] < '5')
+  cases digits[0] < '5', digits[0] > '5'
+}

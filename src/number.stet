@@ -1,5 +1,9 @@
 // Exact decimal numbers of any length.
-import ./digits { are_digits, leading_zeros_add_nothing, trailing_zeros_multiply, value_of }
+import ./digits {
+  are_digits, fraction_against_half, leading_zeros_add_nothing, trailing_zeros_multiply,
+  value_bounds, value_of, value_of_join, value_of_nines, value_of_split, value_of_zeros,
+}
+import ./rounding { is_neighbor }
 
 const decimal_digits = ascii_set("0123456789")
 
@@ -103,12 +107,19 @@ pub fn Number.without_spare_zeros(take self, places: Size) -> Number {
 pub fn Number.rounded(self, places: Size, mode: Round) -> Number {
   require places < @scale
   claim result.scale == places
+  claim is_neighbor(mode, @units(), pow10(@scale - places), result.units())
 
   dropped_count = @scale - places
   padded = @digits.pad_start(dropped_count + 1, '0')
   kept = padded[..padded.size - dropped_count]
   is_away = rounds_away(mode, @is_negative, kept, padded[kept.size..])
   digits: Text = if is_away { plus_one(kept) } else { kept }
+  proof {
+    leading_zeros_add_nothing(padded, padded.size - @digits.size)
+    value_of_split(padded, kept.size)
+    leading_zeros_add_nothing(digits, digits.skip(0, "0"))
+  }
+
   Number {
     is_negative: @is_negative,
     digits: digits.trim_start_chars("0"),
@@ -118,9 +129,25 @@ pub fn Number.rounded(self, places: Size, mode: Round) -> Number {
 
 // Whether a number that loses the digits `dropped` is rounded away from zero.
 fn rounds_away(mode: Round, is_negative: Bool, kept: Str, dropped: Str) -> Bool {
+  proved require are_digits(kept), are_digits(dropped)
+  spec sign = if is_negative { -1 } else { 1 }
+  spec step = pow10(dropped.size)
+  spec exact = value_of(kept) * step + value_of(dropped)
+  claim is_neighbor(mode, sign * exact, step, sign * (value_of(kept) + Int(result)))
+
   // Without trailing zeros, fractions compare as their digits do.
   lost = dropped.trim_end_chars("0")
+  proof trailing_zeros_multiply(dropped, lost.size)
   if lost.is_empty() { return false }
+  proof {
+    value_bounds(dropped)
+    fraction_against_half(lost)
+    pow10_of_sum(lost.size, dropped.size - lost.size)
+    prove value_of(dropped) > 0
+    prove (lost < "5") == (2 * value_of(dropped) < step)
+    prove (lost == "5") == (2 * value_of(dropped) == step)
+  }
+
   match mode {
     :up => true
     :down => false
@@ -133,8 +160,19 @@ fn rounds_away(mode: Round, is_negative: Bool, kept: Str, dropped: Str) -> Bool 
 }
 
 fn plus_one(digits: Str) -> Text {
+  proved require are_digits(digits)
+  claim are_digits(result) and value_of(result) == value_of(digits) + 1
+
   before_nines = digits.trim_end_chars("9")
   zeros = "0".repeat(digits.size - before_nines.size)
+  proof {
+    value_of_split(digits, before_nines.size)
+    value_of_nines(digits.bytes[before_nines.size..])
+    value_of_zeros(zeros)
+    value_of_join("1", zeros)
+  }
+
   last = before_nines.bytes.last() else return "1{zeros}"
+  proof value_of_join(before_nines.bytes[..before_nines.size - 1] + [last + 1], zeros)
   "{before_nines[..before_nines.size - 1]}{Char(last + 1)}{zeros}"
 }

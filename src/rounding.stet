@@ -1,0 +1,18 @@
+// What each rounding mode means, in arithmetic. Only claims use this.
+
+// Whether `rounded` steps is the neighbor of `exact` that the mode names.
+pub spec fn is_neighbor(mode: Round, exact: Int, step: Int, rounded: Int) -> Bool {
+  error = rounded * step - exact
+  is_away = if exact < 0 { error <= 0 } else { error >= 0 }
+  is_nearest = -step < 2 * error < step
+  is_tie = 2 * error == step or 2 * error == -step
+  -step < error < step and match mode {
+    :up => is_away
+    :down => error == 0 or not is_away
+    :ceiling => error >= 0
+    :floor => error <= 0
+    :half_up => is_nearest or (is_tie and is_away)
+    :half_down => is_nearest or (is_tie and not is_away)
+    :half_even => is_nearest or (is_tie and rounded % 2 == 0)
+  }
+}
