@@ -27,6 +27,8 @@ pub type Fit = exact | changed(Change, Value)
 
 // Fails if the column can't store the value, even by its rule.
 pub fn Column.fit(self, destination: Dialect, value: Value) -> Fit {
+  proved require value.is_read_as(@column_type)
+
   // No value is rounded or shortened without a rule.
   claim if succeeds and result is :changed(:rounded, _) { @rounding is not none }
   claim if succeeds and result is :changed(:truncated, _) { @may_truncate }
@@ -140,6 +142,8 @@ fn check_stamp(destination: Dialect, shape: Shape, stamp: Stamp) {
 }
 
 fn Column.fit_stamp(self, stamp: Stamp, shape: Shape, places: Size) -> Fit {
+  proved require stamp.is_well_formed(), stamp.hour < 24, stamp.minute < 60, stamp.second < 60
+
   if stamp.fraction.size <= places { return :exact }
   mode = @rounding else fail Problem.too_precise
   rounded = stamp.rounded(places, mode) else fail Problem.out_of_range

@@ -38,6 +38,8 @@ fn standard_pattern(text: Str, shape: Shape) -> Pattern {
 
 // Returns the value that a field spells, whether or not a column of this type has room for it.
 pub fn Dialect.read(self, column_type: ColumnType, field: [u8]) -> Value {
+  claim if succeeds { result.is_read_as(column_type) }
+
   content = fields.decode(@syntax, field) else return :missing
   match column_type {
     :text(_) => :text(@encoding.decode(content) else fail Problem.bad_encoding)

@@ -9,8 +9,8 @@ const decimal_digits = ascii_set("0123456789")
 
 // The number is `digits` divided by ten to the power of `scale`.
 pub type Number {
-  is_negative: Bool,  // A float can be a negative zero.
-  digits: Text,       // These have no leading zeros, so zero has none at all.
+  pub readonly is_negative: Bool,  // A float can be a negative zero.
+  digits: Text,                    // These have no leading zeros, so zero has none at all.
   pub readonly scale: Size,
 }
   claim are_digits(@digits) and (@digits.size == 0 or @digits[0] != '0')
@@ -19,6 +19,8 @@ pub Number is Equal
 
 // The number in units of its last place, so -1.50 has -150.
 pub spec fn Number.units(self) -> Int {
+  claim (result == 0) == (@digits.size == 0) by { value_bounds(@digits) }
+
   if @is_negative { -value_of(@digits) } else { value_of(@digits) }
 }
 
@@ -34,6 +36,17 @@ pub spec fn spells(text: [u8], number: Number) -> Bool {
     and number.is_negative == text.starts_with("-")
     and number.scale == max(places, 0)
     and value_of(number.digits) == value_of(whole + fraction) * pow10(number.scale - places)
+}
+
+pub proof fn plain_spelling(whole: [u8], fraction: [u8], number: Number) {
+  require are_digits(whole), are_digits(fraction), spells(whole + "." + fraction, number)
+  claim number.scale == fraction.size and not number.is_negative
+  claim number.units() == value_of(whole) * pow10(fraction.size) + value_of(fraction)
+
+  text = whole + "." + fraction
+  prove not text.has('e') and not text.has('E')
+  prove text[whole.size] == '.' and text.find('.') == whole.size
+  value_of_join(whole, fraction)
 }
 
 fn is_digits(text: [u8]) -> Bool { text.skip(0, decimal_digits) == text.size }
@@ -73,6 +86,14 @@ pub fn Number.parse(text: Str) -> Number? {
 
 pub fn Number.text(self) -> Text {
   claim spells(result, self)
+  claim if not @is_negative {
+    (whole, after_point) = result.cut('.')
+    fraction = after_point else ""
+    are_digits(whole)
+      and are_digits(fraction)
+      and fraction.size == @scale
+      and value_of(whole + fraction) == @units()
+  }
 
   padded = @digits.pad_start(@scale + 1, '0')
   proof leading_zeros_add_nothing(padded, padded.size - @digits.size)
@@ -107,6 +128,7 @@ pub fn Number.without_spare_zeros(take self, places: Size) -> Number {
 pub fn Number.rounded(self, places: Size, mode: Round) -> Number {
   require places < @scale
   claim result.scale == places
+  claim result.is_negative == (result.units() < 0)
   claim is_neighbor(mode, @units(), pow10(@scale - places), result.units())
 
   dropped_count = @scale - places

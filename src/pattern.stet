@@ -1,5 +1,6 @@
 // Patterns such as DD/MM/YYYY HH24:MI:SS.FF, which say how a dialect spells dates and times.
 import time
+import ./digits { are_digits }
 import ./stamp { Stamp }
 
 type Unit = year | month | day | hour | minute | second | fraction
@@ -78,8 +79,12 @@ fn check_parts(pieces: [Piece], shape: Shape) {
 
 // Reads a value that follows the pattern, and then perhaps an offset from UTC.
 pub fn Pattern.read(self, text: [u8]) -> Stamp? {
+  claim if result is some(stamp) { stamp.is_well_formed() }
+
   var stamp = Stamp {}, cursor = Cursor { rest: text }
   for piece in @pieces {
+    invariant stamp.is_well_formed()
+
     match piece {
       :literal(byte) => if not cursor.accept(byte) { return none }
       :token(:year) => stamp.year = try cursor.number(4, 4)
@@ -151,6 +156,8 @@ fn Cursor.digit_count(self) -> Size {
 }
 
 fn Cursor.number(edit self, min_digits: Size, max_digits: Size) -> Int? {
+  claim if result is some(number) { number >= 0 }
+
   size = min(@digit_count(), max_digits)
   if size < min_digits { return none }
   value = @rest[..size].to_int()
@@ -167,6 +174,8 @@ fn Cursor.month_name(edit self) -> Int? {
 
 // A whole second has neither the point nor digits after it.
 fn Cursor.fraction(edit self) -> Text? {
+  claim if result is some(fraction) { are_digits(fraction) and not fraction.ends_with("0") }
+
   if not @accept('.') { return "" }
   size = @digit_count()
   if size == 0 { return none }

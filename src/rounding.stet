@@ -16,3 +16,9 @@ pub spec fn is_neighbor(mode: Round, exact: Int, step: Int, rounded: Int) -> Boo
     :half_even => is_nearest or (is_tie and rounded % 2 == 0)
   }
 }
+
+// No mode carries a number past one that needs no rounding.
+pub proof fn stays_between(mode: Round, exact: Int, step: Int, rounded: Int, low: Int, high: Int) {
+  require is_neighbor(mode, exact, step, rounded), low * step <= exact <= high * step
+  claim low <= rounded <= high
+}

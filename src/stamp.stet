@@ -1,6 +1,8 @@
 // A date, a time of day or both, as a dump spells it. It may not exist, as 0000-00-00 doesn't.
 import time
+import ./digits { are_digits, trailing_zeros_multiply, value_bounds, value_of, value_of_join }
 import ./number { Number }
+import ./rounding { is_neighbor, stays_between }
 
 const seconds_per_day = 24 * 3600
 const max_offset_minutes = 14 * 60
@@ -15,6 +17,38 @@ pub data Stamp {
   second: Int = 0,
   fraction: Text = "",  // The digits after the second's point, without trailing zeros.
   offset_minutes: Int? = none,
+}
+
+// What any stamp that's read from a dump is like, whether or not it exists.
+pub spec fn Stamp.is_well_formed(self) -> Bool {
+  @month >= 0
+    and @day >= 0
+    and @hour >= 0
+    and @minute >= 0
+    and @second >= 0
+    and are_digits(@fraction)
+    and not @fraction.ends_with("0")
+}
+
+// The time from a midnight that was `days` earlier than its own, in units of the last of `places`.
+spec fn Stamp.ticks(self, days: Int, places: Int) -> Int {
+  seconds = ((days * 24 + @hour) * 60 + @minute) * 60 + @second
+  seconds * pow10(places) + value_of(@fraction) * pow10(places - @fraction.size)
+}
+
+pub spec fn Stamp.rounds_to(self, rounded: Stamp, places: Int, mode: Round) -> Bool {
+  is_same_day = rounded.year == @year and rounded.month == @month and rounded.day == @day
+  is_next_day = time.Date.of(@year, @month, @day) is some(first)
+    and time.Date.of(rounded.year, rounded.month, rounded.day) is some(second)
+    and time.epoch_day(second) == time.epoch_day(first) + 1
+  (is_same_day or is_next_day)
+    and rounded.offset_minutes == @offset_minutes
+    and is_neighbor(
+      mode,
+      @ticks(0, @fraction.size),
+      pow10(@fraction.size - places),
+      rounded.ticks(if is_same_day { 0 } else { 1 }, places),
+    )
 }
 
 pub fn Stamp.date(self) -> time.Date? { time.Date.of(@year, @month, @day) }
@@ -33,12 +67,46 @@ pub fn Stamp.has_real_time(self) -> Bool {
 // Returns none if rounding carries into a day that doesn't exist.
 pub fn Stamp.rounded(self, places: Size, mode: Round) -> Stamp? {
   require places < @fraction.size
+  proved require @is_well_formed(), @hour < 24, @minute < 60, @second < 60
+  claim if result is some(rounded) { @rounds_to(rounded, places, mode) }
+  claim if result is some(rounded) {
+    rounded.is_well_formed()
+      and rounded.fraction.size <= places
+      and rounded.hour < 24
+      and rounded.minute < 60
+      and rounded.second < 60
+  }
+
+  claim if result is none { @hour == 23 and @minute == 59 and @second == 59 }
 
   exact = Number.parse("{@hour * 3600 + @minute * 60 + @second}.{@fraction}")
     else panic("a fraction has only digits")
+  spec second_of_day = @hour * 3600 + @minute * 60 + @second
+  prove exact.scale == @fraction.size and exact.units() == @ticks(0, @fraction.size) by {
+    number_reads_back(second_of_day, 0)
+    number.plain_spelling(decimal(second_of_day), @fraction, exact)
+  }
+
   text = exact.rounded(places, mode).text()
   (whole, fraction) = text.cut('.')
   seconds = whole.to_int() else panic("a number starts with digits")
+  spec digits = fraction else ""
+  spec kept = digits.trim_end_chars("0")
+  proof {
+    prove are_digits(whole) and are_digits(digits) and digits.size == places
+    value_of_join(whole, digits)
+    value_bounds(digits)
+    value_bounds(@fraction)
+    trailing_zeros_multiply(digits, kept.size)
+    pow10_of_sum(places, @fraction.size - places)
+    units = seconds * pow10(places) + value_of(kept) * pow10(places - kept.size)
+    step = pow10(@fraction.size - places)
+    prove is_neighbor(mode, @ticks(0, @fraction.size), step, units)
+    low = second_of_day * pow10(places)
+    stays_between(mode, exact.units(), step, units, low, low + pow10(places))
+    prove second_of_day <= seconds <= second_of_day + 1
+  }
+
   stamp = Stamp {
     ..self,
     hour: seconds % seconds_per_day / 3600,
@@ -47,7 +115,9 @@ pub fn Stamp.rounded(self, places: Size, mode: Round) -> Stamp? {
     fraction: (fraction else "").trim_end_chars("0"),
   }
 
+  prove stamp.hour * 3600 + stamp.minute * 60 + stamp.second == seconds % seconds_per_day
   if seconds < seconds_per_day { return stamp }
   next = try (try @date()).plus_days(1)
+  proof if @date() is some(date) { time.date_round_trip_from_day(time.epoch_day(date) + 1) }
   Stamp { ..stamp, year: next.year, month: next.month, day: next.day }
 }

@@ -13,3 +13,19 @@ test "rounding carries into the next day, if there is one" {
   expect Stamp { ..stamp, year: 9999 }.rounded(3, :half_up) is none
   expect Stamp { ..stamp, day: 0 }.rounded(3, :half_up) is none
 }
+
+test "every mode rounds a time as it would the count of milliseconds" {
+  mode = each(Round.all)
+  for ms in 58_001..60_000 {
+    fraction = (ms % 1000).zero_pad(3).trim_end_chars("0")
+    for places in 0..fraction.size {
+      step = Int(10).pow(3 - places)
+      expected = step * try ms.mul_div(1, step, mode)
+      expect Stamp { second: ms / 1000, fraction }.rounded(places, mode) == Stamp {
+        minute: expected / 60_000,
+        second: expected / 1000 % 60,
+        fraction: (expected % 1000).zero_pad(3).trim_end_chars("0"),
+      }
+    }
+  }
+}
