@@ -3,12 +3,14 @@
 import ./column_type { ColumnType, FloatSize, Length }
 import ./dialect { Dialect }
 import ./encoding { Encoding }
-import ./fitting { is_longest_prefix, stores_text }
+import ./fitting { can_store, is_longest_prefix, nearest_float, rule_makes, stores_text }
 import ./number { Number }
 import ./pattern { Shape }
 import ./problem { Problem }
 import ./stamp { Stamp }
 import ./value { Value }
+
+const max_integer_digits = 20  // The largest u64 has this many.
 
 pub data Column {
   name: Text,
@@ -28,6 +30,16 @@ pub type Fit = exact | changed(Change, Value)
 // Fails if the column can't store the value, even by its rule.
 pub fn Column.fit(self, destination: Dialect, value: Value) -> Fit {
   proved require value.is_read_as(@column_type)
+
+  // A value is left alone if the destination can store it, and only then.
+  claim (succeeds and result is :exact) == can_store(self, destination, value)
+
+  // A changed value is the one that the rule names, and the destination can store it.
+  // - That a rounded float stays as it is when it's stored is only tested.
+  claim if succeeds and result is :changed(change, changed) {
+    rule_makes(self, destination.encoding, change, value, changed)
+      and (@column_type is :float(_) or can_store(self, destination, changed))
+  }
 
   // No value is rounded or shortened without a rule.
   claim if succeeds and result is :changed(:rounded, _) { @rounding is not none }
@@ -110,13 +122,24 @@ fn Column.fit_number(self, number: Number, scale: Size, is_in_range: fn(Number) 
   :changed(:rounded, :number(rounded))
 }
 
-fn is_between(low: i128, high: i128, whole: Number) -> Bool {
-  integer = i128.parse(whole.text()) catch _ { return false }  // It can only be too large.
+fn is_between(low: Int, high: u64, whole: Number) -> Bool {
+  claim if whole.scale == 0 { result == (low <= whole.units() <= high) }
+
+  if whole.whole_digit_count() > max_integer_digits { return false }
+  prove whole.is_below_power_of_ten(max_integer_digits)
+  prove pow10(max_integer_digits) < 1 << 70 by { unfold pow10(max_integer_digits) 21 }
+  integer = i128.parse(whole.text()) catch _ { panic("a short whole number fits in an i128") }
   low <= integer <= high
 }
 
 // A float fits if the destination would print the same number, so 0.1 does.
 fn Column.fit_float(self, number: Number, size: FloatSize) -> Fit {
+  claim (succeeds and result is :exact)
+    == (number.units() == 0 or nearest_float(size, number) == number)
+  claim if succeeds and result is :changed(_, changed) {
+    changed is :number(nearest) and nearest_float(size, number) == nearest
+  }
+
   if number.is_zero() { return :exact }  // A float keeps the sign of zero, but doesn't print it.
   printed = match size {
     :single => (number.text().to_f32() else fail Problem.out_of_range).text()

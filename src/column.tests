@@ -41,6 +41,8 @@ test "integers fit up to the ends of their range" {
   expect outcome("bigint", each("-9223372036854775809", "9223372036854775808", "1e99"))
     == "out_of_range"
   expect outcome("tinyint unsigned", each("-1", "256")) == "out_of_range"
+  expect outcome("bigint unsigned", "18446744073709551615") == "exact"
+  expect outcome("bigint unsigned", each("18446744073709551616", "1e20")) == "out_of_range"
   expect outcome("tinyint", "1.5") == "too_precise"
   expect outcome("tinyint", "127.4", :half_up) == "rounded to 127"
   expect outcome("tinyint", "127.5", :half_up) == "out_of_range"
@@ -64,6 +66,14 @@ test "a float fits if it would print as the same number" {
   expect outcome("real", "16777217") == "too_precise"
   expect outcome("real", "16777217", :half_even) == "rounded to 16777216"
   expect outcome("real", "1e39") == "out_of_range"
+}
+
+test "a rounded float needs no more rounding" (digits: Int, exponent: i16, is_double: Bool) {
+  (type_name, span) = if is_double { ("double", 350) } else { ("real", 70) }
+  first = outcome(type_name, "{digits}e{Int(exponent) % span}", :half_even)
+  if first.strip_prefix("rounded to ") is some(rounded) {
+    expect outcome(type_name, rounded) == "exact"
+  }
 }
 
 test "destinations differ in what they can store" {

@@ -7,7 +7,7 @@ pub type FloatSize = single | double
 pub type ColumnType =
   | text(Length)
   | binary(max_bytes: Size?)
-  | integer(low: i128, high: i128)
+  | integer(low: Int, high: u64)
   | decimal(precision: Size, scale: Size)
   | any_decimal
   | float(FloatSize)
@@ -56,10 +56,10 @@ table named(name: Str) -> ColumnType? {
 
 fn signed(bits: Int) -> ColumnType {
   half = i128(1) << (bits - 1)
-  :integer(-half, half - 1)
+  :integer(Int(-half), u64(half - 1))
 }
 
-fn unsigned(bits: Int) -> ColumnType { :integer(0, (i128(1) << bits) - 1) }
+fn unsigned(bits: Int) -> ColumnType { :integer(0, u64((i128(1) << bits) - 1)) }
 
 fn parse_decimal(arguments: Str) -> ColumnType? {
   (first, second) = arguments.cut(',')

@@ -1,8 +1,120 @@
 // Says what a column can store, and what its rule makes of a value that it can't. Only claims use
 // this, and it calls none of the code that they judge.
-import ./column_type { Length }
+import time
+import ./column { Change, Column }
+import ./column_type { ColumnType, FloatSize, Length }
 import ./dialect { Dialect }
 import ./encoding { Encoding }
+import ./number { Number }
+import ./rounding { is_neighbor }
+import ./stamp { Stamp }
+import ./value { Value }
+
+// Whether the destination would store the value just as it is.
+pub spec fn can_store(column: Column, destination: Dialect, value: Value) -> Bool {
+  match (value, column.column_type) {
+    (:missing, _) => column.is_nullable
+    (:text(text), :text(length)) => stores_text(destination, length, text)
+    (:binary(bytes), :binary(some(max_bytes))) => bytes.size <= max_bytes
+    (:binary(_), :binary(none)) | (:boolean(_), :boolean) => true
+    (:number(number), _) => stores_number(column.column_type, number)
+    (:non_finite(_), :float(_)) => destination.stores_non_finite
+    (:stamp(_, stamp), :stamp(shape, places, has_offset)) =>
+      stores_time(stamp, places, has_offset) and (shape is :time or stores_date(destination, stamp))
+    else => false
+  }
+}
+
+// Whether the column has a rule of this kind, and `changed` is what it makes of `original`.
+pub spec fn rule_makes(
+  column: Column,
+  encoding: Encoding,
+  change: Change,
+  original: Value,
+  changed: Value,
+) -> Bool {
+  match change {
+    :truncated =>
+      column.may_truncate and is_truncated(column.column_type, encoding, original, changed)
+    :rounded =>
+      column.rounding is some(mode) and is_rounded(column.column_type, mode, original, changed)
+  }
+}
+
+spec fn is_truncated(
+  column_type: ColumnType,
+  encoding: Encoding,
+  original: Value,
+  changed: Value,
+) -> Bool {
+  match (column_type, original, changed) {
+    (:text(length), :text(text), :text(kept)) =>
+      kept.size > 0 and is_longest_prefix(length, encoding, text, kept)
+    (:binary(some(max_bytes)), :binary(bytes), :binary(kept)) =>
+      kept.size == max_bytes and bytes.starts_with(kept)
+    else => false
+  }
+}
+
+spec fn is_rounded(column_type: ColumnType, mode: Round, original: Value, changed: Value) -> Bool {
+  match (column_type, original, changed) {
+    (:integer(_, _), :number(exact), :number(rounded)) => rounds_to(exact, rounded, 0, mode)
+    (:decimal(_, scale), :number(exact), :number(rounded)) => rounds_to(exact, rounded, scale, mode)
+    // A plan allows a float no mode but half_even.
+    (:float(size), :number(exact), :number(rounded)) => nearest_float(size, exact) == rounded
+    (:stamp(_, places, _), :stamp(shape, exact), :stamp(same_shape, rounded)) => same_shape == shape
+      and exact.rounds_to(rounded, places, mode)
+      and (shape is not :time or rounded.day == exact.day)
+    else => false
+  }
+}
+
+spec fn rounds_to(exact: Number, rounded: Number, scale: Int, mode: Round) -> Bool {
+  rounded.scale == scale
+    and scale < exact.scale
+    and is_neighbor(mode, exact.units(), pow10(exact.scale - scale), rounded.units())
+}
+
+spec fn stores_number(column_type: ColumnType, number: Number) -> Bool {
+  match column_type {
+    :integer(low, high) => number.scale == 0 and low <= number.units() <= high
+    :decimal(precision, scale) =>
+      number.scale <= scale <= precision and number.is_below_power_of_ten(precision - scale)
+    :any_decimal => true
+    :float(size) => number.units() == 0 or nearest_float(size, number) == number
+    else => false
+  }
+}
+
+// This takes the standard library's word for which float is nearest, and for how it prints.
+pub spec fn nearest_float(size: FloatSize, number: Number) -> Number? {
+  match size {
+    :single if number.text().to_f32() is some(float) => Number.parse(float.text())
+    :double if number.text().to_float() is some(float) => Number.parse(float.text())
+    else => none
+  }
+}
+
+spec fn stores_time(stamp: Stamp, places: Int, has_offset: Bool) -> Bool {
+  0 <= stamp.hour <= 23
+    and 0 <= stamp.minute <= 59
+    and 0 <= stamp.second <= 59
+    and stamp.fraction.size <= places
+    and match stamp.offset_minutes {
+      some(minutes) => has_offset and -14 * 60 <= minutes <= 14 * 60
+      none => not has_offset
+    }
+}
+
+spec fn stores_date(destination: Dialect, stamp: Stamp) -> Bool {
+  if stamp.month == 0 or stamp.day == 0 {
+    return destination.stores_zero_dates and stamp.month <= 12 and stamp.day <= 31
+  }
+
+  destination.min_year <= stamp.year <= 9999
+    and 1 <= stamp.month <= 12
+    and 1 <= stamp.day <= time.month_length(stamp.year, stamp.month)
+}
 
 pub spec fn stores_text(destination: Dialect, length: Length, text: [u8]) -> Bool {
   is_within(length, destination.encoding, text) and (destination.stores_nul or not text.has(0))

@@ -86,6 +86,7 @@ pub fn Number.parse(text: Str) -> Number? {
 
 pub fn Number.text(self) -> Text {
   claim spells(result, self)
+  claim if @scale == 0 { parsed_int(result) == @units() }
   claim if not @is_negative {
     (whole, after_point) = result.cut('.')
     fraction = after_point else ""
@@ -104,7 +105,22 @@ pub fn Number.text(self) -> Text {
 
 pub fn Number.is_zero(self) -> Bool { @digits.is_empty() }
 
-pub fn Number.whole_digit_count(self) -> Int { max(@digits.size - @scale, 0) }
+pub spec fn Number.is_below_power_of_ten(self, exponent: Int) -> Bool {
+  -pow10(exponent + @scale) < @units() < pow10(exponent + @scale)
+}
+
+pub fn Number.whole_digit_count(self) -> Int {
+  claim every limit: Size { (result <= limit) == @is_below_power_of_ten(limit) } by {
+    value_bounds(@digits)
+    if @digits.size <= limit + @scale {
+      pow10_grows(@digits.size, limit + @scale)
+    } else {
+      pow10_grows(limit + @scale, @digits.size - 1)
+    }
+  }
+
+  max(@digits.size - @scale, 0)
+}
 
 pub fn Number.without_negative_zero(take self) -> Number {
   if @is_zero() { @is_negative = false }

@@ -77,6 +77,7 @@ pub fn Stamp.rounded(self, places: Size, mode: Round) -> Stamp? {
       and rounded.second < 60
   }
 
+  claim if result is some(rounded) { rounded.year >= @year }
   claim if result is none { @hour == 23 and @minute == 59 and @second == 59 }
 
   exact = Number.parse("{@hour * 3600 + @minute * 60 + @second}.{@fraction}")
@@ -118,6 +119,10 @@ pub fn Stamp.rounded(self, places: Size, mode: Round) -> Stamp? {
   prove stamp.hour * 3600 + stamp.minute * 60 + stamp.second == seconds % seconds_per_day
   if seconds < seconds_per_day { return stamp }
   next = try (try @date()).plus_days(1)
-  proof if @date() is some(date) { time.date_round_trip_from_day(time.epoch_day(date) + 1) }
+  proof if @date() is some(date) {
+    time.date_round_trip_from_day(time.epoch_day(date) + 1)
+    time.epoch_day_is_monotonic(date, next)
+  }
+
   Stamp { ..stamp, year: next.year, month: next.month, day: next.day }
 }
