@@ -3,6 +3,7 @@
 import ./column { Change, Column }
 import ./column_type { ColumnType }
 import ./dialect { Dialect }
+import ./fitting { can_store, is_fair_change }
 import ./framing { Record }
 import ./plan { Plan }
 import ./problem { Problem }
@@ -17,15 +18,14 @@ pub data Finding { column: Size?, problem: Problem }
 
 pub type Verdict = loadable(record: List<u8>, values: List<Converted>) | held(List<Finding>)
 
-// The destination reads the value that the source held, or else the change is on record and it
-// reads what the column's rule made.
+// The destination stores the value that the source held. Or else it couldn't, the change is on
+// record, and it stores what the column's rule names.
 spec fn is_faithful(plan: Plan, column: Column, field: [u8], converted: Converted) -> Bool {
   plan.source.read(column.column_type, field) returns original
     and plan.destination.read(column.column_type, converted.field) returns loaded
-    and column.fit(plan.destination, original) returns fit
-    and match fit {
-      :exact => converted.change is none and loaded == original
-      :changed(change, changed) => converted.change == change and loaded == changed
+    and match converted.change {
+      none => loaded == original and can_store(column, plan.destination, loaded)
+      some(change) => is_fair_change(column, plan.destination, change, original, loaded)
     }
 }
 
@@ -126,6 +126,7 @@ pub proof fn nothing_changes_without_a_rule(plan: Plan, column: Column, field: [
     plan.source.read(column.column_type, field) returns original
       and plan.destination.read(column.column_type, converted.field) returns loaded
       and loaded == original
+      and can_store(column, plan.destination, loaded)
   }
 }
 

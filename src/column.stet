@@ -3,7 +3,7 @@
 import ./column_type { ColumnType, FloatSize, Length }
 import ./dialect { Dialect }
 import ./encoding { Encoding }
-import ./fitting { can_store, is_longest_prefix, nearest_float, rule_makes, stores_text }
+import ./fitting { can_store, is_fair_change, is_longest_prefix, nearest_float, stores_text }
 import ./number { Number }
 import ./pattern { Shape }
 import ./problem { Problem }
@@ -34,11 +34,9 @@ pub fn Column.fit(self, destination: Dialect, value: Value) -> Fit {
   // A value is left alone if the destination can store it, and only then.
   claim (succeeds and result is :exact) == can_store(self, destination, value)
 
-  // A changed value is the one that the rule names, and the destination can store it.
-  // - That a rounded float stays as it is when it's stored is only tested.
+  // A changed value is the one that the rule names.
   claim if succeeds and result is :changed(change, changed) {
-    rule_makes(self, destination.encoding, change, value, changed)
-      and (@column_type is :float(_) or can_store(self, destination, changed))
+    is_fair_change(self, destination, change, value, changed)
   }
 
   // No value is rounded or shortened without a rule.

@@ -25,8 +25,21 @@ pub spec fn can_store(column: Column, destination: Dialect, value: Value) -> Boo
   }
 }
 
-// Whether the column has a rule of this kind, and `changed` is what it makes of `original`.
-pub spec fn rule_makes(
+// Whether the value had to change, and became the one that its column's rule names, which fits.
+// That a rounded float needs no more rounding is only tested.
+pub spec fn is_fair_change(
+  column: Column,
+  destination: Dialect,
+  change: Change,
+  original: Value,
+  changed: Value,
+) -> Bool {
+  not can_store(column, destination, original)
+    and rule_makes(column, destination.encoding, change, original, changed)
+    and (column.column_type is :float(_) or can_store(column, destination, changed))
+}
+
+spec fn rule_makes(
   column: Column,
   encoding: Encoding,
   change: Change,
