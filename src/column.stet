@@ -39,6 +39,15 @@ pub fn Column.fit(self, destination: Dialect, value: Value) -> Fit {
     is_fair_change(self, destination, change, value, changed)
   }
 
+  // No value is refused that its column's rule could make fit.
+  claim if fails {
+    every change: Change {
+      every changed: Value {
+        not is_fair_change(self, destination, change, value, changed)
+      }
+    }
+  }
+
   // No value is rounded or shortened without a rule.
   claim if succeeds and result is :changed(:rounded, _) { @rounding is not none }
   claim if succeeds and result is :changed(:truncated, _) { @may_truncate }
@@ -83,6 +92,14 @@ fn Column.fit_text(self, destination: Dialect, text: Str, length: Length) -> Fit
       and changed is :text(kept)
       and is_longest_prefix(length, destination.encoding, text, kept)
       and stores_text(destination, length, kept)
+  }
+
+  claim if fails and @may_truncate {
+    every other: Text {
+      if is_longest_prefix(length, destination.encoding, text, other) {
+        other.size == 0 or not stores_text(destination, length, other)
+      }
+    }
   }
 
   kept = prefix_within(length, destination.encoding, text)

@@ -105,6 +105,7 @@ test "fractions of a second are rounded only by rule" {
   expect outcome("time(3)", "10:00:00.123000") == "exact"
   expect outcome("time(3)", "10:00:00.1234") == "too_precise"
   expect outcome("time(0)", "23:59:59.5", :half_up) == "out_of_range"
+  expect outcome("timestamp(0)", "2020-12-31 23:59:60.1", :down) == "impossible_date"
   expect outcome("timestamp(0)", "2020-12-31 23:59:59.5", :half_up)
     == "rounded to 2021-01-01 00:00:00"
 }

@@ -6,6 +6,7 @@ import ./column_type { ColumnType, FloatSize, Length }
 import ./dialect { Dialect }
 import ./encoding { Encoding }
 import ./number { Number }
+import ./pattern { Shape }
 import ./rounding { is_neighbor }
 import ./stamp { Stamp }
 import ./value { Value }
@@ -20,7 +21,7 @@ pub spec fn can_store(column: Column, destination: Dialect, value: Value) -> Boo
     (:number(number), _) => stores_number(column.column_type, number)
     (:non_finite(_), :float(_)) => destination.stores_non_finite
     (:stamp(_, stamp), :stamp(shape, places, has_offset)) =>
-      stores_time(stamp, places, has_offset) and (shape is :time or stores_date(destination, stamp))
+      stores_stamp(destination, shape, places, has_offset, stamp)
     else => false
   }
 }
@@ -35,22 +36,22 @@ pub spec fn is_fair_change(
   changed: Value,
 ) -> Bool {
   not can_store(column, destination, original)
-    and rule_makes(column, destination.encoding, change, original, changed)
+    and rule_makes(column, destination, change, original, changed)
     and (column.column_type is :float(_) or can_store(column, destination, changed))
 }
 
 spec fn rule_makes(
   column: Column,
-  encoding: Encoding,
+  destination: Dialect,
   change: Change,
   original: Value,
   changed: Value,
 ) -> Bool {
   match change {
-    :truncated =>
-      column.may_truncate and is_truncated(column.column_type, encoding, original, changed)
-    :rounded =>
-      column.rounding is some(mode) and is_rounded(column.column_type, mode, original, changed)
+    :truncated => column.may_truncate
+      and is_truncated(column.column_type, destination.encoding, original, changed)
+    :rounded => column.rounding is some(mode)
+      and is_rounded(column.column_type, destination, mode, original, changed)
   }
 }
 
@@ -69,13 +70,22 @@ spec fn is_truncated(
   }
 }
 
-spec fn is_rounded(column_type: ColumnType, mode: Round, original: Value, changed: Value) -> Bool {
+spec fn is_rounded(
+  column_type: ColumnType,
+  destination: Dialect,
+  mode: Round,
+  original: Value,
+  changed: Value,
+) -> Bool {
   match (column_type, original, changed) {
     (:integer(_, _), :number(exact), :number(rounded)) => rounds_to(exact, rounded, 0, mode)
     (:decimal(_, scale), :number(exact), :number(rounded)) => rounds_to(exact, rounded, scale, mode)
     // A plan allows a float no mode but half_even.
     (:float(size), :number(exact), :number(rounded)) => nearest_float(size, exact) == rounded
-    (:stamp(_, places, _), :stamp(shape, exact), :stamp(same_shape, rounded)) => same_shape == shape
+    (:stamp(_, places, has_offset), :stamp(shape, exact), :stamp(same_shape, rounded)) => same_shape
+        == shape
+      // Nothing is wrong with it but its places, so no rule moves 24:00:00 to the next day.
+      and stores_stamp(destination, shape, exact.fraction.size, has_offset, exact)
       and exact.rounds_to(rounded, places, mode)
       and (shape is not :time or rounded.day == exact.day)
     else => false
@@ -106,6 +116,16 @@ pub spec fn nearest_float(size: FloatSize, number: Number) -> Number? {
     :double if number.text().to_float() is some(float) => Number.parse(float.text())
     else => none
   }
+}
+
+spec fn stores_stamp(
+  destination: Dialect,
+  shape: Shape,
+  places: Int,
+  has_offset: Bool,
+  stamp: Stamp,
+) -> Bool {
+  stores_time(stamp, places, has_offset) and (shape is :time or stores_date(destination, stamp))
 }
 
 spec fn stores_time(stamp: Stamp, places: Int, has_offset: Bool) -> Bool {

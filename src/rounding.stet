@@ -22,3 +22,10 @@ pub proof fn stays_between(mode: Round, exact: Int, step: Int, rounded: Int, low
   require is_neighbor(mode, exact, step, rounded), low * step <= exact <= high * step
   claim low <= rounded <= high
 }
+
+pub proof fn only_one_neighbor(mode: Round, exact: Int, step: Int, first: Int, second: Int) {
+  about is_neighbor(mode, exact, step, first), is_neighbor(mode, exact, step, second)
+  claim if is_neighbor(mode, exact, step, first) and is_neighbor(mode, exact, step, second) {
+    first == second
+  }
+}

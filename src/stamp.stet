@@ -36,12 +36,21 @@ spec fn Stamp.ticks(self, days: Int, places: Int) -> Int {
   seconds * pow10(places) + value_of(@fraction) * pow10(places - @fraction.size)
 }
 
+spec fn Stamp.has_same_day(self, other: Stamp) -> Bool {
+  other.year == @year and other.month == @month and other.day == @day
+}
+
 pub spec fn Stamp.rounds_to(self, rounded: Stamp, places: Int, mode: Round) -> Bool {
-  is_same_day = rounded.year == @year and rounded.month == @month and rounded.day == @day
+  is_same_day = @has_same_day(rounded)
   is_next_day = time.Date.of(@year, @month, @day) is some(first)
     and time.Date.of(rounded.year, rounded.month, rounded.day) is some(second)
     and time.epoch_day(second) == time.epoch_day(first) + 1
   (is_same_day or is_next_day)
+    and rounded.is_well_formed()
+    and rounded.hour < 24
+    and rounded.minute < 60
+    and rounded.second < 60
+    and rounded.fraction.size <= places
     and rounded.offset_minutes == @offset_minutes
     and is_neighbor(
       mode,
@@ -69,16 +78,10 @@ pub fn Stamp.rounded(self, places: Size, mode: Round) -> Stamp? {
   require places < @fraction.size
   proved require @is_well_formed(), @hour < 24, @minute < 60, @second < 60
   claim if result is some(rounded) { @rounds_to(rounded, places, mode) }
-  claim if result is some(rounded) {
-    rounded.is_well_formed()
-      and rounded.fraction.size <= places
-      and rounded.hour < 24
-      and rounded.minute < 60
-      and rounded.second < 60
-  }
-
   claim if result is some(rounded) { rounded.year >= @year }
-  claim if result is none { @hour == 23 and @minute == 59 and @second == 59 }
+  claim every other: Stamp {
+    if @rounds_to(other, places, mode) { result is some(rounded) and rounded.day == other.day }
+  }
 
   exact = Number.parse("{@hour * 3600 + @minute * 60 + @second}.{@fraction}")
     else panic("a fraction has only digits")
@@ -106,6 +109,8 @@ pub fn Stamp.rounded(self, places: Size, mode: Round) -> Stamp? {
     low = second_of_day * pow10(places)
     stays_between(mode, exact.units(), step, units, low, low + pow10(places))
     prove second_of_day <= seconds <= second_of_day + 1
+    prove (seconds < seconds_per_day) == (units < seconds_per_day * pow10(places))
+    day_follows_from_ticks(self, places, mode, units)
   }
 
   stamp = Stamp {
@@ -117,12 +122,46 @@ pub fn Stamp.rounded(self, places: Size, mode: Round) -> Stamp? {
   }
 
   prove stamp.hour * 3600 + stamp.minute * 60 + stamp.second == seconds % seconds_per_day
+  prove stamp.ticks(if seconds < seconds_per_day { 0 } else { 1 }, places)
+    == seconds * pow10(places) + value_of(kept) * pow10(places - kept.size)
   if seconds < seconds_per_day { return stamp }
   next = try (try @date()).plus_days(1)
   proof if @date() is some(date) {
     time.date_round_trip_from_day(time.epoch_day(date) + 1)
     time.epoch_day_is_monotonic(date, next)
+    prove every other: time.Date { time.date_of_epoch_day(time.epoch_day(other)) == other } by {
+      time.epoch_day_round_trip(other)
+    }
   }
 
   Stamp { ..stamp, year: next.year, month: next.month, day: next.day }
+}
+
+proof fn day_follows_from_ticks(exact: Stamp, places: Int, mode: Round, ticks: Int) {
+  require is_neighbor(
+    mode,
+    exact.ticks(0, exact.fraction.size),
+    pow10(exact.fraction.size - places),
+    ticks,
+  )
+  claim every other: Stamp {
+    if exact.rounds_to(other, places, mode) {
+      exact.has_same_day(other) == (ticks < seconds_per_day * pow10(places))
+    }
+  } by {
+    prove other.ticks(if exact.has_same_day(other) { 0 } else { 1 }, places) == ticks
+    ticks_fit_in_a_day(other, places)
+  }
+}
+
+proof fn ticks_fit_in_a_day(stamp: Stamp, places: Int) {
+  require stamp.is_well_formed(), stamp.fraction.size <= places
+  require stamp.hour < 24, stamp.minute < 60, stamp.second < 60
+  claim stamp.ticks(0, places) < seconds_per_day * pow10(places) <= stamp.ticks(1, places)
+
+  value_bounds(stamp.fraction)
+  pow10_of_sum(stamp.fraction.size, places - stamp.fraction.size)
+  prove 0 <= value_of(stamp.fraction) * pow10(places - stamp.fraction.size) < pow10(places)
+  seconds = (stamp.hour * 60 + stamp.minute) * 60 + stamp.second
+  prove 0 <= seconds * pow10(places) <= (seconds_per_day - 1) * pow10(places)
 }
