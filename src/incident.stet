@@ -2,7 +2,7 @@
 // a rule changed.
 import codec
 import json { Json }
-import ./bridge { Verdict }
+import ./bridge { Converted, Verdict }
 import ./column { Change }
 import ./dump { Row }
 import ./plan { Plan }
@@ -28,13 +28,43 @@ pub table Cause.explanation(self) -> Str {
 // `written` is the field that took the place of a changed value.
 pub data Incident { column: Size?, cause: Cause, written: List<u8>? = none }
 
+// What has to be reported of a row: each reason to hold it, or else each change to its values.
+pub spec fn due_incidents(verdict: Verdict) -> [Incident] {
+  match verdict {
+    :held(findings) =>
+      findings.map(finding => Incident { column: finding.column, cause: :held(finding.problem) })
+    :loadable(_, values) => changes_in(values)
+  }
+}
+
+spec fn changes_in(values: [Converted]) -> [Incident] {
+  last = values.last() else return []
+  earlier = changes_in(values[..values.size - 1])
+  change = last.change else return earlier
+  earlier
+    + [Incident { column: Size.of(values.size - 1), cause: :changed(change), written: last.field }]
+}
+
 pub fn incidents_of(verdict: Verdict) -> List<Incident> {
+  claim result == due_incidents(verdict)
+
+  // No value changes silently.
+  claim if verdict is :loadable(_, values) {
+    every at, converted in values {
+      if converted.change is some(change) {
+        result.any(incident => incident.column == at and incident.cause == :changed(change))
+      }
+    }
+  }
+
   match verdict {
     :held(findings) =>
       findings.map(finding => Incident { column: finding.column, cause: :held(finding.problem) })
     :loadable(_, values) => {
       var incidents = List<Incident>()
       for column, converted in values {
+        invariant incidents == changes_in(values[..column])
+
         change = converted.change else continue
         incidents.push(Incident { column, cause: :changed(change), written: converted.field })
       }
@@ -66,6 +96,18 @@ fn show(field: [u8]) -> ShownField {
 }
 
 pub fn Incident.json_line(self, plan: Plan, row: Row) -> Text {
+  claim result.ends_with("\n")
+  claim json.try_decode<Line>(result.bytes[..result.size - 1]) is some(line)
+    and line.row == row.number
+    and line.line == row.line
+    and line.action == @cause.action()
+    and line.problem == @cause.label()
+    and if @column is some(index) {
+      line.column == plan.columns[index].name
+    } else {
+      line.column is none
+    }
+
   line = Line {
     row: row.number,
     line: row.line,

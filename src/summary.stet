@@ -18,11 +18,34 @@ pub data Summary {
 
 pub Summary is Json
 
+// How often the summary says that this happened in a column, or with none, to a whole record.
+pub spec fn Summary.total(self, column: Size?, cause: Cause) -> Int {
+  index = column else return total_in(@record_problems, cause)
+  if index < @columns.size { total_in(@columns[index].problems, cause) } else { 0 }
+}
+
+spec fn total_in(tallies: [Tally], cause: Cause) -> Int {
+  tallies.sum(tally => if tally.problem == cause.label() { tally.count } else { 0 })
+}
+
 pub fn Summary.new(columns: [Column]) -> Summary {
+  claim every column: Size? {
+    every cause: Cause { result.total(column, cause) == 0 }
+  }
+
   Summary { columns: columns.map(column => ColumnSummary { name: column.name }) }
 }
 
 pub fn Summary.count(edit self, row_number: Int, incident: Incident) {
+  // The incident is counted once, under its own column and cause.
+  claim every column: Size? {
+    every cause: Cause {
+      @total(column, cause)
+        == (old self).total(column, cause)
+          + Int(incident.column == column and incident.cause == cause)
+    }
+  }
+
   edit tallies = if incident.column is some(index) {
     @columns[index].problems
   } else {
