@@ -40,3 +40,30 @@ test "a record that's over the limit has a chunk to itself" {
 test "without records there are no chunks" {
   expect saved(Limits { max_bytes: 4 }, "h\n", []).is_empty()
 }
+
+type SmallLimit = Int where 1 <= it <= 20
+type RecordSizes = List<SmallLimit> where it.size <= 20
+
+test "the files hold every record in order, and end only when they're full" (
+  sizes: RecordSizes,
+  max_bytes: SmallLimit,
+  max_rows: SmallLimit?,
+  has_header: Bool,
+) {
+  header: Str = if has_header { "#\n" } else { "" }
+  var records = List<Text>(), expected = List<Text>(), rows = 0
+  for index, size in sizes {
+    record = "{Char('a' + u8(index))}".repeat(size)
+    records.push(record)
+    if edit expected.last() is some(last) and last.size + size <= max_bytes and max_rows != rows {
+      last += record
+      rows += 1
+    } else {
+      expected.push(header + record)
+      rows = 1
+    }
+  }
+
+  limits = Limits { max_bytes, max_rows: max_rows.map(limit => Limit(limit)) }
+  expect saved(limits, header, records.map(record => record[..])) == expected
+}
