@@ -18,7 +18,7 @@ pub unique type Dump {
   syntax: Syntax,
   is_exhausted: Bool = false,
   is_past_end: Bool = false,
-  row_count: Int = 0,
+  pub readonly row_count: Int = 0,
   line: Int = 1,
 }
 
@@ -80,8 +80,13 @@ fn check_header(plan: Plan, fields: [[u8]]) {
   }
 }
 
+pub spec fn Dump.is_finished(self) -> Bool { @is_exhausted and @reader.buffered().size == 0 }
+
 // Passes the next row to `handle`, and returns its result. Returns none after the last row.
 pub fn Dump.read_row<T: Owned, E>(edit self, handle: fn(Row) -> T fails E) -> T? {
+  claim if succeeds { @row_count == old @row_count + Int(result is not none) }
+  claim if succeeds and result is none { @is_finished() }
+
   loop {
     record = framing.first_record(@syntax, @reader.buffered())
     if not record.has_line_end and not @is_exhausted {

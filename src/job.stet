@@ -4,8 +4,8 @@ import file_trees { TreeWriter }
 import io
 import json
 import system { TreeOptions }
-import ./bridge
-import ./chunks { Limits }
+import ./bridge { Verdict }
+import ./chunks { Chunk, Limits }
 import ./dump { Dump, Row }
 import ./incident { incidents_of }
 import ./plan { BadPlan, Plan }
@@ -71,7 +71,29 @@ fn next_loadable(
   edit held: Spool,
   edit incidents: Spool,
 ) -> List<u8>? {
+  // The rows are judged in order, and each is held until one is loadable.
+  claim before judge(_, row) {
+    row.number == old dump.row_count + judge.calls.size + 1 and hold.calls.size == judge.calls.size
+  }
+
+  claim if succeeds and result is some(record) {
+    last judge returned :loadable(bytes, _) and record == bytes
+  }
+
+  claim if succeeds and result is none { dump.is_finished() }
+  claim if succeeds {
+    dump.row_count == old dump.row_count + judge.calls.size
+      and judge.calls.size == hold.calls.size + Int(result is not none)
+      and summary.held_rows == old summary.held_rows + hold.calls.size
+      and summary.loadable_rows == old summary.loadable_rows + Int(result is not none)
+  }
+
   loop {
+    invariant dump.row_count == old dump.row_count + judge.calls.size
+    invariant hold.calls.size == judge.calls.size
+    invariant summary.held_rows == old summary.held_rows + hold.calls.size
+    invariant summary.loadable_rows == old summary.loadable_rows
+
     record = try dump.read_row(row => sort_row(plan, row, edit summary, edit held, edit incidents))
     if record is not none { return record }
   }
@@ -85,12 +107,10 @@ fn sort_row(
   edit held: Spool,
   edit incidents: Spool,
 ) -> List<u8>? {
-  verdict = if row.is_past_end {
-    bridge.hold_for(:after_end_marker)
-  } else {
-    bridge.convert(plan, row.record)
-  }
+  claim before hold(held_row, _) { identical(held_row, row) and last judge returned :held(_) }
+  claim before judge(used, judged) { used == plan and identical(judged, row) }
 
+  verdict = judge(plan, row)
   for incident in incidents_of(verdict) {
     incidents.add(incident.json_line(plan, row))
     summary.count(row.number, incident)
@@ -101,7 +121,28 @@ fn sort_row(
     return record
   }
 
-  held.add(row.record.bytes)
+  hold(row, edit held)
   summary.held_rows += 1
   none
+}
+
+fn judge(plan: Plan, row: Row) -> Verdict {
+  claim if row.is_past_end {
+    result is :held([_])
+  } else {
+    result == bridge.convert(plan, row.record)
+  }
+
+  if row.is_past_end {
+    bridge.hold_for(:after_end_marker)
+  } else {
+    bridge.convert(plan, row.record)
+  }
+}
+
+fn hold(row: Row, edit held: Spool) {
+  claim before Spool.add(_, bytes) { bytes == row.record.bytes }
+  claim if succeeds { Spool.add.calls.size == 1 and Spool.add never failed }
+
+  held.add(row.record.bytes)
 }
