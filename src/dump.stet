@@ -80,7 +80,7 @@ fn check_header(plan: Plan, fields: [[u8]]) {
   }
 }
 
-pub spec fn Dump.is_finished(self) -> Bool { @is_exhausted and @reader.buffered().size == 0 }
+pub fn Dump.is_finished(self) -> Bool { @is_exhausted and @reader.buffered().is_empty() }
 
 // Passes the next row to `handle`, and returns its result. Returns none after the last row.
 pub fn Dump.read_row<T: Owned, E>(edit self, handle: fn(Row) -> T fails E) -> T? {

@@ -21,6 +21,18 @@ const tree_options = TreeOptions {
 const spool_memory_bytes = 1 << 20
 
 pub fn run(plan: Plan, edit dump: Dump, limits: Limits, out: Path) -> Summary {
+  // Every row that's read is counted as loadable or held.
+  claim if succeeds {
+    result.loadable_rows + result.held_rows == dump.row_count - old dump.row_count
+  }
+
+  claim if succeeds {
+    every chunk in result.chunks { limits.allow(chunk) }
+  }
+
+  // This is checked on every run.
+  claim if succeeds { is_complete(dump, result) }
+
   header = bridge.header(plan) catch problem {
     fail BadPlan { message: "a column's name can't go in the header: {problem.explanation}" }
   }
@@ -35,6 +47,7 @@ pub fn run(plan: Plan, edit dump: Dump, limits: Limits, out: Path) -> Summary {
         header,
         () => next_loadable(plan, edit dump, edit summary, edit held, edit incidents),
       )
+      if not is_complete(dump, summary) { panic("the chunks take every loadable row") }
       save_spool(edit tree, "held.rows", edit held)
       save_spool(edit tree, "problems.jsonl", edit incidents)
       tree.add_file("summary.json", add => add(json.pretty(json.encode(summary)) + "\n"))
@@ -42,6 +55,10 @@ pub fn run(plan: Plan, edit dump: Dump, limits: Limits, out: Path) -> Summary {
   })
 
   summary
+}
+
+fn is_complete(dump: Dump, summary: Summary) -> Bool {
+  dump.is_finished() and summary.chunks.sum(chunk => chunk.rows) == summary.loadable_rows
 }
 
 // A tree takes one file at a time, so held rows and incidents wait until the chunks are written.

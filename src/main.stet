@@ -1,6 +1,8 @@
 // dumpbridge PLAN [DUMP] --out FOLDER
 import cli
 import error
+import file_changes
+import file_trees
 import io
 import settings
 import system
@@ -11,6 +13,16 @@ import ./plan { BadPlan, Plan }
 import ./summary { Summary }
 
 const program = "dumpbridge"
+
+// Only the output folder and the two spools are ever written.
+claim never uses files except [
+  files.read,
+  file_trees.save_tree_with,
+  file_trees.TreeWriter.add_file,
+  file_changes.spool_with,
+  file_changes.Spool.add,
+  file_changes.Spool.next,
+]
 
 // Converts a table's dump to another dialect, and holds each row that wouldn't read back the same.
 // Exits with 0 if every row is loadable, with 1 if some are held, and with 2 if the run failed.
