@@ -7,7 +7,7 @@ import system { TreeOptions }
 import ./bridge { Verdict }
 import ./chunks { Chunk, Limits }
 import ./dump { Dump, Row }
-import ./incident { incidents_of }
+import ./incident { Incident, due_incidents, incidents_of }
 import ./plan { BadPlan, Plan }
 import ./summary { Summary }
 
@@ -126,13 +126,14 @@ fn sort_row(
 ) -> List<u8>? {
   claim before hold(held_row, _) { identical(held_row, row) and last judge returned :held(_) }
   claim before judge(used, judged) { used == plan and identical(judged, row) }
-
-  verdict = judge(plan, row)
-  for incident in incidents_of(verdict) {
-    incidents.add(incident.json_line(plan, row))
-    summary.count(row.number, incident)
+  claim before report(_, reported, verdict, _, _) {
+    identical(reported, row) and last judge returned judged and judged == verdict
   }
 
+  claim if succeeds { report.calls.size == 1 and report never failed }
+
+  verdict = judge(plan, row)
+  report(plan, row, verdict, edit summary, edit incidents)
   if take verdict is :loadable(record, _) {
     summary.loadable_rows += 1
     return record
@@ -154,6 +155,29 @@ fn judge(plan: Plan, row: Row) -> Verdict {
     bridge.hold_for(:after_end_marker)
   } else {
     bridge.convert(plan, row.record)
+  }
+}
+
+fn report(plan: Plan, row: Row, verdict: Verdict, edit summary: Summary, edit incidents: Spool) {
+  spec due = due_incidents(verdict)
+
+  // Each incident gets its own line, in order.
+  claim before Spool.add(_, written) {
+    last Incident.json_line(described, _, of_row) returned line
+      and written == line.bytes
+      and due.get(Spool.add.calls.size) == described
+      and identical(of_row, row)
+  }
+
+  claim if succeeds { Spool.add.calls.size == due.size and Spool.add never failed }
+  claim if succeeds { summary.has_counted(old summary, due) }
+
+  for index, incident in incidents_of(verdict) {
+    invariant Spool.add.calls.size == index
+    invariant summary.has_counted(old summary, due[..index])
+
+    incidents.add(incident.json_line(plan, row))
+    summary.count(row.number, incident)
   }
 }
 

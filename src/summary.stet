@@ -24,6 +24,17 @@ pub spec fn Summary.total(self, column: Size?, cause: Cause) -> Int {
   if index < @columns.size { total_in(@columns[index].problems, cause) } else { 0 }
 }
 
+// Whether the counts have grown by these incidents, and by nothing else.
+pub spec fn Summary.has_counted(self, earlier: Summary, incidents: [Incident]) -> Bool {
+  every column: Size? {
+    every cause: Cause {
+      @total(column, cause)
+        == earlier.total(column, cause)
+          + incidents.count(incident => incident.column == column and incident.cause == cause)
+    }
+  }
+}
+
 spec fn total_in(tallies: [Tally], cause: Cause) -> Int {
   tallies.sum(tally => if tally.problem == cause.label() { tally.count } else { 0 })
 }
