@@ -1,5 +1,6 @@
 // Backslash escapes, as MySQL's LOAD DATA and PostgreSQL's COPY have them.
 import ./problem { Problem }
+import ./spelling { body_of }
 import ./syntax { Backslash, Syntax }
 
 table byte_named(style: Backslash, letter: u8) -> u8? {
@@ -47,11 +48,15 @@ fn read_code(text: [u8], radix: Int) -> (u8, Size) {
 }
 
 pub fn escape(syntax: Syntax, content: [u8]) -> List<u8> {
+  claim result == if syntax.backslash is :literal { content } else { body_of(syntax, content) }
+
   if syntax.backslash is :literal { return content }
 
   var escaped = List<u8>()
   escaped.reserve(content.size)
-  for byte in content {
+  for at, byte in content {
+    invariant escaped == body_of(syntax, content[..at])
+
     if letter_for(syntax.backslash, byte) is some(letter) {
       escaped.extend(['\\', letter])
     } else if byte == '\\' or byte == syntax.delimiter or syntax.is_quote(byte) {

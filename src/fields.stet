@@ -2,6 +2,7 @@
 // is none.
 import ./escapes
 import ./problem { Problem }
+import ./spelling { body_of, can_go_bare, can_spell_anything, is_spelling, spelling_of }
 import ./syntax { Syntax, byte_order_mark }
 
 pub fn decode(syntax: Syntax, field: [u8]) -> List<u8>? {
@@ -13,16 +14,46 @@ pub fn decode(syntax: Syntax, field: [u8]) -> List<u8>? {
 }
 
 fn unescape(syntax: Syntax, field: [u8]) -> List<u8> {
+  claim every meant: List<u8> {
+    if can_spell_anything(syntax) and is_spelling(syntax, field, meant) {
+      succeeds and result == meant
+    }
+  }
+
   is_quoted = field.size >= 2 and syntax.is_quote(field[0]) and field[field.size - 1] == field[0]
   body = if is_quoted { field[1..field.size - 1] } else { field }
 
   // MySQL escapes only its own line end. Elsewhere, a bare break means that the wrong one was
   // declared.
   allows_line_breaks = is_quoted or syntax.backslash is :mysql
+  prove every meant: List<u8> {
+    if can_spell_anything(syntax) and is_spelling(syntax, field, meant) {
+      is_body(syntax, body, is_quoted, meant)
+    }
+  } by {
+    spelling.what_comes_next(syntax, meant, 0)
+  }
 
   var content = List<u8>(), at = 0
   content.reserve(body.size)
   while at < body.size {
+    invariant every meant: List<u8> {
+      if is_body(syntax, body, is_quoted, meant) {
+        content.is_prefix_of(meant) and at == body_of(syntax, meant[..content.size]).size
+      }
+    }
+
+    prove every meant: List<u8> {
+      if is_body(syntax, body, is_quoted, meant) {
+        content.size < meant.size
+          and appears_at(body, spelling_of(syntax, meant[content.size]), at)
+          and body_of(syntax, meant[..content.size + 1]).size
+            == at + spelling_of(syntax, meant[content.size]).size
+      }
+    } by {
+      spelling.what_comes_next(syntax, meant, content.size)
+    }
+
     byte = body[at]
     at += 1
     if syntax.is_escape(byte) {
@@ -41,14 +72,39 @@ fn unescape(syntax: Syntax, field: [u8]) -> List<u8> {
     content.push(byte)
   }
 
+  prove every meant: List<u8> {
+    if is_body(syntax, body, is_quoted, meant) { content.size == meant.size }
+  } by {
+    spelling.what_comes_next(syntax, meant, content.size)
+  }
+
   content
+}
+
+spec fn is_body(syntax: Syntax, body: [u8], is_quoted: Bool, content: [u8]) -> Bool {
+  can_spell_anything(syntax)
+    and body == body_of(syntax, content)
+    and (is_quoted or can_go_bare(syntax, content))
 }
 
 // Writes the content as well as the syntax allows. One with neither quotes nor escapes can't write
 // everything, so the caller has to read the field back.
 pub fn encode(syntax: Syntax, content: [u8]) -> List<u8> {
+  claim if can_spell_anything(syntax) {
+    is_spelling(syntax, result, content) and not syntax.is_null_marker(result)
+  }
+
+  proof spelling.what_comes_next(syntax, content, 0)
+  proof if syntax.backslash is :literal and can_go_bare(syntax, content) {
+    spelling.literal_text_is_its_own_body(syntax, content)
+  }
+
   field = escapes.escape(syntax, content)
   if syntax.quote is some(quote) and needs_quotes(syntax, field) {
+    proof if syntax.backslash is :literal {
+      spelling.literal_body_doubles_quotes(syntax, quote, content)
+    }
+
     body = if syntax.backslash is :literal { field.replace([quote], [quote, quote]) } else { field }
     return concat([[quote], body, [quote]])
   }

@@ -1,10 +1,13 @@
 // The dialects that a plan can start from.
 import ./dialect { Dialect }
+import ./spelling { can_spell_anything }
 import ./syntax { Syntax }
 
 pub type Preset = postgres | postgres_csv | mysql | mysql_csv | csv | tsv
 
 pub fn Preset.dialect(self) -> Dialect {
+  claim self is :tsv or can_spell_anything(result.syntax)
+
   match self {
     :postgres => postgres(Syntax { delimiter: '\t', backslash: :postgres, null_markers: [`\N`] })
     :postgres_csv => postgres(Syntax { quote: '"', null_markers: [""] })
