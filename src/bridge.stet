@@ -1,12 +1,13 @@
 // Takes one record from the source's dialect to the destination's, or says why it has to be held.
 // Nothing that's written is trusted: it's read back as the destination would read it.
 import ./column { Change, Column }
-import ./column_type { ColumnType }
+import ./column_type { ColumnType, Length }
 import ./dialect { Dialect }
 import ./fitting { can_store, is_fair_change }
-import ./framing { Record }
+import ./framing { Record, is_whole_field }
 import ./plan { Plan }
 import ./problem { Problem }
+import ./spelling { can_spell_anything }
 import ./syntax { Syntax, byte_order_mark }
 import ./value { Value }
 
@@ -27,6 +28,20 @@ spec fn is_faithful(plan: Plan, column: Column, field: [u8], converted: Converte
       none => loaded == original and can_store(column, plan.destination, loaded)
       some(change) => is_fair_change(column, plan.destination, change, original, loaded)
     }
+}
+
+// The value's field reads back, and none of its later lines is the end marker.
+spec fn is_writable(destination: Dialect, column_type: ColumnType, value: Value) -> Bool {
+  destination.write(value) returns field
+    and is_whole_field(destination.syntax, field)
+    and not (field.cut('\n') is (_, some(rest)) and destination.syntax.has_end_marker_line(rest))
+    and destination.read(column_type, field) returns loaded
+    and loaded == value
+}
+
+// A loader would take part of this record for the end marker, or for a byte-order mark.
+spec fn misleads_loader(syntax: Syntax, bytes: [u8]) -> Bool {
+  syntax.has_end_marker_line(bytes) or (syntax.skips_bom and bytes.starts_with(byte_order_mark))
 }
 
 pub fn convert(plan: Plan, record: Record) -> Verdict {
@@ -51,6 +66,29 @@ pub fn convert(plan: Plan, record: Record) -> Verdict {
     }
   }
 
+  // No good value is blamed.
+  claim if result is :held(findings) {
+    every finding in findings {
+      if finding.column is some(at) {
+        at < plan.columns.size
+          and at < record.fields.size
+          and convert_value(plan, plan.columns[at], record.fields[at]) fails
+      }
+    }
+  }
+
+  // A whole record of good values is loadable, unless its bytes would mislead the loader.
+  claim if record.has_line_end
+      and record.fields.size == plan.columns.size
+      and plan.columns.size > 0
+      and can_spell_anything(plan.destination.syntax)
+      and every at in 0..plan.columns.size {
+        convert_value(plan, plan.columns[at], record.fields[at]) succeeds
+      } {
+    result is :loadable(..)
+      or any framing.join(_, _) returned bytes { misleads_loader(plan.destination.syntax, bytes) }
+  }
+
   if not record.has_line_end and not plan.source.syntax.last_line_end_optional {
     return hold_for(:no_line_end)
   }
@@ -65,6 +103,8 @@ pub fn convert(plan: Plan, record: Record) -> Verdict {
         is_faithful(plan, plan.columns[at], record.fields[at], values[at])
       }
     }
+
+    invariant every value in values { is_whole_field(plan.destination.syntax, value.field) }
 
     converted = convert_value(plan, column, record.fields[index]) catch problem {
       findings.push(Finding { column: index, problem })
@@ -94,6 +134,21 @@ pub fn header(plan: Plan) -> List<u8> {
 
 fn convert_value(plan: Plan, column: Column, field: [u8]) -> Converted {
   claim if succeeds { is_faithful(plan, column, field, result) }
+  claim if succeeds { is_whole_field(plan.destination.syntax, result.field) }
+
+  // No value is refused that the destination can store and spell.
+  claim if plan.source.read(column.column_type, field) returns original
+      and can_store(column, plan.destination, original)
+      and is_writable(plan.destination, column.column_type, original) {
+    succeeds
+  }
+
+  // Nor is one that a rule has made fit.
+  claim if plan.source.read(column.column_type, field) returns original
+      and column.fit(plan.destination, original) returns :changed(_, changed)
+      and is_writable(plan.destination, column.column_type, changed) {
+    succeeds
+  }
 
   value = plan.source.read(column.column_type, field)
   match column.fit(plan.destination, value) {
@@ -130,10 +185,30 @@ pub proof fn nothing_changes_without_a_rule(plan: Plan, column: Column, field: [
   }
 }
 
+// With quotes or escapes, any text reads back from UTF-8, even if it's empty or spells a marker.
+pub proof fn any_text_reads_back(destination: Dialect, length: Length, text: Text) {
+  require can_spell_anything(destination.syntax), destination.encoding is :utf8
+
+  claim is_whole_field(destination.syntax, destination.write(:text(text)))
+  claim destination.read(:text(length), destination.write(:text(text))) == :text(text)
+
+  field = destination.write(:text(text))
+  framing.spelling_is_whole_field(destination.syntax, field, text)
+  prove is_utf8(text.bytes)
+}
+
+pub proof fn missing_reads_back(destination: Dialect, column_type: ColumnType) {
+  require destination.syntax.null_markers.size > 0
+
+  claim destination.read(column_type, destination.write(:missing)) is :missing
+}
+
 fn write_checked(destination: Dialect, column_type: ColumnType, value: Value) -> List<u8> {
   claim if succeeds {
     destination.read(column_type, result) returns loaded and loaded == value
   }
+
+  claim succeeds == is_writable(destination, column_type, value)
 
   field = destination.write(value)
   if not framing.is_one_field(destination.syntax, field) { fail Problem.unwritable }
@@ -152,9 +227,20 @@ fn write_checked(destination: Dialect, column_type: ColumnType, value: Value) ->
 }
 
 fn assemble(syntax: Syntax, values: [Converted]) -> List<u8> {
+  spec can_join = can_spell_anything(syntax)
+    and values.size > 0
+    and every converted in values { is_whole_field(syntax, converted.field) }
+  claim if fails and can_join {
+    any framing.join(_, _) returned bytes { misleads_loader(syntax, bytes) }
+  }
+
   claim if succeeds { splits_into(syntax, result, values) }
 
   bytes = framing.join(syntax, values.map(converted => converted.field[..]))
+  proof if can_join {
+    framing.joined_fields_split(syntax, values.map(converted => converted.field[..]), bytes)
+  }
+
   if not splits_into(syntax, bytes, values) { fail Problem.unwritable }
   if syntax.has_end_marker_line(bytes) { fail Problem.ends_the_data }
 

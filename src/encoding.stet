@@ -13,6 +13,8 @@ const windows_codes: [u32; 32] = [
 
 // Returns none if the bytes aren't valid in this encoding.
 pub fn Encoding.decode(self, take bytes: List<u8>) -> Text? {
+  claim if self is :utf8 and is_utf8(old bytes) { result is some(text) and text.bytes == old bytes }
+
   if bytes.is_ascii() { return bytes.into_text() }
   match self {
     :utf8 => bytes.into_text()

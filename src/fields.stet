@@ -6,6 +6,15 @@ import ./spelling { body_of, can_go_bare, can_spell_anything, is_spelling, spell
 import ./syntax { Syntax, byte_order_mark }
 
 pub fn decode(syntax: Syntax, field: [u8]) -> List<u8>? {
+  claim if syntax.is_null_marker(field) { succeeds and result is none }
+  claim every meant: List<u8> {
+    if can_spell_anything(syntax)
+        and is_spelling(syntax, field, meant)
+        and not syntax.is_null_marker(field) {
+      succeeds and result == meant
+    }
+  }
+
   if syntax.is_null_marker(field) { return none }
   content = unescape(syntax, field)
   if syntax.null_after_unescaping and syntax.is_null_marker(content) { return none }
