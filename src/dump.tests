@@ -50,6 +50,27 @@ test "a record may straddle any number of reads" {
   expect rows("csv", first + "b\n") == ["1@1 {first}", "2@2 b\n"]
 }
 
+table Piece | text: Str {
+  comma     | ","
+  quote     | `"`
+  backslash | `\`
+  lf        | "\n"
+  cr        | "\r"
+  letter    | "a"
+}
+
+test "however damaged a dump is, its rows have all of its bytes" (
+  pieces: List<Piece>,
+  has_escapes: Bool,
+) {
+  // The first read ends among the pieces.
+  contents =
+    "x".repeat(4096 - min(pieces.size / 2, 4096)) + pieces.map(piece => piece.text).join("")
+  var dump = open(if has_escapes { "mysql_csv" } else { "csv" }, contents), joined = List<u8>()
+  while dump.read_row(row => copy row.record.bytes) is some(bytes) { joined.extend(bytes) }
+  expect joined == contents.bytes and dump.is_finished()
+}
+
 test "a file that grows while it's read doesn't pass for complete" {
   var dump = open("postgres", "a\n")
   expect dump.read_row(show) == "1@1 a\n"

@@ -24,6 +24,29 @@ test "settings replace the preset's" {
   expect plan.columns[0].rounding == :floor
 }
 
+test "each setting changes its own part of the dialect, and no other" {
+  base = Preset.csv.dialect()
+  syntax = base.syntax
+  (setting, expected) = each(
+    (`"binary": "base64"`, Dialect { ..base, binary: :base64 }),
+    (`"true_as": ["y"]`, Dialect { ..base, true_as: ["y"] }),
+    (`"false_as": ["n"]`, Dialect { ..base, false_as: ["n"] }),
+    (`"min_year": 1753`, Dialect { ..base, min_year: 1753 }),
+    (`"stores_zero_dates": true`, Dialect { ..base, stores_zero_dates: true }),
+    (`"stores_non_finite": true`, Dialect { ..base, stores_non_finite: true }),
+    (`"stores_nul": true`, Dialect { ..base, stores_nul: true }),
+    (
+      `"time_pattern": "HH24"`,
+      Dialect { ..base, time_pattern: Pattern.parse("HH24", :time, 1970) },
+    ),
+    (`"backslash": "mysql"`, Dialect { ..base, syntax: Syntax { ..syntax, backslash: :mysql } }),
+    (`"line_end": "crlf"`, Dialect { ..base, syntax: Syntax { ..syntax, line_end: :crlf } }),
+    (`"skips_bom": false`, Dialect { ..base, syntax: Syntax { ..syntax, skips_bom: false } }),
+  )
+  plan = Plan.parse(plan_json("csv", "csv; {setting}", ["text"]))
+  expect plan.source == base and plan.destination == expected
+}
+
 test "a dialect that contradicts itself is refused" {
   expect source_refusal(`"delimiter": "||"`)
     == "source: the delimiter has to be one ASCII character"

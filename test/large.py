@@ -10,6 +10,7 @@ import random
 import struct
 import subprocess
 from datetime import datetime, timedelta
+from unittest import mock
 
 ROW_COUNT = 100_000
 COLUMNS = [
@@ -90,5 +91,13 @@ def test_held_rows_are_kept_byte_for_byte():
     assert read("damaged/problems.jsonl").count(b"\n") == ROW_COUNT + 1
 
 
+def test_a_run_fails_if_held_rows_cannot_be_spooled():
+    with mock.patch.dict(os.environ, TMPDIR=os.path.abspath("missing/folder")):
+        assert bridge(CSV, CSV, b"too,few\n", "small") == (1, [])
+        assert bridge(CSV, CSV, b"too,few\n" * ROW_COUNT, "unspooled") == (2, [])
+    assert not os.path.exists("unspooled")
+
+
 test_values_survive_a_tour_of_the_dialects()
 test_held_rows_are_kept_byte_for_byte()
+test_a_run_fails_if_held_rows_cannot_be_spooled()
