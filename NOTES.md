@@ -29,5 +29,6 @@
 - 24:00:00, leap seconds, BC dates, infinite dates, and offsets with seconds or beyond 14 hours are held.
 - A `timestamptz` needs an offset, and no other type may have one. Times are never moved between zones.
 - A rule's changes are reported only for loadable rows, since a held row is kept as it was.
+- If the source skips a byte-order mark and the held file would start with a value's U+FEFF, a mark goes before it, so that a second run keeps the value.
 - A chunk's header counts toward `--chunk-bytes`, where K is 1,024. With no loadable rows, there are no chunks.
 - A run fails if the named dump changes while it's read. A dump that was cut exactly between records looks complete.

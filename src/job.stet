@@ -10,6 +10,7 @@ import ./dump { Dump, Row }
 import ./incident { Incident, due_incidents, incidents_of }
 import ./plan { BadPlan, Plan }
 import ./summary { Summary }
+import ./syntax { byte_order_mark }
 
 const tree_options = TreeOptions {
   max_total_bytes: Size.largest(),
@@ -139,6 +140,7 @@ fn sort_row(
     return record
   }
 
+  if plan.source.syntax.skips_bom { protect_leading_bom(row, edit held) }
   hold(row, edit held)
   summary.held_rows += 1
   none
@@ -179,6 +181,11 @@ fn report(plan: Plan, row: Row, verdict: Verdict, edit summary: Summary, edit in
     incidents.add(incident.json_line(plan, row))
     summary.count(row.number, incident)
   }
+}
+
+// At the start of the held file, a value's U+FEFF would be skipped when that's run as a dump.
+fn protect_leading_bom(row: Row, edit held: Spool) {
+  if held.size == 0 and row.record.bytes.starts_with(byte_order_mark) { held.add(byte_order_mark) }
 }
 
 fn hold(row: Row, edit held: Spool) {

@@ -1,7 +1,8 @@
 // These tests run the real main on a simulated machine.
 import json
 import server/scenarios {
-  CommandResult, check_all_or_nothing, check_concurrent, read_file, run_command, write_file,
+  CommandResult, check_all_or_nothing, check_concurrent, read_file, read_file_bytes, run_command,
+  write_file,
 }
 import ./plans { plan_json }
 
@@ -58,6 +59,16 @@ test "the held file is a dump that can be run again" with scenarios {
     expect run_command("wide first/held.rows --out second")
       == CommandResult { stdout: "1 row: 1 loadable, 0 held\n" }
     expect read_file("second/chunk-000001.dump") == "y\\nz\n"
+  })
+}
+
+test "a held value that starts like a byte-order mark keeps it when it's run again" with scenarios {
+  with_tool(() => {
+    write_file("narrow", plan_json("csv", "postgres", ["varchar(1)"]))
+    write_file("wide", plan_json("csv", "postgres", ["text"]))
+    expect run_command("narrow --out first", input: "x\n\u{feff}y\n\u{feff}z\n").exit_code == 1
+    expect run_command("wide first/held.rows --out second").exit_code == 0
+    expect read_file_bytes("second/chunk-000001.dump") == "\u{feff}y\n\u{feff}z\n".bytes
   })
 }
 
