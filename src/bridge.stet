@@ -194,7 +194,6 @@ pub proof fn any_text_reads_back(destination: Dialect, length: Length, text: Tex
 
   field = destination.write(:text(text))
   framing.spelling_is_whole_field(destination.syntax, field, text)
-  prove is_utf8(text.bytes)
 }
 
 pub proof fn missing_reads_back(destination: Dialect, column_type: ColumnType) {

@@ -113,8 +113,6 @@ fn prefix_within(length: Length, encoding: Encoding, text: Str) -> Str {
   claim is_longest_prefix(length, encoding, text, result) by {
     prove every size in result.size + 1..=text.size {
       result.char_count() < text.bytes[..size].char_count()
-    } by {
-      fitting.longer_prefix_has_more_chars(text, result.size, size)
     }
   }
 
@@ -142,7 +140,6 @@ fn is_between(low: Int, high: u64, whole: Number) -> Bool {
 
   if whole.whole_digit_count() > max_integer_digits { return false }
   prove whole.is_below_power_of_ten(max_integer_digits)
-  prove pow10(max_integer_digits) < 1 << 70 by { unfold pow10(max_integer_digits) 21 }
   integer = i128.parse(whole.text()) catch _ { panic("a short whole number fits in an i128") }
   low <= integer <= high
 }

@@ -10,18 +10,13 @@ pub proof fn value_of_join(high: [u8], low: [u8]) {
   decreases low.size
   claim value_of(high + low) == value_of(high) * pow10(low.size) + value_of(low)
 
-  if low.size > 0 {
-    prove (high + low)[..high.size + low.size - 1] == high + low[..low.size - 1]
-    value_of_join(high, low[..low.size - 1])
-  }
+  if low.size > 0 { value_of_join(high, low[..low.size - 1]) }
 }
 
 pub proof fn value_of_split(digits: [u8], at: Int) {
   require 0 <= at <= digits.size
   claim value_of(digits)
     == value_of(digits[..at]) * pow10(digits.size - at) + value_of(digits[at..])
-
-  prove digits == digits[..at] + digits[at..]
 
   value_of_join(digits[..at], digits[at..])
 }
@@ -35,7 +30,6 @@ pub proof fn leading_zeros_add_nothing(digits: [u8], count: Int) {
   require 0 <= count <= digits.size, every at in 0..count { digits[at] == '0' }
   claim value_of(digits) == value_of(digits[count..])
 
-  value_of_split(digits, count)
   value_of_zeros(digits[..count])
 }
 
@@ -71,9 +65,4 @@ pub proof fn fraction_against_half(digits: [u8]) {
   rest = digits[1..]
   value_of_split(digits, 1)
   value_bounds(rest)
-  prove value_of(digits[..1]) == digits[0] - '0'
-  prove (value_of(rest) > 0) == (rest.size > 0)
-  prove pow10(digits.size) == 10 * pow10(rest.size)
-  prove digits.less("5") == (digits[0] < '5')
-  cases digits[0] < '5', digits[0] > '5'
 }

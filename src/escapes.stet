@@ -54,9 +54,7 @@ pub fn escape(syntax: Syntax, content: [u8]) -> List<u8> {
 
   var escaped = List<u8>()
   escaped.reserve(content.size)
-  for at, byte in content {
-    invariant escaped == body_of(syntax, content[..at])
-
+  for byte in content {
     if letter_for(syntax.backslash, byte) is some(letter) {
       escaped.extend(['\\', letter])
     } else if byte == '\\' or byte == syntax.delimiter or syntax.is_quote(byte) {

@@ -103,7 +103,6 @@ pub fn encode(syntax: Syntax, content: [u8]) -> List<u8> {
     is_spelling(syntax, result, content) and not syntax.is_null_marker(result)
   }
 
-  proof spelling.what_comes_next(syntax, content, 0)
   proof if syntax.backslash is :literal and can_go_bare(syntax, content) {
     spelling.literal_text_is_its_own_body(syntax, content)
   }

@@ -170,12 +170,3 @@ pub spec fn is_longest_prefix(length: Length, encoding: Encoding, text: [u8], ke
       not (text.is_boundary(size) and is_within(length, encoding, text[..size]))
     }
 }
-
-// A longer prefix has the character that starts where a shorter one ends.
-pub proof fn longer_prefix_has_more_chars(text: [u8], short: Int, long: Int) {
-  require 0 <= short < long <= text.size, text.is_boundary(short)
-  decreases long
-  claim text[..short].char_count() < text[..long].char_count()
-
-  if short < long - 1 { longer_prefix_has_more_chars(text, short, long - 1) }
-}

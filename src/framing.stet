@@ -129,8 +129,6 @@ pub fn join(syntax: Syntax, fields: [[u8]]) -> List<u8> {
 
   var bytes = List<u8>()
   for index, field in fields {
-    invariant bytes == delimited(syntax, fields[..index])
-
     if index > 0 { bytes.push(syntax.delimiter) }
     bytes.extend(field)
   }
@@ -145,6 +143,7 @@ pub fn is_one_field(syntax: Syntax, bytes: [u8]) -> Bool {
 
   var state = State.field_start
   for at, byte in bytes {
+    // No byte so far has ended the field. If this one does, no later one can undo that.
     invariant state_in_field(syntax, :field_start, bytes[..at]) == state
 
     proof states_chain(syntax, :field_start, bytes[..at + 1], bytes[at + 1..])

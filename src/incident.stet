@@ -63,8 +63,6 @@ pub fn incidents_of(verdict: Verdict) -> List<Incident> {
     :loadable(_, values) => {
       var incidents = List<Incident>()
       for column, converted in values {
-        invariant incidents == changes_in(values[..column])
-
         change = converted.change else continue
         incidents.push(Incident { column, cause: :changed(change), written: converted.field })
       }

@@ -174,10 +174,7 @@ fn report(plan: Plan, row: Row, verdict: Verdict, edit summary: Summary, edit in
   claim if succeeds { Spool.add.calls.size == due.size and Spool.add never failed }
   claim if succeeds { summary.has_counted(old summary, due) }
 
-  for index, incident in incidents_of(verdict) {
-    invariant Spool.add.calls.size == index
-    invariant summary.has_counted(old summary, due[..index])
-
+  for incident in incidents_of(verdict) {
     incidents.add(incident.json_line(plan, row))
     summary.count(row.number, incident)
   }

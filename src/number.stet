@@ -181,7 +181,6 @@ fn rounds_away(mode: Round, is_negative: Bool, kept: Str, dropped: Str) -> Bool 
     value_bounds(dropped)
     fraction_against_half(lost)
     pow10_of_sum(lost.size, dropped.size - lost.size)
-    prove value_of(dropped) > 0
     prove (lost < "5") == (2 * value_of(dropped) < step)
     prove (lost == "5") == (2 * value_of(dropped) == step)
   }

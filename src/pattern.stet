@@ -83,8 +83,6 @@ pub fn Pattern.read(self, text: [u8]) -> Stamp? {
 
   var stamp = Stamp {}, cursor = Cursor { rest: text }
   for piece in @pieces {
-    invariant stamp.is_well_formed()
-
     match piece {
       :literal(byte) => if not cursor.accept(byte) { return none }
       :token(:year) => stamp.year = try cursor.number(4, 4)

@@ -75,10 +75,7 @@ pub proof fn body_of_join(syntax: Syntax, first: [u8], second: [u8]) {
   decreases second.size
   claim body_of(syntax, first + second) == body_of(syntax, first) + body_of(syntax, second)
 
-  if second.size > 0 {
-    prove (first + second)[..first.size + second.size - 1] == first + second[..second.size - 1]
-    body_of_join(syntax, first, second[..second.size - 1])
-  }
+  if second.size > 0 { body_of_join(syntax, first, second[..second.size - 1]) }
 }
 
 pub proof fn literal_text_is_its_own_body(syntax: Syntax, content: [u8]) {
@@ -92,20 +89,9 @@ pub proof fn literal_body_doubles_quotes(syntax: Syntax, quote: u8, content: [u8
   claim body_of(syntax, content) == content.replace([quote], [quote, quote])
 
   if content.find_bytes([quote]) is some(at) {
-    prove every earlier in 0..at { content[earlier] != quote } by {
-      prove not appears_at(content, [quote], earlier)
-    }
-
     prove content == content[..at + 1] + content[at + 1..]
     literal_text_is_its_own_body(syntax, content[..at])
-    prove body_of(syntax, content[..at + 1]) == content[..at] + [quote, quote]
     body_of_join(syntax, content[..at + 1], content[at + 1..])
     literal_body_doubles_quotes(syntax, quote, content[at + 1..])
-  } else {
-    prove every at in 0..content.size { content[at] != quote } by {
-      prove not appears_at(content, [quote], at)
-    }
-
-    literal_text_is_its_own_body(syntax, content)
   }
 }

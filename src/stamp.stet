@@ -87,7 +87,6 @@ pub fn Stamp.rounded(self, places: Size, mode: Round) -> Stamp? {
     else panic("a fraction has only digits")
   spec second_of_day = @hour * 3600 + @minute * 60 + @second
   prove exact.scale == @fraction.size and exact.units() == @ticks(0, @fraction.size) by {
-    number_reads_back(second_of_day, 0)
     number.plain_spelling(decimal(second_of_day), @fraction, exact)
   }
 
@@ -128,7 +127,6 @@ pub fn Stamp.rounded(self, places: Size, mode: Round) -> Stamp? {
   next = try (try @date()).plus_days(1)
   proof if @date() is some(date) {
     time.date_round_trip_from_day(time.epoch_day(date) + 1)
-    time.epoch_day_is_monotonic(date, next)
     prove every other: time.Date { time.date_of_epoch_day(time.epoch_day(other)) == other } by {
       time.epoch_day_round_trip(other)
     }
@@ -149,7 +147,6 @@ proof fn day_follows_from_ticks(exact: Stamp, places: Int, mode: Round, ticks: I
       exact.has_same_day(other) == (ticks < seconds_per_day * pow10(places))
     }
   } by {
-    prove other.ticks(if exact.has_same_day(other) { 0 } else { 1 }, places) == ticks
     ticks_fit_in_a_day(other, places)
   }
 }
@@ -161,7 +158,4 @@ proof fn ticks_fit_in_a_day(stamp: Stamp, places: Int) {
 
   value_bounds(stamp.fraction)
   pow10_of_sum(stamp.fraction.size, places - stamp.fraction.size)
-  prove 0 <= value_of(stamp.fraction) * pow10(places - stamp.fraction.size) < pow10(places)
-  seconds = (stamp.hour * 60 + stamp.minute) * 60 + stamp.second
-  prove 0 <= seconds * pow10(places) <= (seconds_per_day - 1) * pow10(places)
 }

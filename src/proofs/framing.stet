@@ -7,11 +7,7 @@ pub proof fn spelling_is_whole_field(syntax: Syntax, field: [u8], content: [u8])
 
   body = body_of(syntax, content)
   body_stays_in_field(syntax, content)
-  if syntax.quote is some(quote) {
-    prove state_in_field(syntax, :field_start, [quote]) == :quoted
-    states_chain(syntax, :field_start, [quote], body)
-    states_chain(syntax, :field_start, [quote] + body, [quote])
-  }
+  if syntax.quote is some(quote) { states_chain(syntax, :field_start, [quote], body) }
 }
 
 pub proof fn joined_fields_split(syntax: Syntax, fields: [[u8]], bytes: [u8]) {
@@ -22,13 +18,7 @@ pub proof fn joined_fields_split(syntax: Syntax, fields: [[u8]], bytes: [u8]) {
     record.has_line_end and record.bytes.size == bytes.size and record.fields == fields
   }
 
-  line = delimited(syntax, fields)
   scan_of_delimited(syntax, fields)
-  prove bytes[..line.size] == line
-  prove scan(syntax, bytes) == Scan { state: :ended, size: bytes.size, fields, pending: [] } by {
-    cases syntax.line_end
-    unfold scan(syntax, bytes) 2
-  }
 }
 
 proof fn states_chain(syntax: Syntax, start: State, first: [u8], second: [u8]) {
@@ -40,7 +30,6 @@ proof fn states_chain(syntax: Syntax, start: State, first: [u8], second: [u8]) {
   }
 
   if second.size > 0 {
-    prove (first + second)[..first.size + second.size - 1] == first + second[..second.size - 1]
     states_chain(syntax, start, first, second[..second.size - 1])
   }
 }
@@ -51,8 +40,6 @@ proof fn byte_stays_in_field(syntax: Syntax, byte: u8, start: State) {
   spec end = state_in_field(syntax, start, spelling_of(syntax, byte))
   claim if start is :quoted { end == :quoted }
   claim if start is :field_start | :bare and can_go_bare(syntax, [byte]) { end == :bare }
-
-  unfold state_in_field(syntax, start, spelling_of(syntax, byte)) 3
 }
 
 proof fn body_stays_in_field(syntax: Syntax, content: [u8]) {
@@ -91,10 +78,7 @@ proof fn scan_of_field(syntax: Syntax, earlier: [u8], field: [u8]) {
   claim scanned.fields == scan(syntax, earlier).fields and scanned.pending == field
   claim state_in_field(syntax, :field_start, field) == scanned.state
 
-  if field.size > 0 {
-    prove (earlier + field)[..earlier.size + field.size - 1] == earlier + field[..field.size - 1]
-    scan_of_field(syntax, earlier, field[..field.size - 1])
-  }
+  if field.size > 0 { scan_of_field(syntax, earlier, field[..field.size - 1]) }
 }
 
 proof fn scan_of_delimited(syntax: Syntax, fields: [[u8]]) {
