@@ -32,7 +32,8 @@ pub spec fn spells(text: [u8], number: Number) -> Bool {
   (whole, after_point) = mantissa.cut('.')
   fraction = after_point else []
   places = fraction.size - exponent
-  are_digits(whole + fraction)
+  whole.size + fraction.size > 0
+    and are_digits(whole + fraction)
     and number.is_negative == text.starts_with("-")
     and number.scale == max(places, 0)
     and value_of(number.digits) == value_of(whole + fraction) * pow10(number.scale - places)
@@ -123,6 +124,8 @@ pub fn Number.whole_digit_count(self) -> Int {
 }
 
 pub fn Number.without_negative_zero(take self) -> Number {
+  claim result.units() == (old self).units() and result.scale == old @scale
+
   if @is_zero() { @is_negative = false }
   self
 }
