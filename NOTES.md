@@ -9,21 +9,21 @@
 1. Every row of my dump is in exactly one place, in its order: a chunk, or the held file, byte for byte.
 2. Every value in a chunk reads back at the destination as it was in my dump, or as its column's rule changed it.
 3. A missing value, an empty string and text that spells the missing-value marker stay distinct, or the row is held.
-4. No value is rounded or shortened without a rule for its column.
-5. Chunks end only between records, so each one loads by itself.
+4. No value is rounded or shortened without a rule for its column, here or by the destination. A rule makes the longest prefix that fits, or the neighbor that its mode names.
+5. Chunks end only between records, so each one loads by itself. Each keeps its limits, unless a single row is too large.
 6. Every value that's held or changed is reported, with its row and column.
 7. A run that fails leaves nothing that looks like a result, and no run overwrites my files.
 
 ## Other rules
 - A dump is one table's delimited rows. SQL statements aren't read.
 - A source's header has to name the plan's columns exactly and in order, or the run fails.
-- A blank line is a row with one empty field. After the end marker, blank lines are ignored and other rows are held.
+- A blank line is a row with one empty field. After the end marker, blank lines and further markers are ignored, and other rows are held.
 - A quote in the middle of an unquoted field holds its row, and doesn't hide later line ends.
 - A backslash before a letter or digit that's no escape in the dialect holds the row, though a loader would just drop the backslash.
 - A CR or LF that isn't quoted, escaped or the declared line end holds the row, except with MySQL's escapes, where it's data.
 - Spaces around a value are never trimmed, and an empty string isn't a number, a date or a boolean.
 - A new spelling of the same value isn't a change: `+012.00` is the integer 12. Numbers are written without exponents, and an exponent of over three digits is unreadable.
-- A float fits if its shortest spelling is the same number. So 0.1 fits a `double`, and 0.10000000000000001 needs a rule.
+- A float fits if its shortest spelling is the same number. So 0.1 fits a `double`, and 0.10000000000000001 needs a rule. That rule rounds a number that's too small for any float, such as 1e-400, to zero.
 - No rule moves a value into range, replaces a character, or makes a value missing or empty.
 - `truncate` cuts between code points, so it may separate an accent from its letter.
 - 24:00:00, leap seconds, BC dates, infinite dates, and offsets with seconds or beyond 14 hours are held.
@@ -31,4 +31,5 @@
 - A rule's changes are reported only for loadable rows, since a held row is kept as it was.
 - If the source skips a byte-order mark and the held file would start with a value's U+FEFF, a mark goes before it, so that a second run keeps the value.
 - A chunk's header counts toward `--chunk-bytes`, where K is 1,024. With no loadable rows, there are no chunks.
+- From the millionth chunk on, names no longer sort in the rows' order. summary.json lists the chunks in order.
 - A run fails if the named dump changes while it's read. A dump that was cut exactly between records looks complete.

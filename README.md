@@ -91,16 +91,51 @@ Any of these settings can go beside it.
 
 ## How far to trust it
 
-**Checked on every row,** with a proof that conversion can't call a row loadable without these checks:
+### Checked as it runs
+There's a proof that no row is called loadable, and no run succeeds, without these checks.
 - The converted row is one whole record, with a field for each column.
 - Each value reads back as the source had it, or as its column's rule changed it.
 - A value arrives as missing only if it was missing, and as empty text only if it was empty text, and each of those arrives as itself.
+- The dump was read to its end, and the chunks took as many rows as were loadable.
 
-**Proved:**
-- Fitting a value to its column rounds or shortens it only if the column has that rule.
+### Proved
+The proofs don't rule out a crash or a run that never ends.
+
+**Columns and rules** (defined in src/fitting.stet and src/rounding.stet)
+- A value is left alone if it's within its column's length, scale, range and places, and the destination stores such values, and only then.
+- A value is changed only if it doesn't fit and its column has that rule. The result fits.
+- A shortened value is the longest prefix that fits, in whole characters if it's text.
+- A rounded integer, decimal or time is the neighbor that its mode names, however many digits it has.
+- Parsing a number and printing it each keep its value.
+
+For `real` and `double`, these take the standard library's word for the nearest float, and it's only tested that a rounded one fits. They also take it that `latin1`, `windows1252` and `ascii` have one byte for each character.
+
+**Good rows aren't held** (src/spelling.stet)
+- Fitting refuses no value that its column's rule could make fit.
+- A value that's been read and fits is refused only if it has no field that reads back, or a line of that field is the end marker.
+- In every preset but `tsv`, the writer quotes and escapes any content by the format's rules, and the reader gets the content from any field that's spelled that way. Each is held to the rules by itself.
+- In those presets, any text reads back from UTF-8, even if it's empty or spells a marker, and a missing value reads back as missing.
+- With one of those as the destination, a whole record with no refused value is loadable, unless it would have the end marker as a line, or start with a byte-order mark that's skipped.
+
+It's only tested that numbers, dates, booleans, binary data and other encodings are spelled as the dialect says and succeed in reading back. So are `tsv`, escapes that the presets read but don't write, such as octal ones, and finding the end marker.
+
+**Rows and chunks**
+- Each row that's read is judged once, in order. Then its own bytes are held, or its converted record is passed to the chunks, and never both.
+- The chunks take each record that they're passed once, whole and in order, after the header.
+- No chunk is empty or over `--chunk-rows`, and only a chunk of one row can be over `--chunk-bytes`.
 - A record ends at the same byte whatever follows it.
-- Conversion gives a reason for each row that it holds. If the record has its line end and the right number of fields, it names every column whose value was refused.
+- Files are written only by the library's calls that save a whole folder and keep temporary spools.
 
-**Only tested:** reading the plan; that the reader for each dialect, which those checks use, follows that dialect's rules; that good rows aren't held; whether a value fits its type, and what a rule makes of it; that each row reaches one chunk or the held file, whole and in order; the reports; and that the folder appears whole or not at all, despite a kill, a power cut or a second run.
+**Reports**
+- Each held row has a reason. If its record is whole, has the right number of fields and comes before the end marker, the reasons name just the columns whose values were refused.
+- Each reason, and each changed value of a loadable row, gets one line of JSON with its row, line, column, action and problem. It adds one to the summary's count for that column and problem.
+- The summary's loadable and held rows add up to the rows that were read.
+
+The last two groups are proved a stage at a time, and stop where bytes are handed to a file or a spool. It's only tested that the dump is cut into rows with no byte lost, that `job.run` connects the stages and puts each spool in the right file, and that the bytes reach the files.
+
+### Only tested
+Besides what's named above: reading the plan; a problem's `source` and `written`, the summary's `first_row` and the printed table; and that the folder replaces nothing and appears whole or not at all, despite a kill, a power cut or a second run.
+
+test/dialects.py converts between all 81 pairs of nine dialects. It predicts the chunks' values, the held rows, the problems and the counts, with readers, writers and limits that share no code with the program.
 
 "Reads back" means by the destination as the plan declares it. The program contacts no database, and the presets haven't been tried against a live one.

@@ -62,6 +62,7 @@ test "a float fits if it would print as the same number" {
     == "exact"
   expect outcome("double", each("9007199254740993", "1e-400")) == "too_precise"
   expect outcome("double", "1e309", :half_even) == "out_of_range"
+  expect outcome("double", "1e-400", :half_even) == "rounded to 0"
   expect outcome("real", "0.1") == "exact"
   expect outcome("real", "16777217") == "too_precise"
   expect outcome("real", "16777217", :half_even) == "rounded to 16777216"
