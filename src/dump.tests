@@ -77,3 +77,19 @@ test "a file that grows while it's read doesn't pass for complete" {
   io.append_lines("dump", "b\n")
   expect dump.read_row(show) fails io.Error { reason: :changed, .. }
 }
+
+// Opens the file "dump" as `dumpbridge plan < dump` would.
+fn open_redirected(plan: Plan) -> Dump {
+  file = io.open("dump")
+  Stdin.stat_file.answer_next(:ok(file.stat()))
+  Stdin.open_file.answer_next(:ok(file.into_handle()))
+  Dump.open(none, plan)
+}
+
+test "nor does one that grows behind standard input" {
+  io.save("dump", "a\n")
+  var dump = open_redirected(Plan.parse(plan_json("postgres", "csv", ["text"])))
+  expect dump.read_row(show) == "1@1 a\n"
+  io.append_lines("dump", "b\n")
+  expect dump.read_row(show) fails io.Error { reason: :changed, .. }
+}
