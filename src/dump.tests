@@ -1,4 +1,5 @@
 import system { FakeDisk, FakeStdin }
+import tasks
 import ./plans { plan_json }
 
 with Fs, Disk, FileInfo, FileControl = FakeDisk.new(), Stdin = FakeStdin.new("")
@@ -92,4 +93,42 @@ test "nor does one that grows behind standard input" {
   expect dump.read_row(show) == "1@1 a\n"
   io.append_lines("dump", "b\n")
   expect dump.read_row(show) fails io.Error { reason: :changed, .. }
+}
+
+type Edit = untouched | appended | shortened | rewritten
+
+test "however a dump's file is given and changed, the rows are all that it has, or the run fails" (
+  row_count: u8,
+  rows_before_edit: u8,
+  edit_made: Edit,
+  is_redirected: Bool,
+) {
+  line = "x".repeat(99) + "\n"
+  size = (Int(row_count) + 1) * line.size
+  io.save("dump", line.repeat(Int(row_count) + 1))
+  plan = Plan.parse(plan_json("postgres", "csv", ["text"]))
+  var dump = if is_redirected { open_redirected(plan) } else { Dump.open("dump", plan) }
+  var joined = List<u8>()
+  for _ in 0..min(rows_before_edit, row_count) {
+    _ = dump.read_row(row => joined.extend(row.record.bytes))
+  }
+
+  _ = tasks.sleep(1s)
+  match edit_made {
+    :untouched => {}
+    :appended => io.append_lines("dump", line)
+    :shortened => io.open_to_write("dump").resize(size - line.size)
+    :rewritten => io.open_to_write("dump").write_at(0, "y")
+  }
+
+  loop {
+    handled = dump.read_row(row => joined.extend(row.record.bytes)) catch io.Error(_) {
+      expect edit_made is not :untouched
+      return
+    }
+
+    if handled is none { break }
+  }
+
+  expect joined == io.read("dump")
 }
