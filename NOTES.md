@@ -32,4 +32,4 @@
 - If the source skips a byte-order mark and the held file would start with a value's U+FEFF, a mark goes before it, so that a second run keeps the value.
 - A chunk's header counts toward `--chunk-bytes`, where K is 1,024. With no loadable rows, there are no chunks.
 - From the millionth chunk on, names no longer sort in the rows' order. summary.json lists the chunks in order.
-- A run fails if the named dump changes while it's read. A dump that was cut exactly between records looks complete.
+- A run fails if the dump's file changes while it's read, whether it's named or given by `<`. A dump that was cut exactly between records looks complete.

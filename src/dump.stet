@@ -22,24 +22,39 @@ pub unique type Dump {
   line: Int = 1,
 }
 
-type DumpFile { path: Path, at_start: io.Stat }
+type DumpFile { origin: Origin, at_start: io.Stat }
+type Origin = named(Path) | redirected(io.File)
 
 // Returns none for a pipe.
 fn DumpFile.at(path: Path) -> DumpFile? {
   at_start = try io.stat(path)
-  if at_start.kind is :file { DumpFile { path, at_start } } else { none }
+  if at_start.kind is :file { DumpFile { origin: :named(path), at_start } } else { none }
 }
 
 // A reader stops at the size that the file had at first, so a dump that's still being copied would
 // seem to be complete.
 fn DumpFile.check_unchanged(self) {
-  if io.stat(@path) != @at_start { fail io.error(@path, :changed) }
+  match @origin {
+    :named(path) => if io.stat(path) != @at_start { fail io.error(path, :changed) }
+    :redirected(file) => if file.stat() != @at_start { fail file.error(:changed) }
+  }
+}
+
+fn open_input(path: Path?) -> (io.Reader, DumpFile?) {
+  if path is some(named) {
+    file = DumpFile.at(named)
+    return (io.reader(named), file)
+  }
+
+  redirected = io.open_stdin() else return (io.stdin(), none)
+  at_start = redirected.stat()
+  (redirected.reader(), DumpFile { origin: :redirected(redirected), at_start })
 }
 
 // Reads standard input if there's no path.
 pub fn Dump.open(path: Path?, plan: Plan) -> Dump {
-  file = if path is some(named) { DumpFile.at(named) } else { none }
-  var dump = Dump { reader: io.reader_or_stdin(path), file, syntax: plan.source.syntax }
+  (reader, file) = open_input(path)
+  var dump = Dump { reader, file, syntax: plan.source.syntax }
   if dump.syntax.skips_bom { dump.skip_bom() }
   if dump.syntax.has_header { dump.read_header(plan) }
   dump

@@ -81,9 +81,7 @@ test "a file that grows while it's read doesn't pass for complete" {
 
 // Opens the file "dump" as `dumpbridge plan < dump` would.
 fn open_redirected(plan: Plan) -> Dump {
-  file = io.open("dump")
-  Stdin.stat_file.answer_next(:ok(file.stat()))
-  Stdin.open_file.answer_next(:ok(file.into_handle()))
+  Stdin.open_file.answer_next(:ok(io.open("dump").into_handle()))
   Dump.open(none, plan)
 }
 

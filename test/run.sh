@@ -35,6 +35,9 @@ printf 'zero\t0000-00-00\n' | cmp - result/held.rows
 cat dump | expect_exit 1 "$PROGRAM" plan.json --out piped
 diff -r result piped
 
+expect_exit 1 "$PROGRAM" plan.json --out redirected < dump
+diff -r result redirected
+
 cat dump | expect_exit 1 "$PROGRAM" plan.json /dev/fd/3 --out substituted 3<&0
 diff -r result substituted
 
