@@ -89,6 +89,18 @@ test "a run that can't start says why, and writes nothing" with scenarios {
   })
 }
 
+test "a dump that ends inside its header or an end marker doesn't pass for whole" with scenarios {
+  with_tool(() => {
+    write_file("plan", plan_json(`postgres_csv; "header": true`, "csv", ["text"]))
+    expect run_command("plan --out o", input: "a")
+      == failure("the dump ends inside its header, so it may be cut short")
+
+    // This row would have been \.hidden.
+    expect run_command("plan --out o", input: "a\nx\n\\.").exit_code == 1
+    expect output("held.rows") == "a\n\\."
+  })
+}
+
 test "no file is overwritten" with scenarios {
   with_tool(() => {
     write_file("o/held.rows", "mine")
