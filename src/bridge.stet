@@ -54,6 +54,11 @@ pub fn convert(plan: Plan, record: Record) -> Verdict {
       }
   }
 
+  // A row that may have been cut short is never loaded.
+  claim if result is :loadable(..) {
+    record.has_line_end or plan.source.syntax.last_line_end_optional
+  }
+
   // No row is held without a reason.
   claim if result is :held(findings) { findings.size > 0 }
 

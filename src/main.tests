@@ -101,6 +101,36 @@ test "a dump that ends inside its header or an end marker doesn't pass for whole
   })
 }
 
+table Line  | text: Str {
+  plain     | "x,y"
+  missing   | ","
+  two_lines | "x,\"y\nz\""
+  dotted    | `\.x,y`
+}
+
+test "wherever a dump is cut, it passes for whole only between records" (
+  lines: [Line; 2],
+  has_header: Bool,
+  is_crlf: Bool,
+) with scenarios {
+  (line_end, name) = if is_crlf { ("\r\n", "crlf") } else { ("\n", "lf") }
+  var whole: Text = if has_header { "a,b{line_end}" } else { "" }
+  var ends: List<Int> = [whole.size]
+  for text in [lines[0].text, lines[1].text, `\.`] {
+    whole += text + line_end
+    ends.push(whole.size)
+  }
+
+  source = "postgres_csv; \"header\": {has_header}, \"line_end\": \"{name}\""
+  with_tool(() => {
+    write_file("plan", plan_json(source, "postgres", ["text", "text"]))
+    for size in 0..=whole.size {
+      result = run_command("plan --out o{size}", input: whole[..size])
+      expect result.exit_code == if ends.has(size) { 0 } else if size < ends[0] { 2 } else { 1 }
+    }
+  })
+}
+
 test "no file is overwritten" with scenarios {
   with_tool(() => {
     write_file("o/held.rows", "mine")
