@@ -17,6 +17,7 @@
 ## Other rules
 - A dump is one table's delimited rows. SQL statements aren't read.
 - A source's header has to name the plan's columns exactly and in order, or the run fails.
+- A header and an end marker need a line end, as a row does. Without one, the header fails the run, and the marker is held as a row that was cut short.
 - A blank line is a row with one empty field. After the end marker, blank lines and further markers are ignored, and other rows are held.
 - A quote in the middle of an unquoted field holds its row, and doesn't hide later line ends.
 - A backslash before a letter or digit that's no escape in the dialect holds the row, though a loader would just drop the backslash.

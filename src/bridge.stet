@@ -94,10 +94,7 @@ pub fn convert(plan: Plan, record: Record) -> Verdict {
       or any framing.join(_, _) returned bytes { misleads_loader(plan.destination.syntax, bytes) }
   }
 
-  if not record.has_line_end and not plan.source.syntax.last_line_end_optional {
-    return hold_for(:no_line_end)
-  }
-
+  if record.may_be_cut_short(plan.source.syntax) { return hold_for(:no_line_end) }
   if record.fields.size != plan.columns.size { return hold_for(:wrong_field_count) }
 
   var values = List<Converted>(), findings = List<Finding>()

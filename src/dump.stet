@@ -70,6 +70,10 @@ fn Dump.skip_bom(edit self) {
 fn Dump.read_header(edit self, plan: Plan) {
   header = @read_row(row => {
     check_header(plan, row.record.fields)
+    if row.record.may_be_cut_short(plan.source.syntax) {
+      fail WrongHeader { message: "the dump ends inside its header, so it may be cut short" }
+    }
+
     copy row.record.bytes
   })
 
@@ -116,6 +120,7 @@ pub fn Dump.read_row<T: Owned, E>(edit self, handle: fn(Row) -> T fails E) -> T?
 
     // pg_dump puts blank lines after its end marker.
     if record.fields is [only]
+        and not record.may_be_cut_short(@syntax)
         and (@syntax.is_end_marker(only) or (@is_past_end and only.is_empty())) {
       @is_past_end = true
       @reader.skip(size)

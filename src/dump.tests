@@ -45,6 +45,11 @@ test "the header has to name the plan's columns, in order" {
   expect open(with_header, each("", "a\n", "b,a\n", "a,b\"\n", "1,2\n")) fails WrongHeader { .. }
 }
 
+test "a header or an end marker needs no line end where a last row doesn't" {
+  expect rows(`csv; "header": true, "last_line_end_optional": true`, "a,b").is_empty()
+  expect rows(`postgres; "last_line_end_optional": true`, "a\n\\.") == ["1@1 a\n"]
+}
+
 test "a record may straddle any number of reads" {
   padding = "x".repeat(each(4090, 4091, 4092, 4093, 4094, 4095, 300_000))
   first = "\"{padding}\"\"\"\r\n"

@@ -64,6 +64,10 @@ pub data Record {
   has_line_end: Bool,
 }
 
+pub fn Record.may_be_cut_short(self, syntax: Syntax) -> Bool {
+  not @has_line_end and not syntax.last_line_end_optional
+}
+
 // Returns the record that `input` starts with. If it has no line end, it's all of the input.
 pub fn first_record(syntax: Syntax, input: [u8]) -> Record {
   claim input.starts_with(result.bytes)
