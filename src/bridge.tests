@@ -52,6 +52,12 @@ test "a value that would become a missing one is held" {
   expect bridged("csv", `tsv; "null_markers": ["-1"]`, ["integer"], "-1\n") == "a: becomes_missing"
 }
 
+test "MySQL's markers follow its quotes and escapes" {
+  expect text_into(`mysql; "quote": "'"`, "NULL") == "'NULL'\n"
+  expect text_into(`mysql_csv; "backslash": "literal"`, `\N`) == "NULL\n"
+  expect bridged(`mysql_csv; "quote": null`, "postgres", ["text"], "NULL\n") == "NULL\n"
+}
+
 test "a rule can't shorten text into the marker unnoticed" {
   column = `varchar(4); "truncate": true`
   expect bridged("csv", `tsv; "null_markers": ["NULL"]`, [column], "NULLIFY\n")
