@@ -1,3 +1,4 @@
+import ./plan { BadPlan }
 import ./plans { plan_json }
 import ./preset { Preset }
 
@@ -56,6 +57,38 @@ test "MySQL's markers follow its quotes and escapes" {
   expect text_into(`mysql; "quote": "'"`, "NULL") == "'NULL'\n"
   expect text_into(`mysql_csv; "backslash": "literal"`, `\N`) == "NULL\n"
   expect bridged(`mysql_csv; "quote": null`, "postgres", ["text"], "NULL\n") == "NULL\n"
+}
+
+// What LOAD DATA makes of a field, by the MySQL manual's "Handling of NULL values".
+fn as_mysql_loads(field: Str, is_enclosed: Bool, is_escaped: Bool) -> Value {
+  if (is_escaped and field == `\N`) or (is_enclosed and field == "NULL") { return :missing }
+  body = if is_enclosed { field.trim_prefix("'").trim_suffix("'") } else { field }
+  :text(if is_escaped { body.replace(`\\`, `\`) } else { body })
+}
+
+test "with any quotes and escapes, just what MySQL takes for missing is missing" {
+  (is_enclosed, is_escaped) = (each(false, true), each(false, true))
+  quote = if is_enclosed { `"'"` } else { "null" }
+  backslash = if is_escaped { "mysql" } else { "literal" }
+  mysql = "{each("mysql", "mysql_csv")}; \"quote\": {quote}, \"backslash\": \"{backslash}\""
+  text = plan_json(mysql, mysql, ["text"])
+
+  // With neither, MySQL dumps a missing value as NULL, but loads that as text.
+  if not is_enclosed and not is_escaped {
+    expect Plan.parse(text) fails BadPlan { .. }
+    return
+  }
+
+  plan = Plan.parse(text)
+  for value in [Value.missing, :text(""), :text("NULL"), :text("null"), :text(`\N`), :text("N")] {
+    field = plan.destination.write(value).utf8_lossy()
+    expect as_mysql_loads(field, is_enclosed, is_escaped) == value
+  }
+
+  for field in ["", "NULL", "'NULL'", "null", `\N`, `\\N`] {
+    expect plan.source.read(:text(:unlimited), field)
+      == as_mysql_loads(field, is_enclosed, is_escaped)
+  }
 }
 
 test "a rule can't shorten text into the marker unnoticed" {
