@@ -66,7 +66,9 @@ A dialect starts from a preset.
 | `csv` | `,` | `"` | `literal` | an empty field | `hex` | true, false |
 | `tsv` | tab | | `literal` | an empty field | `hex` | true, false |
 
-Any of these settings can go beside it.
+MySQL's markers follow its other settings, as in LOAD DATA: `\N` needs escapes, and `NULL` needs a quote. With neither, the plan has to list `null_markers`.
+
+Any of these settings can go beside a preset.
 
 | Setting | What it says | In the presets |
 |-|-|-|

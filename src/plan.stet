@@ -142,14 +142,20 @@ fn DialectEntry.syntax(self, base: Syntax) -> Syntax {
   }
 
   ensure(quote != delimiter, "the quote and the delimiter have to differ")
+  backslash = @backslash else base.backslash
+  null_markers = @null_markers else @preset.null_markers(quote, backslash)
+  ensure(
+    @null_markers is not none or not null_markers.is_empty(),
+    "with no quote and no escapes, {@preset} has no marker for missing values, so list null_markers",
+  )
   Syntax {
     delimiter,
     quote,
-    backslash: @backslash else base.backslash,
+    backslash,
     line_end: @line_end else base.line_end,
     last_line_end_optional: @last_line_end_optional else base.last_line_end_optional,
     has_header: @header else base.has_header,
-    null_markers: @null_markers else base.null_markers,
+    null_markers,
     null_after_unescaping: @null_after_unescaping else base.null_after_unescaping,
     empty_is_null: @empty_is_null else base.empty_is_null,
     end_marker: @end_marker else base.end_marker,

@@ -59,6 +59,13 @@ test "a dialect that contradicts itself is refused" {
   expect source_refusal(`"date_pattern": "YYYY"`).contains("date_pattern has a part")
 }
 
+test "markers that a plan lists replace MySQL's, whatever its quotes and escapes" {
+  settings = `mysql; "backslash": "literal", "null_markers": `
+  plan = Plan.parse(plan_json(settings + `["NULL"]`, settings + "[]", ["text"]))
+  expect plan.source.syntax.null_markers == ["NULL"]
+  expect plan.destination.syntax.null_markers.is_empty()
+}
+
 test "a misspelled setting is refused" {
   expect source_refusal(`"delimeter": ";"`).contains("delimeter")
   expect column_refusal(`text; "trunkate": true`).contains("trunkate")

@@ -1,7 +1,7 @@
 // The dialects that a plan can start from.
 import ./dialect { Dialect }
 import ./spelling { can_spell_anything }
-import ./syntax { Syntax }
+import ./syntax { Backslash, Syntax }
 
 pub type Preset = postgres | postgres_csv | mysql | mysql_csv | csv | tsv
 
@@ -11,12 +11,25 @@ pub fn Preset.dialect(self) -> Dialect {
   match self {
     :postgres => postgres(Syntax { delimiter: '\t', backslash: :postgres, null_markers: [`\N`] })
     :postgres_csv => postgres(Syntax { quote: '"', null_markers: [""] })
-    :mysql => mysql(Syntax { delimiter: '\t', null_markers: [`\N`] })
-    // With ENCLOSED BY, MySQL also takes the bare word NULL for a missing value.
-    :mysql_csv => mysql(Syntax { quote: '"', null_markers: [`\N`, "NULL"] })
+    :mysql => mysql(Syntax { delimiter: '\t' })
+    :mysql_csv => mysql(Syntax { quote: '"' })
     :csv => plain(Syntax { quote: '"' })
     :tsv => plain(Syntax { delimiter: '\t' })
   }
+}
+
+// The preset's markers, once a plan has chosen the quote and the escapes.
+pub fn Preset.null_markers(self, quote: u8?, backslash: Backslash) -> List<Text> {
+  if self is :mysql | :mysql_csv { return mysql_null_markers(quote, backslash) }
+  @dialect().syntax.null_markers
+}
+
+// LOAD DATA takes \N for a missing value only with ESCAPED BY, and NULL only with ENCLOSED BY.
+table mysql_null_markers(quote: u8?, backslash: Backslash) -> List<Text> {
+  none | :literal => []
+  none | _        => [`\N`]
+  _    | :literal => ["NULL"]
+  _    | _        => [`\N`, "NULL"]
 }
 
 fn postgres(syntax: Syntax) -> Dialect {
@@ -31,7 +44,11 @@ fn postgres(syntax: Syntax) -> Dialect {
 
 fn mysql(syntax: Syntax) -> Dialect {
   Dialect {
-    syntax: Syntax { ..syntax, backslash: :mysql },
+    syntax: Syntax {
+      ..syntax,
+      backslash: :mysql,
+      null_markers: mysql_null_markers(syntax.quote, :mysql),
+    },
     binary: :raw,
     true_as: ["1"],
     false_as: ["0"],
