@@ -72,6 +72,17 @@ test "a held value that starts like a byte-order mark keeps it when it's run aga
   })
 }
 
+test "a byte-order mark isn't dropped from a dump that's declared as another encoding"
+    with scenarios {
+  with_tool(() => {
+    write_file("plan", plan_json(`csv; "encoding": "windows1252"`, "postgres", ["text"]))
+    expect run_command("plan --out o", input: "\u{feff}é\n") == failure(
+      "bad plan: the source is windows1252, but the dump starts with UTF-8's byte-order mark. "
+        + "Change the encoding, or set skips_bom to false if that's data"
+    )
+  })
+}
+
 test "a run that can't start says why, and writes nothing" with scenarios {
   with_tool(() => {
     write_file("empty", plan_json("csv", "csv", []))
