@@ -4,6 +4,7 @@ import server/scenarios {
   CommandResult, check_all_or_nothing, check_concurrent, read_file, read_file_bytes, run_command,
   write_file,
 }
+import ./encoding { Encoding }
 import ./plans { plan_json }
 
 const sample_plan = plan_json("mysql", `postgres_csv; "header": true`, [
@@ -80,6 +81,35 @@ test "a byte-order mark isn't dropped from a dump that's declared as another enc
       "bad plan: the source is windows1252, but the dump starts with UTF-8's byte-order mark. "
         + "Change the encoding, or set skips_bom to false if that's data"
     )
+  })
+}
+
+test "a dump's first bytes are data, or else a mark that has the rest read as UTF-8"
+    with scenarios {
+  (encoding, skips_bom) = (each(Encoding.all), each(false, true))
+  text = each("é", "\u{feff}é", "\u{feff}\u{feff}é")
+  source = "csv; \"encoding\": \"{encoding}\", \"skips_bom\": {skips_bom}"
+  is_single_byte = encoding is :latin1 | :windows1252
+  is_marked = skips_bom and text.starts_with("\u{feff}")
+  with_tool(() => {
+    write_file("plan", plan_json(source, "postgres", ["text"]))
+    result = run_command("plan --out o", input: "{text}\n")
+    if is_single_byte and is_marked {
+      expect result.exit_code == 2
+    } else if encoding is :ascii {
+      expect result.exit_code == 1 and output("held.rows") == "{text}\n"
+    } else {
+      value: Text = if is_single_byte { Text.from_latin1(text) } else { text[3 * Int(is_marked)..] }
+      expect read_file_bytes("o/chunk-000001.dump") == "{value}\n".bytes
+    }
+  })
+}
+
+test "a Latin-1 dump's held file gains no byte-order mark" with scenarios {
+  with_tool(() => {
+    write_file("plan", plan_json(`csv; "encoding": "latin1"`, "postgres", ["varchar(1)"]))
+    expect run_command("plan --out o", input: "x\n\u{feff}y\n").exit_code == 1
+    expect read_file_bytes("o/held.rows") == "\u{feff}y\n".bytes
   })
 }
 
