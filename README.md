@@ -82,7 +82,7 @@ Any of these settings can go beside a preset.
 | `last_line_end_optional` | A last row with no line end wasn't cut short. | false |
 | `header` | The first record names the columns. | false |
 | `end_marker` | A line that ends the data, or `null` | `\.` in PostgreSQL's |
-| `skips_bom` | A byte-order mark at the start isn't data. | true in csv and tsv |
+| `skips_bom` | UTF-8's byte-order mark at the start isn't data. A `latin1` or `windows1252` dump that has one fails the run. | true in csv and tsv |
 | `encoding` | `utf8`, `utf8mb3`, `latin1`, `windows1252` (MySQL's "latin1") or `ascii` | `utf8` |
 | `date_pattern`, `time_pattern`, `timestamp_pattern` | `YYYY YY MM M MON DD D HH24 MI SS .FF`, with punctuation, spaces and `T`. An offset such as `+05:30` may follow a value. | `YYYY-MM-DD`, `HH24:MI:SS.FF`, and both with a space |
 | `century_start` | The first of the hundred years that `YY` stands for | 1970 |

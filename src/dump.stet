@@ -1,8 +1,9 @@
 // Reads a dump one row at a time, and keeps little more than that row in memory.
 import io
 import json
+import ./encoding { Encoding }
 import ./framing { Record }
-import ./plan { Plan }
+import ./plan { BadPlan, Plan }
 import ./syntax { Syntax, byte_order_mark }
 
 // Rows and lines are counted from 1. A header has a line, but isn't a row.
@@ -55,14 +56,21 @@ fn open_input(path: Path?) -> (io.Reader, DumpFile?) {
 pub fn Dump.open(path: Path?, plan: Plan) -> Dump {
   (reader, file) = open_input(path)
   var dump = Dump { reader, file, syntax: plan.source.syntax }
-  if dump.syntax.skips_bom { dump.skip_bom() }
+  if dump.syntax.skips_bom { dump.skip_bom(plan.source.encoding) }
   if dump.syntax.has_header { dump.read_header(plan) }
   dump
 }
 
-fn Dump.skip_bom(edit self) {
+fn Dump.skip_bom(edit self, encoding: Encoding) {
   _ = @reader.fill(byte_order_mark.size)
   if not @reader.buffered().starts_with(byte_order_mark) { return }
+  if not encoding.is_subset_of_utf8() {
+    fail BadPlan {
+      message: "the source is {encoding}, but the dump starts with UTF-8's byte-order mark. "
+        + "Change the encoding, or set skips_bom to false if that's data",
+    }
+  }
+
   @reader.skip(byte_order_mark.size)
   @preamble.extend(byte_order_mark)
 }

@@ -11,6 +11,9 @@ const windows_codes: [u32; 32] = [
   0x153, 0, 0x17e, 0x178,
 ]
 
+// Whether UTF-8's byte-order mark is true of a file in this encoding.
+pub fn Encoding.is_subset_of_utf8(self) -> Bool { self is :utf8 | :utf8mb3 | :ascii }
+
 // Returns none if the bytes aren't valid in this encoding.
 pub fn Encoding.decode(self, take bytes: List<u8>) -> Text? {
   claim if self is :utf8 and is_utf8(old bytes) { result is some(text) and text.bytes == old bytes }

@@ -140,7 +140,10 @@ fn sort_row(
     return record
   }
 
-  if plan.source.syntax.skips_bom { protect_leading_bom(row, edit held) }
+  if plan.source.syntax.skips_bom and plan.source.encoding.is_subset_of_utf8() {
+    protect_leading_bom(row, edit held)
+  }
+
   hold(row, edit held)
   summary.held_rows += 1
   none
