@@ -36,6 +36,7 @@ test "the same escape means different things in different dialects" {
 test "a damaged field is refused" {
   expect decode(csv, each(`"`, `"a`, `a"b`, `a""b`, `"a"b`, `"a"b"`, `"a""`)) fails :bad_quoting
   expect decode(mysql, each(`a\`, `C:\dir`, `a\N`, `\f`, `\1`)) fails :bad_escape
+  expect decode(postgres, `example\.com`) fails :bad_escape
   expect decode(postgres, each(`\Z`, `\400`, `\8`, `\xg`)) fails :bad_escape
   expect decode(each(csv, postgres), "a\r") fails :stray_line_break
   expect decoded(mysql, "a\r") == "a\r"
