@@ -42,6 +42,29 @@ test "a damaged field is refused" {
   expect decoded(mysql, "a\r") == "a\r"
 }
 
+test "an escape means what its loader's manual says, or else it's refused" {
+  (syntax, letters, bytes, refused) = each(
+    (mysql, "0bnrtZ", "\u{0}\u{8}\n\r\t\u{1a}", ""),
+    (
+      postgres,
+      "01234567bfnrtv",
+      "\u{0}\u{1}\u{2}\u{3}\u{4}\u{5}\u{6}\u{7}\u{8}\u{c}\n\r\t\u{b}",
+      ".",
+    ),
+  )
+  for code in 0..256 {
+    byte = u8(code)
+    field: List<u8> = ['<', '\\', byte, '>']
+    if letters.bytes.find(byte) is some(at) {
+      expect decode(syntax, field) == concat(["<", [bytes[at]], ">"])
+    } else if byte.is_letter() or byte.is_digit() or byte >= 128 or refused.bytes.has(byte) {
+      expect decode(syntax, field) fails :bad_escape
+    } else {
+      expect decode(syntax, field) == concat(["<", [byte], ">"])
+    }
+  }
+}
+
 test "text that spells a marker is disguised" {
   expect encoded(csv, "") == `""`
   expect encoded(mysql, `\N`) == `\\N`
