@@ -20,7 +20,7 @@
 - A header and an end marker need a line end, as a row does. Without one, the header fails the run, and the marker is held as a row that was cut short.
 - A blank line is a row with one empty field. After the end marker, blank lines and further markers are ignored, and other rows are held.
 - A quote in the middle of an unquoted field holds its row, and doesn't hide later line ends.
-- A backslash before a letter or digit that's no escape in the dialect holds the row, though a loader would just drop the backslash.
+- A backslash before a letter or digit that's no escape in the dialect holds the row, though a loader would just drop the backslash. With PostgreSQL's escapes, so does a backslash before a period, unless that's the end marker's line.
 - A CR or LF that isn't quoted, escaped or the declared line end holds the row, except with MySQL's escapes, where it's data.
 - Spaces around a value are never trimmed, and an empty string isn't a number, a date or a boolean.
 - A new spelling of the same value isn't a change: `+012.00` is the integer 12. Numbers are written without exponents, and an exponent of over three digits is unreadable.

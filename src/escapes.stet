@@ -34,6 +34,9 @@ pub fn read_escape(style: Backslash, rest: [u8]) -> (u8, Size) {
     return (byte, digit_count + 1)
   }
 
+  // To PostgreSQL, this is the end marker wherever it stands, and never a period.
+  if style is :postgres and first == '.' { fail Problem.bad_escape }
+
   // A loader would drop the backslash of C:\dir, but no database writes such an escape. It means
   // that the dump wasn't escaped as declared.
   if first.is_letter() or first.is_digit() or first >= 128 { fail Problem.bad_escape }
