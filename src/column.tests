@@ -89,6 +89,11 @@ test "destinations differ in what they can store" {
   expect outcome("date", "0999-12-31", into: :mysql) == "out_of_range"
 }
 
+test "a zero month or day doesn't excuse a year that the destination lacks" {
+  expect outcome("date", each("0999-12-00", "0999-00-00"), into: :mysql) == "out_of_range"
+  expect outcome("date", each("1000-12-00", "0000-12-00"), into: :mysql) == "exact"
+}
+
 test "dates and times have to exist" {
   expect outcome("date", "2024-02-29") == "exact"
   expect outcome("date", each("2023-02-29", "2023-13-00")) == "impossible_date"
