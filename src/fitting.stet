@@ -140,11 +140,15 @@ spec fn stores_time(stamp: Stamp, places: Int, has_offset: Bool) -> Bool {
 }
 
 spec fn stores_date(destination: Dialect, stamp: Stamp) -> Bool {
+  has_year = destination.min_year <= stamp.year <= 9999
   if stamp.month == 0 or stamp.day == 0 {
-    return destination.stores_zero_dates and stamp.month <= 12 and stamp.day <= 31
+    return destination.stores_zero_dates
+      and (has_year or stamp.year == 0)
+      and stamp.month <= 12
+      and stamp.day <= 31
   }
 
-  destination.min_year <= stamp.year <= 9999
+  has_year
     and 1 <= stamp.month <= 12
     and 1 <= stamp.day <= time.month_length(stamp.year, stamp.month)
 }
