@@ -28,6 +28,7 @@
 - No rule moves a value into range, replaces a character, or makes a value missing or empty.
 - `truncate` cuts between code points, so it may separate an accent from its letter.
 - 24:00:00, leap seconds, BC dates, infinite dates, and offsets with seconds or beyond 14 hours are held.
+- A date with a zero month or day still has to reach `min_year`, unless its year is zero too.
 - A `timestamptz` needs an offset, and no other type may have one. Times are never moved between zones.
 - A rule's changes are reported only for loadable rows, since a held row is kept as it was.
 - If the source skips a byte-order mark and the held file would start with a value's U+FEFF, a mark goes before it, so that a second run keeps the value.

@@ -1,5 +1,6 @@
 // Decides whether a destination's column can store a value. This is the only place where a value is
 // changed on purpose.
+import time
 import ./column_type { ColumnType, FloatSize, Length }
 import ./dialect { Dialect }
 import ./encoding { Encoding }
@@ -169,11 +170,14 @@ fn check_stamp(destination: Dialect, shape: Shape, stamp: Stamp) {
   if shape is :time { return }
   if stamp.is_zero_date() {
     if not destination.stores_zero_dates { fail Problem.zero_date }
-    return
+    if stamp.year == 0 { return }
+  } else if stamp.date() is none {
+    fail Problem.impossible_date
   }
 
-  if stamp.date() is none { fail Problem.impossible_date }
-  if stamp.year < destination.min_year { fail Problem.out_of_range }
+  if stamp.year < destination.min_year or time.Year.of(stamp.year) is none {
+    fail Problem.out_of_range
+  }
 }
 
 fn Column.fit_stamp(self, stamp: Stamp, shape: Shape, places: Size) -> Fit {
