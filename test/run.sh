@@ -48,5 +48,12 @@ diff -r result empty
 expect_exit 2 "$PROGRAM" plan.json result/held.rows --out result
 diff -r result piped
 
+# The exit code tells of the folder, even if the table can't be printed.
+expect_exit 1 sh -c '"$PROGRAM" plan.json dump --out unprinted >&-'
+expect_text err "couldn't print the summary"
+diff -r result unprinted
+head -n 1 dump | expect_exit 0 sh -c '"$PROGRAM" plan.json --out unprinted-whole >&-'
+test -s unprinted-whole/chunk-000001.dump
+
 expect_exit 0 "$PROGRAM" --help
 expect_text out usage
