@@ -34,4 +34,5 @@
 - If the source skips a byte-order mark and the held file would start with a value's U+FEFF, a mark goes before it, so that a second run keeps the value.
 - A chunk's header counts toward `--chunk-bytes`, where K is 1,024. With no loadable rows, there are no chunks.
 - From the millionth chunk on, names no longer sort in the rows' order. summary.json lists the chunks in order.
+- A run that saves its folder but can't print the table says so on standard error, and still exits with 0 or 1.
 - A run fails if the dump's file changes while it's read, whether it's named or given by `<`. A dump that was cut exactly between records looks complete.

@@ -65,6 +65,14 @@ fn main() -> u8 {
     return io.report(2, "dumpbridge: {system.unquoted_line(message)}")
   }
 
-  Console.print(summary.report())
-  if summary.held_rows > 0 { 1 } else { 0 }
+  // The folder is saved by now, and summary.json has all that the table does.
+  exit_code: u8 = if summary.held_rows > 0 { 1 } else { 0 }
+  io.write_stdout(summary.report() + "\n") catch e {
+    return io.report(
+      exit_code,
+      "dumpbridge: saved the results, but couldn't print the summary: {e}",
+    )
+  }
+
+  exit_code
 }
