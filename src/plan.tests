@@ -55,6 +55,8 @@ test "a dialect that contradicts itself is refused" {
   expect source_refusal(each(`"null_markers": ["a,b"]`, `"end_marker": "é"`))
     .contains("one whole field")
   expect source_refusal(each(`"true_as": []`, `"end_marker": ""`)).contains("can't be empty")
+  expect source_refusal(`"null_markers": ["END"], "end_marker": "END"`)
+    == `source: "END" can't both be a missing value and end the data`
   expect source_refusal(`"true_as": ["false"]`).contains("both true and false")
   expect source_refusal(`"date_pattern": "YYYY"`).contains("date_pattern has a part")
 }
