@@ -1,6 +1,7 @@
 import system { FakeDisk, FakeStdin }
 import tasks
 import ./plans { plan_json }
+import ./preset { Preset }
 
 with Fs, Disk, FileInfo, FileControl = FakeDisk.new(), Stdin = FakeStdin.new("")
 
@@ -32,6 +33,21 @@ test "rows after the end marker are marked, and not dropped" {
   expect rows("postgres", "a\n\\.\n\n\n") == ["1@1 a\n"]
   expect rows("postgres", "a\n\\.\n\nb\n") == ["1@1 a\n", "2@4! b\n"]
   expect rows("postgres_csv", "\"\\.\"\n") == ["1@1 \"\\.\"\n"]
+}
+
+test "whatever the markers, a missing value is a row, or the plan is refused" {
+  (first, second) = (each("", "END", `\N`, `\.`), each("", "END", `\N`, `\.`))
+  markers = "\"null_markers\": [{json.quote(first)}, {json.quote(second)}]"
+  source = "{each(Preset.all)}; {markers}{each("", `, "end_marker": "END"`)}"
+  plan = Plan.parse(plan_json(source, "csv", ["text"])) catch _ {
+    expect [first, second].any(marker => marker == "END" or marker == `\.`)
+    return
+  }
+
+  io.save("dump", "{first}\n{second}\n")
+  var dump = Dump.open("dump", plan)
+  expect dump.read_row(show) == "1@1 {first}\n"
+  expect dump.read_row(show) == "2@2 {second}\n"
 }
 
 test "a header and a byte-order mark are kept apart from the rows" {
