@@ -183,6 +183,10 @@ fn check_spellings(dialect: Dialect) {
   for marker in dialect.syntax.null_markers { check_marker(dialect.syntax, marker) }
   if dialect.syntax.end_marker is some(marker) {
     ensure(not marker.is_empty(), "end_marker can't be empty, but it can be null")
+    ensure(
+      not dialect.syntax.is_null_marker(marker),
+      "{json.quote(marker)} can't both be a missing value and end the data",
+    )
     check_marker(dialect.syntax, marker)
   }
 
