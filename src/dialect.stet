@@ -40,6 +40,19 @@ fn standard_pattern(text: Str, shape: Shape) -> Pattern {
 pub fn Dialect.read(self, column_type: ColumnType, field: [u8]) -> Value {
   claim if succeeds { result.is_read_as(column_type) }
 
+  // The other claims take this for what a field holds, so reading mustn't lose a value or a digit.
+  claim if succeeds {
+    (result is :missing) == (fields.decode(@syntax, field) is none)
+  }
+
+  claim if succeeds and result is :number(number) {
+    fields.decode(@syntax, field) returns some(content)
+      and content.utf8() is some(text)
+      and Number.parse(text) is some(exact)
+      and number.scale <= exact.scale
+      and number.units() * pow10(exact.scale - number.scale) == exact.units()
+  }
+
   content = fields.decode(@syntax, field) else return :missing
   match column_type {
     :text(_) => :text(@encoding.decode(content) else fail Problem.bad_encoding)
