@@ -121,6 +121,20 @@ test "a pattern that would lose part of a date holds the row" {
     == "a: reads_back_changed"
 }
 
+test "however many places a time has, it keeps them all or is held" (
+  zero_count: u8,
+  last_digit: u8,
+  spare_zero_count: u8,
+  places: u8,
+  has_date: Bool,
+) {
+  fraction = "0".repeat(zero_count) + "{last_digit % 9 + 1}"
+  (name, whole) = if has_date { ("timestamp", "2020-01-02 03:04:05") } else { ("time", "03:04:05") }
+  input = "{whole}.{fraction}{"0".repeat(spare_zero_count)}\n"
+  expect bridged("mysql", "postgres", ["{name}({places})"], input)
+    == if fraction.size <= places { "{whole}.{fraction}\n" } else { "a: too_precise" }
+}
+
 test "text changes encoding, or is held" {
   expect bridged(`csv; "encoding": "windows1252"`, "csv", ["text"], [0x80, '\n']) == "€\n"
   expect text_into(`mysql; "encoding": "utf8mb3"`, "😀") == "a: unencodable"
