@@ -83,12 +83,15 @@ table Piece | text: Str {
 
 test "however damaged a dump is, its rows have all of its bytes" (
   pieces: List<Piece>,
-  has_escapes: Bool,
+  preset: Preset,
+  has_header: Bool,
 ) {
+  header = if has_header { "a{Char(preset.dialect().syntax.delimiter)}b\n" } else { "" }
+
   // The first read ends among the pieces.
-  contents =
-    "x".repeat(4096 - min(pieces.size / 2, 4096)) + pieces.map(piece => piece.text).join("")
-  var dump = open(if has_escapes { "mysql_csv" } else { "csv" }, contents), joined = List<u8>()
+  padding = "x".repeat(max(4096 - header.size - pieces.size / 2, 0))
+  contents = header + padding + pieces.map(piece => piece.text).join("")
+  var dump = open("{preset}; \"header\": {has_header}", contents), joined = copy dump.preamble
   while dump.read_row(row => copy row.record.bytes) is some(bytes) { joined.extend(bytes) }
   expect joined == contents.bytes and dump.is_finished()
 }
