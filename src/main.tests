@@ -39,6 +39,7 @@ test "a run writes chunks, held rows, problems and a summary" with scenarios {
     expect output("problems.jsonl").lines().size == 2
 
     summary = json.decode<Summary>(output("summary.json"))
+    expect summary.loadable_rows == 3 and summary.held_rows == 1
     expect summary.report() + "\n" == result.stdout
     expect summary.chunks.map(chunk => (chunk.rows, chunk.bytes)) == [(2, 17), (1, 9)]
   })
