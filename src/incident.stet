@@ -94,7 +94,7 @@ fn show(field: [u8]) -> ShownField {
 }
 
 pub fn Incident.json_line(self, plan: Plan, row: Row) -> Text {
-  claim result.ends_with("\n")
+  claim result.ends_with("\n") and not result.bytes[..result.size - 1].has('\n')
   claim json.try_decode<Line>(result.bytes[..result.size - 1]) is some(line)
     and line.row == row.number
     and line.line == row.line
