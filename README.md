@@ -98,7 +98,7 @@ There's a proof that no row is called loadable, and no run succeeds, without the
 - The converted row is one whole record, with a field for each column.
 - Each value reads back as the source had it, or as its column's rule changed it.
 - A value arrives as missing only if it was missing, and as empty text only if it was empty text, and each of those arrives as itself.
-- The dump was read to its end, and the chunks took as many rows as were loadable.
+- The reader has no more rows, and the chunks took as many as were loadable. Noticing where the input ends, and that a file has changed, is only tested.
 
 ### Proved
 The proofs don't rule out a crash or a run that never ends.
@@ -108,7 +108,8 @@ The proofs don't rule out a crash or a run that never ends.
 - A value is changed only if it doesn't fit and its column has that rule. The result fits.
 - A shortened value is the longest prefix that fits, in whole characters if it's text.
 - A rounded integer, decimal or time is the neighbor that its mode names, however many digits it has.
-- Parsing a number and printing it each keep its value.
+- Parsing a number and printing it each keep its value, and reading a field as a number drops only zeros that make no difference.
+- A value is read as missing if its field decodes as missing, and only then, whatever its column's type.
 
 For `real` and `double`, these take the standard library's word for the nearest float, and it's only tested that a rounded one fits. They also take it that `latin1`, `windows1252` and `ascii` have one byte for each character.
 
@@ -126,6 +127,7 @@ It's only tested that numbers, dates, booleans, binary data and other encodings 
 - The chunks take each record that they're passed once, whole and in order, after the header.
 - No chunk is empty or over `--chunk-rows`, and only a chunk of one row can be over `--chunk-bytes`.
 - A record ends at the same byte whatever follows it.
+- A row with no line end is never loadable, unless the source has `last_line_end_optional`.
 - Files are written only by the library's calls that save a whole folder and keep temporary spools.
 
 **Reports**
@@ -136,7 +138,7 @@ It's only tested that numbers, dates, booleans, binary data and other encodings 
 The last two groups are proved a stage at a time, and stop where bytes are handed to a file or a spool. It's only tested that the dump is cut into rows with no byte lost, that `job.run` connects the stages and puts each spool in the right file, and that the bytes reach the files.
 
 ### Only tested
-Besides what's named above: reading the plan; a problem's `source` and `written`, the summary's `first_row` and the printed table; and that the folder replaces nothing and appears whole or not at all, despite a kill, a power cut or a second run.
+Besides what's named above: reading the plan and the options; the exit code; checking the source's header and byte-order mark; that reading a date or a time keeps all its digits; a problem's `source` and `written`, the summary's `first_row` and the printed table; and that the folder replaces nothing and appears whole or not at all, despite a kill, a power cut or a second run.
 
 test/dialects.py converts between all 81 pairs of nine dialects. It predicts the chunks' values, the held rows, the problems and the counts, with readers, writers and limits that share no code with the program.
 
