@@ -1,26 +1,21 @@
 # Notes
 
 ## Open questions about the spec
-- **May a chunk be larger than its limit?** Today a row that's larger than `--chunk-bytes` gets a chunk to itself. If the limit is a hard one at the destination, the row should be held instead.
-- **Does a column have one type or two?** Today it has one, the destination's, and the source is read as the same kind of value at any size.
-- **Is a CHAR column's padding part of its value?** Databases disagree, so there's no `char(N)`. Declared as `varchar(N)`, its spaces count as data, and padding or trimming by the destination isn't reported.
 - **Should a preset know its database's limits on each type?** Today only the column's declared type counts. So with a MySQL destination, 1.5 in a bare `decimal` and the year 2040 in a `timestamptz` are loadable, though MySQL would round the first and refuse the second. PostgreSQL keeps six places, yet a plan may give it `timestamp(9)`. Such plans could be refused.
-- **May a rule round a float to zero?** Today a number that's too small for any float, such as 1e-400, becomes zero and is reported as rounded. Its row could be held instead.
-- **Should a run be told how many rows to expect?** Today a dump that was cut exactly between records looks complete, as does a pipe whose writer died there. An option could give the count.
-- **Should a record's size have a limit?** Today it has none, so an unclosed quote takes the rest of the dump into memory. A record of 20 MB of commas takes about 330 MB. A limit would fail such a run early, but would also refuse large values.
-- **Do chunks' names have to sort in the rows' order?** Today they do until the millionth, and summary.json lists them all in order. Wider names would go further, but would change every chunk's name.
 
 ## Rules that must always hold
 1. Every row of my dump is in exactly one place, in its order: a chunk, or the held file, byte for byte.
 2. Every value in a chunk reads back at the destination as it was in my dump, or as its column's rule changed it.
 3. A missing value, an empty string and text that spells the missing-value marker stay distinct, or the row is held.
 4. No value is rounded or shortened without a rule for its column, here or by the destination. A rule makes the longest prefix that fits, or the neighbor that its mode names.
-5. Chunks end only between records, so each one loads by itself. Each keeps its limits, unless a single row is too large.
+5. Chunks end only between records, so each one loads by itself. None is over `--chunk-bytes` or `--chunk-rows`.
 6. Every value that's held or changed is reported, with its row and column.
-7. A run that fails leaves nothing that looks like a result, and no run overwrites my files.
+7. A run that fails leaves nothing that looks like a result, and no run overwrites my files. A dump with the wrong count of rows, or too long a record, fails the run.
 
 ## Other rules
 - A dump is one table's delimited rows. SQL statements aren't read.
+- A column has one type, the destination's. The source is read as the same kind of value at any size.
+- There's no `char(N)`. Declared as `varchar(N)`, such a column's spaces count as data, and padding or trimming by the destination isn't reported.
 - A source's header has to name the plan's columns exactly and in order, or the run fails.
 - A header and an end marker need a line end, as a row does. Without one, the header fails the run, and the marker is held as a row that was cut short.
 - A blank line is a row with one empty field. After the end marker, blank lines and further markers are ignored, and other rows are held.
@@ -30,6 +25,7 @@
 - Spaces around a value are never trimmed, and an empty string isn't a number, a date or a boolean.
 - A new spelling of the same value isn't a change: `+012.00` is the integer 12. Numbers are written without exponents, and an exponent of over three digits is unreadable.
 - A float fits if its shortest spelling is the same number. So 0.1 fits a `double`, and 0.10000000000000001 needs a rule.
+- A float's rule may round a tiny number such as 1e-400 to zero, and reports it.
 - No rule moves a value into range, replaces a character, or makes a value missing or empty.
 - `truncate` cuts between code points, so it may separate an accent from its letter.
 - 24:00:00, leap seconds, BC dates, infinite dates, and offsets with seconds or beyond 14 hours are held.
@@ -38,6 +34,10 @@
 - A rule's changes are reported only for loadable rows, since a held row is kept as it was.
 - If the source skips a byte-order mark and the held file would start with a value's U+FEFF, a mark goes before it, so that a second run keeps the value. A `latin1` or `windows1252` source's held file gets no mark.
 - A chunk's header counts toward `--chunk-bytes`, where K is 1,024. With no loadable rows, there are no chunks.
+- A row that's otherwise loadable is held as `too_large` if its converted record and the header are over `--chunk-bytes`. So a limit that the header fills holds every row.
+- Chunks' names sort in the rows' order only until the millionth, and summary.json gives the order of them all.
+- `--expect-rows` counts loadable and held rows, including those held after the end marker. Without it, a dump that was cut between records looks complete.
+- `--record-bytes` limits every record of the dump with its line end, even a header or an end marker. A byte-order mark that's skipped doesn't count.
 - A run that's killed leaves a hidden `.partial-tree-of-NAME` beside the `--out` folder. The next run to that folder removes it.
 - A run that saves its folder but can't print the table says so on standard error, and still exits with 0 or 1.
 - A run fails if the dump's file changes while it's read, whether it's named or given by `<`.
