@@ -1,8 +1,8 @@
 // These tests run the real main on a simulated machine.
 import json
 import server/scenarios {
-  CommandResult, check_all_or_nothing, check_concurrent, read_file, read_file_bytes, run_command,
-  write_file,
+  CommandResult, check_all_or_nothing, check_concurrent, main_host, read_file, read_file_bytes,
+  run_command, write_file,
 }
 import ./encoding { Encoding }
 import ./plans { plan_json }
@@ -27,6 +27,13 @@ fn output(name: Str) -> Text { read_file("o/{name}") else panic("the run wrote t
 
 fn failure(message: Str) -> CommandResult {
   CommandResult { exit_code: 2, stderr: "dumpbridge: {message}\n" }
+}
+
+// Neither the folder nor a hidden part of it is left. Every simulated machine has data/.
+fn expect_no_folder() {
+  main_host().edit_disk(disk => {
+    expect (disk.files.keys() + disk.folders.keys()).sorted() == ["data", "dump", "plan"]
+  })
 }
 
 test "a run writes chunks, held rows, problems and a summary" with scenarios {
@@ -243,5 +250,30 @@ test "every row is in a chunk or the held file, as a simple model says" (
 
     lost_count = rows.sum(row => Int(row.0.plain is none) + Int(row.1.plain is none))
     expect output("problems.jsonl").count("\n") == if is_csv { 0 } else { lost_count }
+  })
+}
+
+test "a plan is refused if the destination's database would round its values" with scenarios {
+  (destination, column, input) = each(
+    ("mysql", "decimal", "1.5\n"),
+    ("postgres", "timestamp(9)", "2024-01-01 10:00:00.123456789\n"),
+    ("postgres_csv", "timestamp(7)", "2024-01-01 10:00:00.1234567\n"),
+  )
+  with_tool(() => {
+    write_file("plan", plan_json("postgres", destination, ["integer", column]))
+    result = run_command("plan --out o", input: "1\t{input}")
+    expect result.exit_code == 2 and result.stdout == ""
+    expect result.stderr.starts_with(`dumpbridge: bad plan: column "b": `)
+    expect_no_folder()
+  })
+}
+
+test "a source's preset adds no limits, and nor do csv and tsv" with scenarios {
+  columns: List<Str> = ["decimal", "timestamp(9)", "timestamptz(0)", "text"]
+  input = "1.5\t2024-01-01 10:00:00.123456789\t2040-01-01 00:00:00+00\t{"x".repeat(70_000)}\n"
+  with_tool(() => {
+    write_file("plan", plan_json(each("mysql", "postgres"), each("csv", "tsv"), columns))
+    expect run_command("plan --out o", input: input)
+      == CommandResult { stdout: "1 row: 1 loadable, 0 held\n" }
   })
 }
