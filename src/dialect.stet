@@ -13,8 +13,15 @@ import ./value { NonFinite, Value }
 // Each of these is read, and the first is written.
 pub type Spellings = List<Text> where it.size > 0, "can't be empty"
 
+// A destination's database limits some types, whatever the plan's settings say.
+pub table Database | title: Str {
+  postgres         | "PostgreSQL"
+  mysql            | "MySQL"
+}
+
 pub data Dialect {
   syntax: Syntax,
+  database: Database? = none,
   encoding: Encoding = :utf8,
   binary: BinaryFormat = :hex,
   true_as: Spellings = ["true"],

@@ -3,13 +3,23 @@
 import time
 import ./column { Change, Column }
 import ./column_type { ColumnType, FloatSize, Length }
-import ./dialect { Dialect }
+import ./dialect { Database, Dialect }
 import ./encoding { Encoding }
 import ./number { Number }
 import ./pattern { Shape }
 import ./rounding { is_neighbor }
 import ./stamp { Stamp }
 import ./value { Value }
+
+// Whether the database has a column that keeps every digit that this type allows.
+pub spec fn has_type(database: Database?, column_type: ColumnType) -> Bool {
+  match (database, column_type) {
+    (some(_), :stamp(_, places, _)) => places <= 6
+    (some(:mysql), :decimal(precision, scale)) => precision <= 65 and scale <= 30
+    (some(:mysql), :any_decimal) => false
+    else => true
+  }
+}
 
 // Whether the destination would store the value just as it is.
 pub spec fn can_store(column: Column, destination: Dialect, value: Value) -> Bool {

@@ -6,12 +6,20 @@ import ./column { Column }
 import ./column_type { ColumnType }
 import ./dialect { Dialect, Spellings }
 import ./encoding { Encoding }
+import ./fitting { has_type }
 import ./framing
 import ./pattern { Pattern, Shape }
 import ./preset { Preset }
 import ./syntax { Backslash, LineEnd, Syntax }
 
-pub data Plan { source: Dialect, destination: Dialect, columns: List<Column> }
+pub type Plan {
+  pub readonly source: Dialect,
+  pub readonly destination: Dialect,
+  pub readonly columns: List<Column>,
+}
+  // No column promises more digits than the destination's database keeps.
+  claim every column in @columns { has_type(@destination.database, column.column_type) }
+
 pub data BadPlan { message: Text }
 
 data PlanEntry { source: DialectEntry, destination: DialectEntry, columns: List<ColumnEntry> }
@@ -113,9 +121,13 @@ fn can_round(column_type: ColumnType, mode: Round) -> Bool {
 }
 
 fn DialectEntry.resolve(self) -> Dialect {
+  // No setting lifts a database's limits.
+  claim if succeeds { result.database == @preset.dialect().database }
+
   base = @preset.dialect()
   dialect = Dialect {
     syntax: @syntax(base.syntax),
+    database: base.database,
     encoding: @encoding else base.encoding,
     binary: @binary else base.binary,
     true_as: @true_as else base.true_as,

@@ -7,6 +7,8 @@ pub type Preset = postgres | postgres_csv | mysql | mysql_csv | csv | tsv
 
 pub fn Preset.dialect(self) -> Dialect {
   claim self is :tsv or can_spell_anything(result.syntax)
+  claim (result.database == :postgres) == (self is :postgres | :postgres_csv)
+  claim (result.database == :mysql) == (self is :mysql | :mysql_csv)
 
   match self {
     :postgres => postgres(Syntax { delimiter: '\t', backslash: :postgres, null_markers: [`\N`] })
@@ -35,6 +37,7 @@ table mysql_null_markers(quote: u8?, backslash: Backslash) -> List<Text> {
 fn postgres(syntax: Syntax) -> Dialect {
   Dialect {
     syntax: Syntax { ..syntax, end_marker: `\.` },
+    database: :postgres,
     binary: :postgres_hex,
     true_as: ["t", "true"],
     false_as: ["f", "false"],
@@ -49,6 +52,7 @@ fn mysql(syntax: Syntax) -> Dialect {
       backslash: :mysql,
       null_markers: mysql_null_markers(syntax.quote, :mysql),
     },
+    database: :mysql,
     binary: :raw,
     true_as: ["1"],
     false_as: ["0"],
