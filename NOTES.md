@@ -16,6 +16,8 @@
 - A dump is one table's delimited rows. SQL statements aren't read.
 - A column has one type, the destination's. The source is read as the same kind of value at any size.
 - There's no `char(N)`. Declared as `varchar(N)`, such a column's spaces count as data, and padding or trimming by the destination isn't reported.
+- A destination's preset knows its database's limits, and no setting lifts them. A source's preset adds none, and nor do `csv` and `tsv`.
+- A time type with over six places is a bad plan for PostgreSQL and MySQL. For MySQL, so is a bare `decimal`, a precision over 65 or a scale over 30.
 - A source's header has to name the plan's columns exactly and in order, or the run fails.
 - A header and an end marker need a line end, as a row does. Without one, the header fails the run, and the marker is held as a row that was cut short.
 - A blank line is a row with one empty field. After the end marker, blank lines and further markers are ignored, and other rows are held.

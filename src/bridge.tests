@@ -131,7 +131,8 @@ test "however many places a time has, it keeps them all or is held" (
   fraction = "0".repeat(zero_count) + "{last_digit % 9 + 1}"
   (name, whole) = if has_date { ("timestamp", "2020-01-02 03:04:05") } else { ("time", "03:04:05") }
   input = "{whole}.{fraction}{"0".repeat(spare_zero_count)}\n"
-  expect bridged("mysql", "postgres", ["{name}({places})"], input)
+  destination = if places <= 6 { "postgres" } else { "csv" }
+  expect bridged("mysql", destination, ["{name}({places})"], input)
     == if fraction.size <= places { "{whole}.{fraction}\n" } else { "a: too_precise" }
 }
 

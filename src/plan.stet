@@ -4,13 +4,17 @@ import time
 import ./binary { BinaryFormat }
 import ./column { Column }
 import ./column_type { ColumnType }
-import ./dialect { Dialect, Spellings }
+import ./dialect { Database, Dialect, Spellings }
 import ./encoding { Encoding }
 import ./fitting { has_type }
 import ./framing
 import ./pattern { Pattern, Shape }
 import ./preset { Preset }
 import ./syntax { Backslash, LineEnd, Syntax }
+
+const max_places = 6  // PostgreSQL and MySQL both keep microseconds.
+const mysql_max_precision = 65
+const mysql_max_scale = 30
 
 pub type Plan {
   pub readonly source: Dialect,
@@ -69,18 +73,24 @@ pub fn Plan.parse(text: [u8]) -> Plan {
 
   var columns = List<Column>(), names = Set<Text>()
   for column in entry.columns {
-    place = "column {json.quote(column.name)}"
+    place = column_place(column.name)
     if names.has(column.name) { fail BadPlan { message: "{place} is listed twice" } }
     names.add(column.name)
     columns.push(column.resolve() catch e { fail e.inside(place) })
   }
 
-  Plan {
-    source: entry.source.resolve() catch e { fail e.inside("source") },
-    destination: entry.destination.resolve() catch e { fail e.inside("destination") },
-    columns,
+  source = entry.source.resolve() catch e { fail e.inside("source") }
+  destination = entry.destination.resolve() catch e { fail e.inside("destination") }
+  if destination.database is some(database) {
+    for column in columns {
+      check_type(database, column.column_type) catch e { fail e.inside(column_place(column.name)) }
+    }
   }
+
+  Plan { source, destination, columns }
 }
+
+fn column_place(name: Str) -> Text { "column {json.quote(name)}" }
 
 fn BadPlan.inside(self, place: Str) -> BadPlan { BadPlan { message: "{place}: {@message}" } }
 
@@ -117,6 +127,32 @@ fn can_round(column_type: ColumnType, mode: Round) -> Bool {
     :float(_) => mode is :half_even
     :stamp(shape, _, _) => shape is not :date
     :text(_) | :binary(_) | :any_decimal | :boolean => false
+  }
+}
+
+fn check_type(database: Database, column_type: ColumnType) {
+  claim succeeds == has_type(database, column_type)
+
+  match (database, column_type) {
+    (_, :stamp(shape, places, has_offset)) => {
+      name = if has_offset { "timestamptz" } else { shape.name }
+      ensure(
+        places <= max_places,
+        "{database.title} keeps at most {max_places} places of a second, "
+          + "so write {name}({max_places}), and add \"round\" if longer values may be rounded",
+      )
+    }
+    (:mysql, :any_decimal) => fail BadPlan {
+      message: "MySQL takes a bare decimal for decimal(10,0), and would round it, "
+        + "so write decimal(PRECISION,SCALE) with the column's sizes",
+    }
+    (:mysql, :decimal(precision, scale)) => ensure(
+      precision <= mysql_max_precision and scale <= mysql_max_scale,
+      "MySQL's decimal has a precision of at most {mysql_max_precision} "
+        + "and a scale of at most {mysql_max_scale}, so write sizes within those, such as "
+        + "decimal({min(precision, mysql_max_precision)},{min(scale, mysql_max_scale)})",
+    )
+    else => {}
   }
 }
 

@@ -86,3 +86,43 @@ test "columns need known types and names of their own" {
   expect refusal(plan_json("csv", "csv", ["text", "text"]).replace(`"b"`, `"a"`))
     == `column "a" is listed twice`
 }
+
+fn type_refusal(destination: Str, column: Str) -> Text {
+  refusal(plan_json("csv", destination, [column]))
+}
+
+test "a type is refused just where the destination's database lacks it, whatever the settings" {
+  (column, suits_postgres, suits_mysql) = each(
+    ("time(6)", true, true),
+    ("time(7)", false, false),
+    ("timestamp(6)", true, true),
+    (`timestamp(7); "round": "up"`, false, false),
+    ("timestamptz(6)", true, true),
+    ("timestamptz(7)", false, false),
+    ("decimal", true, false),
+    ("decimal(65)", true, true),
+    ("decimal(66)", true, false),
+    ("decimal(65,30)", true, true),
+    ("decimal(31,31)", true, false),
+  )
+  (source, destination) = (each(Preset.all), each(Preset.all))
+  settings = each("", `; "backslash": "postgres", "binary": "hex", "min_year": 1`)
+  suits = match destination {
+    :postgres | :postgres_csv => suits_postgres
+    :mysql | :mysql_csv => suits_mysql
+    :csv | :tsv => true
+  }
+
+  message = refusal(plan_json(source.name, destination.name + settings, ["date", column]))
+  expect if suits { message == "accepted" } else { message.starts_with(`column "b": `) }
+}
+
+test "the refusal of a type says what to write instead" {
+  expect type_refusal("postgres", "timestamptz(9)")
+    == `column "a": PostgreSQL keeps at most 6 places of a second, so write timestamptz(6), `
+      + `and add "round" if longer values may be rounded`
+  expect type_refusal("mysql", "time(7)").contains("so write time(6)")
+  expect type_refusal("mysql", "decimal").contains("so write decimal(PRECISION,SCALE)")
+  expect type_refusal("mysql", "decimal(70,2)").ends_with("such as decimal(65,2)")
+  expect type_refusal("mysql", "decimal(40,35)").ends_with("such as decimal(40,30)")
+}
