@@ -181,3 +181,8 @@ test "a damaged row is held, or becomes one that the destination takes as it is"
 
   expect loadable_count > 0
 }
+
+test "a value that's too long for MySQL's TEXT or BLOB is held" {
+  input = "x".repeat(70_000) + "\n"
+  expect bridged("mysql", "mysql", [each("text", "binary")], input).first_bytes(20) == "a: too_long"
+}
