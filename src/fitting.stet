@@ -23,6 +23,20 @@ pub spec fn has_type(database: Database?, column_type: ColumnType) -> Bool {
 
 // Whether the destination would store the value just as it is.
 pub spec fn can_store(column: Column, destination: Dialect, value: Value) -> Bool {
+  fits_as_declared(column, destination, value)
+    and is_within_limits(destination, column.column_type, value)
+}
+
+// The limits that a type's name doesn't show. In MySQL, text is TEXT and binary is BLOB.
+pub spec fn is_within_limits(destination: Dialect, column_type: ColumnType, value: Value) -> Bool {
+  destination.database != :mysql or match (value, column_type) {
+    (:text(text), :text(:unlimited)) => is_within(:bytes(65_535), destination.encoding, text)
+    (:binary(bytes), :binary(none)) => bytes.size <= 65_535
+    else => true
+  }
+}
+
+spec fn fits_as_declared(column: Column, destination: Dialect, value: Value) -> Bool {
   match (value, column.column_type) {
     (:missing, _) => column.is_nullable
     (:text(text), :text(length)) => stores_text(destination, length, text)
