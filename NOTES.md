@@ -18,6 +18,7 @@
 - There's no `char(N)`. Declared as `varchar(N)`, such a column's spaces count as data, and padding or trimming by the destination isn't reported.
 - A destination's preset knows its database's limits, and no setting lifts them. A source's preset adds none, and nor do `csv` and `tsv`.
 - A time type with over six places is a bad plan for PostgreSQL and MySQL. For MySQL, so is a bare `decimal`, a precision over 65 or a scale over 30.
+- For MySQL, a `text` or `binary` value of over 65,535 bytes, in the destination's encoding and before escaping, is held as `too_long`. Neither type takes `truncate`.
 - A source's header has to name the plan's columns exactly and in order, or the run fails.
 - A header and an end marker need a line end, as a row does. Without one, the header fails the run, and the marker is held as a row that was cut short.
 - A blank line is a row with one empty field. After the end marker, blank lines and further markers are ignored, and other rows are held.

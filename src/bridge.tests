@@ -186,3 +186,39 @@ test "a value that's too long for MySQL's TEXT or BLOB is held" {
   input = "x".repeat(70_000) + "\n"
   expect bridged("mysql", "mysql", [each("text", "binary")], input).first_bytes(20) == "a: too_long"
 }
+
+fn is_too_long(destination: Str, column: Str, field: Str) -> Bool {
+  plan = Plan.parse(plan_json("mysql", destination, [column]))
+  verdict = convert(plan, framing.first_record(plan.source.syntax, field + "\n"))
+  expect verdict is :loadable(..) | :held([Finding { column: some(0), problem: :too_long }])
+  verdict is :held(_)
+}
+
+test "TEXT and BLOB are measured in the destination's encoding, before escaping" {
+  (column, settings, piece, piece_bytes) = each(
+    ("text", "", "x", 1),
+    ("text", "", `\n`, 1),
+    ("text", "", "é", 2),
+    ("text", `; "encoding": "utf8mb3"`, "€", 3),
+    ("text", `; "encoding": "latin1"`, "é", 1),
+    ("text", `; "encoding": "windows1252"`, "€", 1),
+    ("binary", "", `\0`, 1),
+    ("binary", `; "encoding": "latin1", "binary": "hex"`, "é", 2),
+  )
+  destination = each("mysql", "mysql_csv") + settings
+  full = piece.repeat(65_535 / piece_bytes) + "x".repeat(65_535 % piece_bytes)
+  expect not is_too_long(destination, column, full)
+  expect is_too_long(destination, column, full + "x")
+}
+
+test "a larger column, or another destination, takes more than TEXT and BLOB do" {
+  (destination, column) = each(
+    ("mysql", "varchar(65536 bytes)"),
+    ("mysql", "varchar(65536)"),
+    ("mysql", "varbinary(65536)"),
+    ("postgres", "text"),
+    ("postgres", "binary"),
+    (`csv; "backslash": "mysql"`, "text"),
+  )
+  expect not is_too_long(destination, column, "x".repeat(65_536))
+}

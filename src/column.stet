@@ -4,14 +4,17 @@ import time
 import ./column_type { ColumnType, FloatSize, Length }
 import ./dialect { Dialect }
 import ./encoding { Encoding }
-import ./fitting { can_store, is_fair_change, is_longest_prefix, nearest_float, stores_text }
+import ./fitting {
+  can_store, is_fair_change, is_longest_prefix, is_within_limits, nearest_float, stores_text,
+}
 import ./number { Number }
 import ./pattern { Shape }
 import ./problem { Problem }
 import ./stamp { Stamp }
 import ./value { Value }
 
-const max_integer_digits = 20  // The largest u64 has this many.
+const max_integer_digits = 20   // The largest u64 has this many.
+const mysql_max_bytes = 65_535  // in a TEXT or a BLOB
 
 pub data Column {
   name: Text,
@@ -60,6 +63,28 @@ pub fn Column.fit(self, destination: Dialect, value: Value) -> Fit {
       and not value.is_empty_text()
       and not changed.is_empty_text()
   }
+
+  fit = @fit_as_declared(destination, value)
+  check_limits(destination, @column_type, if fit is :changed(_, changed) { changed } else { value })
+  fit
+}
+
+fn check_limits(destination: Dialect, column_type: ColumnType, stored: Value) {
+  claim succeeds == is_within_limits(destination, column_type, stored)
+
+  if destination.database != :mysql { return }
+  match (stored, column_type) {
+    (:text(text), :text(:unlimited)) => {
+      kept = prefix_within(:bytes(mysql_max_bytes), destination.encoding, text)
+      if kept.size < text.size { fail Problem.too_long }
+    }
+    (:binary(bytes), :binary(none)) if bytes.size > mysql_max_bytes => fail Problem.too_long
+    else => {}
+  }
+}
+
+fn Column.fit_as_declared(self, destination: Dialect, value: Value) -> Fit {
+  proved require value.is_read_as(@column_type)
 
   match (value, @column_type) {
     (:missing, _) => if @is_nullable { :exact } else { fail Problem.not_nullable }

@@ -78,6 +78,8 @@ test "a rule has to suit its column" {
   expect column_refusal(`real; "round": "up"`) == `column "a": real can't be rounded up`
   expect column_refusal(`date; "truncate": true`) == `column "a": date can't be truncated`
   expect column_refusal(`text; "truncate": true`) == `column "a": text can't be truncated`
+  expect type_refusal("mysql", each("text", "binary") + `; "truncate": true`)
+    .ends_with("can't be truncated")
 }
 
 test "columns need known types and names of their own" {
