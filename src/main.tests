@@ -277,3 +277,27 @@ test "a source's preset adds no limits, and nor do csv and tsv" with scenarios {
       == CommandResult { stdout: "1 row: 1 loadable, 0 held\n" }
   })
 }
+
+test "an instant that MySQL's TIMESTAMP lacks is held" with scenarios {
+  input = """
+    1970-01-01 00:00:01+00
+    1970-01-01 05:30:00+05:30
+    1969-12-31 19:00:01-05
+    2038-01-19 03:14:07.4+00
+    2038-01-19 03:14:07.5+00
+    2040-01-01 00:00:00+00
+
+    """
+  stdout = """
+    6 rows: 3 loadable, 3 held
+
+    column  count  action   first row  problem
+    a           3  held             2  out_of_range: the value is outside the column's range
+    a           1  changed          4  rounded: the column's rule rounded the value
+
+    """
+  with_tool(() => {
+    write_file("plan", plan_json("postgres", "mysql_csv", [`timestamptz(0); "round": "half_up"`]))
+    expect run_command("plan --out o", input: input) == CommandResult { exit_code: 1, stdout }
+  })
+}
