@@ -27,13 +27,29 @@ pub spec fn can_store(column: Column, destination: Dialect, value: Value) -> Boo
     and is_within_limits(destination, column.column_type, value)
 }
 
-// The limits that a type's name doesn't show. In MySQL, text is TEXT and binary is BLOB.
+// The limits that a type's name doesn't show. In MySQL, text is TEXT, binary is BLOB and
+// timestamptz is TIMESTAMP.
 pub spec fn is_within_limits(destination: Dialect, column_type: ColumnType, value: Value) -> Bool {
   destination.database != :mysql or match (value, column_type) {
     (:text(text), :text(:unlimited)) => is_within(:bytes(65_535), destination.encoding, text)
     (:binary(bytes), :binary(none)) => bytes.size <= 65_535
+    (:stamp(_, stamp), :stamp(_, _, true)) => is_mysql_timestamp(stamp)
     else => true
   }
+}
+
+// From 1970-01-01 00:00:01 UTC to exactly 2038-01-19 03:14:07 UTC.
+spec fn is_mysql_timestamp(stamp: Stamp) -> Bool {
+  date = time.Date.of(stamp.year, stamp.month, stamp.day) else return false
+  offset = stamp.offset_minutes else return false
+  seconds = utc_seconds(date, stamp.hour, stamp.minute - offset, stamp.second)
+  first = utc_seconds(time.Date { year: 1970, month: 1, day: 1 }, 0, 0, 1)
+  last = utc_seconds(time.Date { year: 2038, month: 1, day: 19 }, 3, 14, 7)
+  first <= seconds and (seconds < last or (seconds == last and stamp.fraction.size == 0))
+}
+
+spec fn utc_seconds(date: time.Date, hour: Int, minute: Int, second: Int) -> Int {
+  ((time.epoch_day(date) * 24 + hour) * 60 + minute) * 60 + second
 }
 
 spec fn fits_as_declared(column: Column, destination: Dialect, value: Value) -> Bool {
@@ -108,6 +124,7 @@ spec fn is_rounded(
     (:float(size), :number(exact), :number(rounded)) => nearest_float(size, exact) == rounded
     (:stamp(_, places, has_offset), :stamp(shape, exact), :stamp(same_shape, rounded)) => same_shape
         == shape
+      and places < exact.fraction.size
       // Nothing is wrong with it but its places, so no rule moves 24:00:00 to the next day.
       and stores_stamp(destination, shape, exact.fraction.size, has_offset, exact)
       and exact.rounds_to(rounded, places, mode)
