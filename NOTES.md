@@ -1,7 +1,7 @@
 # Notes
 
 ## Open questions about the spec
-- **Should a preset know its database's limits on each type?** Today only the column's declared type counts. So with a MySQL destination, 1.5 in a bare `decimal` and the year 2040 in a `timestamptz` are loadable, though MySQL would round the first and refuse the second. PostgreSQL keeps six places, yet a plan may give it `timestamp(9)`. Such plans could be refused.
+None.
 
 ## Rules that must always hold
 1. Every row of my dump is in exactly one place, in its order: a chunk, or the held file, byte for byte.
@@ -10,7 +10,8 @@
 4. No value is rounded or shortened without a rule for its column, here or by the destination. A rule makes the longest prefix that fits, or the neighbor that its mode names.
 5. Chunks end only between records, so each one loads by itself. None is over `--chunk-bytes` or `--chunk-rows`.
 6. Every value that's held or changed is reported, with its row and column.
-7. A run that fails leaves nothing that looks like a result, and no run overwrites my files. A dump with the wrong count of rows, or too long a record, fails the run.
+7. No value that's called loadable is past the limits below of my destination's database.
+8. A run that fails leaves nothing that looks like a result, and no run overwrites my files. A dump with the wrong count of rows, or too long a record, fails the run.
 
 ## Other rules
 - A dump is one table's delimited rows. SQL statements aren't read.
@@ -19,6 +20,8 @@
 - A destination's preset knows its database's limits, and no setting lifts them. A source's preset adds none, and nor do `csv` and `tsv`.
 - A time type with over six places is a bad plan for PostgreSQL and MySQL. For MySQL, so is a bare `decimal`, a precision over 65 or a scale over 30.
 - For MySQL, a `text` or `binary` value of over 65,535 bytes, in the destination's encoding and before escaping, is held as `too_long`. Neither type takes `truncate`.
+- For MySQL, a `timestamptz` has to lie, after any rounding, from 1970-01-01 00:00:01 UTC to exactly 2038-01-19 03:14:07 UTC, or it's held as `out_of_range`. A zero month or day is outside that range.
+- A value that its column refuses for another reason too, such as `too_precise` or `offset_missing`, is reported for that reason and not for the database's limit.
 - A source's header has to name the plan's columns exactly and in order, or the run fails.
 - A header and an end marker need a line end, as a row does. Without one, the header fails the run, and the marker is held as a row that was cut short.
 - A blank line is a row with one empty field. After the end marker, blank lines and further markers are ignored, and other rows are held.

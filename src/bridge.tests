@@ -157,17 +157,25 @@ const columns_with_rules: [Str] = [
   `time(0); "round": "up"`,
 ]
 
-const row_near_limits =
-  "126.5\t-9.95\t1e-38\té\\n\\101\t\\\\x00ff\t9998-12-31 23:59:59.96-01:30\t22:59:59.1\n"
+fn row_near_limits(destination: Preset) -> Text {
+  second = if destination is :mysql | :mysql_csv {
+    "2038-01-19 01:44:06"
+  } else {
+    "9998-12-31 23:59:59"
+  }
+
+  "126.5\t-9.95\t1e-38\té\\n\\101\t\\\\x00ff\t{second}.96-01:30\t22:59:59.1\n"
+}
 
 test "a damaged row is held, or becomes one that the destination takes as it is" {
-  destination = each(Preset.all).name
+  preset = each(Preset.all)
+  (destination, row) = (preset.name, row_near_limits(preset))
   outward = Plan.parse(plan_json("postgres", destination, columns_with_rules))
   again = Plan.parse(plan_json(destination, destination, columns_with_rules))
   var loadable_count = 0
-  for position in 0..row_near_limits.size {
+  for position in 0..row.size {
     for byte in concat(["019-+.:eNx \\\"\t\r\n", [0, 0xff]]) {
-      var input = copy row_near_limits.bytes
+      var input = copy row.bytes
       input[position] = byte
       verdict = convert(outward, framing.first_record(outward.source.syntax, input))
       :loadable(written, _) = verdict else continue

@@ -13,8 +13,9 @@ import ./problem { Problem }
 import ./stamp { Stamp }
 import ./value { Value }
 
-const max_integer_digits = 20   // The largest u64 has this many.
-const mysql_max_bytes = 65_535  // in a TEXT or a BLOB
+const max_integer_digits = 20          // The largest u64 has this many.
+const mysql_max_bytes = 65_535         // in a TEXT or a BLOB
+const mysql_last_second = 0x7fff_ffff  // 2038-01-19 03:14:07 UTC, where TIMESTAMP ends
 
 pub data Column {
   name: Text,
@@ -69,6 +70,7 @@ pub fn Column.fit(self, destination: Dialect, value: Value) -> Fit {
   fit
 }
 
+// This takes the value as its rule left it, since rounding can carry an instant across a limit.
 fn check_limits(destination: Dialect, column_type: ColumnType, stored: Value) {
   claim succeeds == is_within_limits(destination, column_type, stored)
 
@@ -79,6 +81,11 @@ fn check_limits(destination: Dialect, column_type: ColumnType, stored: Value) {
       if kept.size < text.size { fail Problem.too_long }
     }
     (:binary(bytes), :binary(none)) if bytes.size > mysql_max_bytes => fail Problem.too_long
+    (:stamp(_, stamp), :stamp(_, _, true)) => {
+      seconds = stamp.unix_seconds() else fail Problem.out_of_range
+      is_past_end = seconds + Int(not stamp.fraction.is_empty()) > mysql_last_second
+      if seconds < 1 or is_past_end { fail Problem.out_of_range }
+    }
     else => {}
   }
 }

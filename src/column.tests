@@ -121,3 +121,35 @@ test "a column may refuse missing values" {
   expect column.fit(Preset.csv.dialect(), :missing) fails :not_nullable
   expect outcome("boolean", `\N`) == "exact"
 }
+
+test "MySQL's TIMESTAMP has the same first and last instants at every offset" {
+  (limit, inward) = each(("1970-01-01T00:00:01Z", 1), ("2038-01-19T03:14:07Z", -1))
+  moment = time.parse(limit) else panic("the limit is a time")
+  for offset in -14 * 60..=14 * 60 by 5 {
+    zone = "{if offset < 0 { "-" } else { "+" }}{(offset.abs() / 60).zero_pad(2)}"
+      + (offset.abs() % 60).zero_pad(2)
+    for ms in [-86_400_000, -1000, -1, 0, 1, 1000, 86_400_000] {
+      local = time.format_ms(moment + Duration.from_ms(offset * 60_000 + ms))
+      expect outcome("timestamptz(3)", local.replace("T", " ").replace("Z", zone), into: :mysql)
+        == if ms * inward >= 0 { "exact" } else { "out_of_range" }
+    }
+  }
+}
+
+test "TIMESTAMP's range applies after rounding" {
+  (early, late) = ("1970-01-01 00:00:00.5+00", "2038-01-19 03:14:07.000001+00")
+  expect outcome("timestamptz(0)", early, :up, into: :mysql)
+    == "rounded to 1970-01-01 00:00:01+00:00"
+  expect outcome("timestamptz(0)", early, :down, into: :mysql) == "out_of_range"
+  expect outcome("timestamptz(5)", late, :down, into: :mysql)
+    == "rounded to 2038-01-19 03:14:07+00:00"
+  expect outcome(each("timestamptz(5)", "timestamptz(6)"), late, :up, into: :mysql)
+    == "out_of_range"
+}
+
+test "only MySQL's TIMESTAMP has that range, and it has no zero dates" {
+  day = each("0000-00-00", "2020-00-01", "2020-01-00", "1000-01-01", "9999-12-31")
+  expect outcome("timestamptz(0)", "{day} 00:00:00+00", into: :mysql) == "out_of_range"
+  expect outcome("timestamp(0)", "{day} 00:00:00", into: :mysql) == "exact"
+  expect outcome("timestamptz(0)", "2040-01-01 00:00:00+00", into: :postgres) == "exact"
+}

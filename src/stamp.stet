@@ -62,6 +62,13 @@ pub spec fn Stamp.rounds_to(self, rounded: Stamp, places: Int, mode: Round) -> B
 
 pub fn Stamp.date(self) -> time.Date? { time.Date.of(@year, @month, @day) }
 
+// The whole seconds since 1970 began in UTC. It's none without a real date and an offset.
+pub fn Stamp.unix_seconds(self) -> Int? {
+  days = (try @date()).day_number()
+  minutes = @hour * 60 + @minute - try @offset_minutes
+  days * seconds_per_day + minutes * 60 + @second
+}
+
 // MySQL writes zero for a month or a day that's unknown.
 pub fn Stamp.is_zero_date(self) -> Bool {
   (@month == 0 or @day == 0) and @month <= 12 and @day <= 31
@@ -149,6 +156,37 @@ proof fn day_follows_from_ticks(exact: Stamp, places: Int, mode: Round, ticks: I
   } by {
     ticks_fit_in_a_day(other, places)
   }
+}
+
+// Any two results of a rounding are in the same second, and both or neither are at its start.
+pub proof fn roundings_agree(exact: Stamp, first: Stamp, second: Stamp, places: Int, mode: Round) {
+  about exact.rounds_to(first, places, mode), exact.rounds_to(second, places, mode)
+  claim if exact.rounds_to(first, places, mode) and exact.rounds_to(second, places, mode) {
+    first.has_same_day(second)
+      and (first.hour, first.minute, first.second) == (second.hour, second.minute, second.second)
+      and (first.fraction.size == 0) == (second.fraction.size == 0)
+  }
+
+  if exact.rounds_to(first, places, mode) and exact.rounds_to(second, places, mode) {
+    ticks_fit_in_a_day(first, places)
+    ticks_fit_in_a_day(second, places)
+    prove exact.has_same_day(first) == exact.has_same_day(second)
+    prove first.ticks(0, places) == second.ticks(0, places)
+    fraction_is_below_a_second(first, places)
+    fraction_is_below_a_second(second, places)
+    if first.date() is some(date) { time.epoch_day_round_trip(date) }
+    if second.date() is some(date) { time.epoch_day_round_trip(date) }
+  }
+}
+
+proof fn fraction_is_below_a_second(stamp: Stamp, places: Int) {
+  require stamp.is_well_formed(), stamp.fraction.size <= places
+
+  spec ticks = value_of(stamp.fraction) * pow10(places - stamp.fraction.size)
+  claim 0 <= ticks < pow10(places) and (ticks == 0) == (stamp.fraction.size == 0)
+
+  value_bounds(stamp.fraction)
+  pow10_of_sum(stamp.fraction.size, places - stamp.fraction.size)
 }
 
 proof fn ticks_fit_in_a_day(stamp: Stamp, places: Int) {
