@@ -52,7 +52,24 @@ List them in the dump's order, with the destination's types. A column may have m
 | `real` (32 bits), `double` | `"round": "half_even"` |
 | `text`, `binary`, `decimal`, `boolean`, `date` | none |
 
-`text`, `binary` and `decimal` have no limit here, so describe MySQL's TEXT as `varchar(65535 bytes)`. A MODE is `half_even`, `half_up`, `half_down`, `up` (away from zero), `down`, `ceiling` or `floor`.
+A MODE is `half_even`, `half_up`, `half_down`, `up` (away from zero), `down`, `ceiling` or `floor`.
+
+### The database's limits
+The destination's preset adds these, whatever settings go beside it. A source's preset adds none, and nor do `csv` and `tsv`.
+
+With PostgreSQL's or MySQL's presets, a time type with over six places is a bad plan. Otherwise `text`, `binary` and `decimal` have no limit but MySQL's, where the names mean these types:
+
+| In the plan | In MySQL | Its limit |
+|-|-|-|
+| `text`, `binary` | TEXT, BLOB | A value of over 65,535 bytes, in the destination's encoding and before escaping, is held as `too_long`. |
+| `varchar(N)` | VARCHAR(N) | |
+| `varchar(N bytes)` | TINYTEXT, MEDIUMTEXT or LONGTEXT, where N is 255, 16777215 or 4294967295 | |
+| `varbinary(N)` | VARBINARY(N), or with those sizes TINYBLOB, MEDIUMBLOB or LONGBLOB | |
+| `decimal(PRECISION,SCALE)` | DECIMAL | A bare `decimal`, a precision over 65 or a scale over 30 is a bad plan. |
+| `timestamptz(PLACES)` | TIMESTAMP | After any rounding, the instant has to lie from 1970-01-01 00:00:01 UTC to exactly 2038-01-19 03:14:07 UTC. Any other, or a zero month or day, is held as `out_of_range`. |
+| `timestamp(PLACES)` | DATETIME, and not TIMESTAMP | |
+| `real` | FLOAT, and not REAL | |
+| the integers, `double`, `boolean`, `date`, `time(PLACES)` | the types of the same names | |
 
 ### Dialects
 A dialect starts from a preset.
@@ -104,7 +121,8 @@ There's a proof that no row is called loadable, and no run succeeds, without the
 The proofs don't rule out a crash or a run that never ends.
 
 **Columns and rules** (defined in src/fitting.stet and src/rounding.stet)
-- A value is left alone if it's within its column's length, scale, range and places, and the destination stores such values, and only then.
+- A value is left alone if it's within its column's length, scale, range and places, and its database's limits, and the destination stores such values, and only then.
+- No plan has a type that its database lacks by the limits above, and no value in a loadable row is past those limits. No setting changes which database a preset stands for.
 - A value is changed only if it doesn't fit and its column has that rule. The result fits.
 - A shortened value is the longest prefix that fits, in whole characters if it's text.
 - A rounded integer, decimal or time is the neighbor that its mode names, however many digits it has.

@@ -3,7 +3,7 @@
 import ./column { Change, Column }
 import ./column_type { ColumnType, Length }
 import ./dialect { Dialect }
-import ./fitting { can_store, is_fair_change }
+import ./fitting { can_store, is_fair_change, is_within_limits }
 import ./framing { Record, is_whole_field }
 import ./plan { Plan }
 import ./problem { Problem }
@@ -184,6 +184,23 @@ pub proof fn nothing_changes_without_a_rule(plan: Plan, column: Column, field: [
       and plan.destination.read(column.column_type, converted.field) returns loaded
       and loaded == original
       and can_store(column, plan.destination, loaded)
+  }
+}
+
+// Whatever the plan, the database needn't round, cut or refuse what it reads from a loadable row.
+pub proof fn loadable_values_keep_the_limits(plan: Plan, record: Record, at: Size) {
+  require at < plan.columns.size
+
+  spec database = plan.destination.database
+  spec column_type = plan.columns[at].column_type
+  claim if convert(plan, record) returns :loadable(_, values)
+      and plan.destination.read(column_type, values[at].field) returns loaded {
+    is_within_limits(plan.destination, column_type, loaded) and match (database, loaded) {
+      (some(_), :stamp(_, stamp)) => stamp.fraction.size <= 6
+      (some(:mysql), :number(number)) if column_type is :decimal(..) | :any_decimal =>
+        number.scale <= 30 and number.whole_digit_count() + number.scale <= 65
+      else => true
+    }
   }
 }
 
