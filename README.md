@@ -15,7 +15,9 @@ That prints:
     shipped      1  held             5  zero_date: the destination can't store a zero month or day
     shipped      1  held             6  impossible_date: there's no such date or time
 
-Leave out the dump to read standard input. `--chunk-bytes` (64M by default) and `--chunk-rows` limit each chunk. The exit code is 0 if every row is loadable, 1 if some are held, and 2 if the run failed.
+Leave out the dump to read standard input. `--chunk-bytes` (64M by default) and `--chunk-rows` limit each chunk. No chunk is ever over them, so a row that wouldn't fit in one with the destination's header is held as `too_large`.
+
+The exit code is 0 if every row is loadable, 1 if some are held, and 2 if the run failed.
 
 The `--out` folder has to be new or empty, and its parent has to exist. It gets:
 
@@ -115,6 +117,7 @@ There's a proof that no row is called loadable, and no run succeeds, without the
 - The converted row is one whole record, with a field for each column.
 - Each value reads back as the source had it, or as its column's rule changed it.
 - A value arrives as missing only if it was missing, and as empty text only if it was empty text, and each of those arrives as itself.
+- Each chunk has room for its header and its first record.
 - The reader has no more rows, and the chunks took as many as were loadable. Noticing where the input ends, and that a file has changed, is only tested.
 
 ### Proved
@@ -136,14 +139,15 @@ For `real` and `double`, these take the standard library's word for the nearest 
 - A value that's been read and fits is refused only if it has no field that reads back, or a line of that field is the end marker.
 - In every preset but `tsv`, the writer quotes and escapes any content by the format's rules, and the reader gets the content from any field that's spelled that way. Each is held to the rules by itself.
 - In those presets, any text reads back from UTF-8, even if it's empty or spells a marker, and a missing value reads back as missing.
-- With one of those as the destination, a whole record with no refused value is loadable, unless it would have the end marker as a line, or start with a byte-order mark that's skipped.
+- With one of those as the destination, a whole record with no refused value is loadable, unless it would have the end marker as a line, start with a byte-order mark that's skipped, or not fit in a chunk.
 
 It's only tested that numbers, dates, booleans, binary data and other encodings are spelled as the dialect says and succeed in reading back. So are `tsv`, escapes that the presets read but don't write, such as octal ones, and finding the end marker.
 
 **Rows and chunks**
 - Each row that's read is judged once, in order. Then its own bytes are held, or its converted record is passed to the chunks, and never both.
 - The chunks take each record that they're passed once, whole and in order, after the header.
-- No chunk is empty or over `--chunk-rows`, and only a chunk of one row can be over `--chunk-bytes`.
+- No chunk is empty or over `--chunk-rows` or `--chunk-bytes`, given the check above of its first record.
+- A row is held as `too_large` if it's otherwise loadable and its record is over the room in a chunk, and only then.
 - A record ends at the same byte whatever follows it.
 - A row with no line end is never loadable, unless the source has `last_line_end_optional`.
 - Files are written only by the library's calls that save a whole folder and keep temporary spools.

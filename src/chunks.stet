@@ -8,21 +8,20 @@ pub data Limits { max_bytes: Limit, max_rows: Limit? = none }
 // `bytes` includes the header.
 pub data Chunk { file: Text, rows: Int, bytes: Int }
 
-// No chunk is empty, and only a single row can be over the limit on bytes.
+// No chunk is empty or over a limit.
 pub spec fn Limits.allow(self, chunk: Chunk) -> Bool {
   chunk.rows >= 1
     and (if @max_rows is some(max_rows) { chunk.rows <= max_rows })
-    and (chunk.bytes <= @max_bytes or chunk.rows == 1)
+    and chunk.bytes <= @max_bytes
 }
 
-// An empty chunk has room for any record, since one that's over the limit has nowhere else to go.
 fn Limits.has_room(self, chunk: Chunk, record_size: Size) -> Bool {
-  if chunk.rows == 0 { return true }
   if @max_rows is some(max_rows) and chunk.rows >= max_rows { return false }
   chunk.bytes + record_size <= @max_bytes
 }
 
-// Saves what `next_record` returns, until that's none. Each chunk starts with the header.
+// Saves what `next_record` returns, until that's none. Each chunk starts with the header, and each
+// record has to fit after it.
 pub fn save<E>(
   edit tree: TreeWriter,
   limits: Limits,
@@ -76,7 +75,8 @@ fn Chunk.fill<E>(
   next_record: fn() -> List<u8>? fails E | error.Error,
   add: fn([u8]) fails error.Error,
 ) {
-  claim if succeeds and old @rows == 0 and (old waiting) is not none { limits.allow(self) }
+  require waiting is some(first) and limits.has_room(self, first.size)
+  claim if succeeds and old @rows == 0 { limits.allow(self) }
 
   while waiting is some(record) and limits.has_room(self, record.size) {
     invariant fetch.calls.size == Chunk.append.calls.size

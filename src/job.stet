@@ -38,6 +38,7 @@ pub fn run(plan: Plan, edit dump: Dump, limits: Limits, out: Path) -> Summary {
     fail BadPlan { message: "a column's name can't go in the header: {problem.explanation}" }
   }
 
+  room = limits.max_bytes - header.size
   var summary = Summary.new(plan.columns)
   with_spools((edit held, edit incidents) => {
     file_trees.save_tree_with(out, tree_options, (edit tree) => {
@@ -46,7 +47,7 @@ pub fn run(plan: Plan, edit dump: Dump, limits: Limits, out: Path) -> Summary {
         edit tree,
         limits,
         header,
-        () => next_loadable(plan, edit dump, edit summary, edit held, edit incidents),
+        () => next_loadable(plan, room, edit dump, edit summary, edit held, edit incidents),
       )
       if not is_complete(dump, summary) { panic("the chunks take every loadable row") }
       save_spool(edit tree, "held.rows", edit held)
@@ -84,18 +85,19 @@ fn save_spool(edit tree: TreeWriter, name: Str, edit spool: Spool) {
 
 fn next_loadable(
   plan: Plan,
+  room: Int,
   edit dump: Dump,
   edit summary: Summary,
   edit held: Spool,
   edit incidents: Spool,
 ) -> List<u8>? {
   // The rows are judged in order, and each is held until one is loadable.
-  claim before judge(_, row) {
+  claim before judge(_, _, row) {
     row.number == old dump.row_count + judge.calls.size + 1 and hold.calls.size == judge.calls.size
   }
 
   claim if succeeds and result is some(record) {
-    last judge returned :loadable(bytes, _) and record == bytes
+    last judge returned :loadable(bytes, _) and record == bytes and record.size <= room
   }
 
   claim if succeeds and result is none { dump.is_finished() }
@@ -112,7 +114,8 @@ fn next_loadable(
     invariant summary.held_rows == old summary.held_rows + hold.calls.size
     invariant summary.loadable_rows == old summary.loadable_rows
 
-    record = try dump.read_row(row => sort_row(plan, row, edit summary, edit held, edit incidents))
+    record =
+      try dump.read_row(row => sort_row(plan, room, row, edit summary, edit held, edit incidents))
     if record is not none { return record }
   }
 }
@@ -120,20 +123,24 @@ fn next_loadable(
 // Reports on a row, and then returns its record for a chunk, or else holds it.
 fn sort_row(
   plan: Plan,
+  room: Int,
   row: Row,
   edit summary: Summary,
   edit held: Spool,
   edit incidents: Spool,
 ) -> List<u8>? {
   claim before hold(held_row, _) { identical(held_row, row) and last judge returned :held(_) }
-  claim before judge(used, judged) { used == plan and identical(judged, row) }
+  claim before judge(used, given, judged) {
+    used == plan and given == room and identical(judged, row)
+  }
+
   claim before report(_, reported, verdict, _, _) {
     identical(reported, row) and last judge returned judged and judged == verdict
   }
 
   claim if succeeds { report.calls.size == 1 and report never failed }
 
-  verdict = judge(plan, row)
+  verdict = judge(plan, room, row)
   report(plan, row, verdict, edit summary, edit incidents)
   if take verdict is :loadable(record, _) {
     summary.loadable_rows += 1
@@ -149,18 +156,20 @@ fn sort_row(
   none
 }
 
-fn judge(plan: Plan, row: Row) -> Verdict {
+// `room` is how many bytes a chunk has after its header.
+fn judge(plan: Plan, room: Int, row: Row) -> Verdict {
   claim if row.is_past_end {
     result is :held([_])
+  } else if bridge.convert(plan, row.record) is :loadable(record, _) and record.size > room {
+    result is :held([only]) and only.column is none and only.problem is :too_large
   } else {
     result == bridge.convert(plan, row.record)
   }
 
-  if row.is_past_end {
-    bridge.hold_for(:after_end_marker)
-  } else {
-    bridge.convert(plan, row.record)
-  }
+  if row.is_past_end { return bridge.hold_for(:after_end_marker) }
+  verdict = bridge.convert(plan, row.record)
+  if verdict is :loadable(record, _) and record.size > room { return bridge.hold_for(:too_large) }
+  verdict
 }
 
 fn report(plan: Plan, row: Row, verdict: Verdict, edit summary: Summary, edit incidents: Spool) {

@@ -222,7 +222,7 @@ test "every row is in a chunk or the held file, as a simple model says" (
   spare_bytes: u8,
 ) with scenarios {
   max_bytes = Int(spare_bytes) + 1
-  var input = "", held = "", expected_chunks = List<Text>()
+  var input = "", held = "", too_large_count = 0, expected_chunks = List<Text>()
   for (left, right) in rows {
     line = "{left.postgres}\t{right.postgres}\n"
     input += line
@@ -231,7 +231,10 @@ test "every row is in a chunk or the held file, as a simple model says" (
       continue
     }
 
-    if edit expected_chunks.last() is some(chunk) and chunk.size + record.size <= max_bytes {
+    if record.size > max_bytes {
+      held += line
+      too_large_count += 1
+    } else if edit expected_chunks.last() is some(chunk) and chunk.size + record.size <= max_bytes {
       chunk += record
     } else {
       expected_chunks.push(record)
@@ -249,7 +252,8 @@ test "every row is in a chunk or the held file, as a simple model says" (
     }
 
     lost_count = rows.sum(row => Int(row.0.plain is none) + Int(row.1.plain is none))
-    expect output("problems.jsonl").count("\n") == if is_csv { 0 } else { lost_count }
+    expect output("problems.jsonl").count("\n")
+      == too_large_count + if is_csv { 0 } else { lost_count }
   })
 }
 
@@ -299,5 +303,37 @@ test "an instant that MySQL's TIMESTAMP lacks is held" with scenarios {
   with_tool(() => {
     write_file("plan", plan_json("postgres", "mysql_csv", [`timestamptz(0); "round": "half_up"`]))
     expect run_command("plan --out o", input: input) == CommandResult { exit_code: 1, stdout }
+  })
+}
+
+test "a row is held if it wouldn't fit in a chunk with the header" with scenarios {
+  plan = plan_json("tsv", `csv; "header": true`, ["text"]).replace(`"a"`, `"note"`)
+  input = "abcdefghij\nabcdefghijk\nabcd,efghi\nok\n"
+  stdout = """
+    4 rows: 2 loadable, 2 held
+
+    column    count  action  first row  problem
+    (record)      2  held            2  too_large: the converted row wouldn't fit in a chunk
+
+    """
+  with_tool(() => {
+    write_file("plan", plan)
+    expect run_command("plan --out o --chunk-bytes 16", input: input)
+      == CommandResult { exit_code: 1, stdout }
+    expect output("chunk-000001.dump") == "note\nabcdefghij\n"
+    expect output("chunk-000002.dump") == "note\nok\n"
+    expect output("held.rows") == "abcdefghijk\nabcd,efghi\n"
+  })
+}
+
+test "only an otherwise loadable row is too large, and its changes aren't reported" with scenarios {
+  with_tool(() => {
+    input = "3.25\tx\n2\ttoo long\n"
+    expect run_command("plan --out o --chunk-bytes {each(1, 4, 9)}", input: input).exit_code == 1
+    expect output("held.rows") == input and read_file("o/chunk-000001.dump") is none
+    expect output("problems.jsonl").lines() == [
+      `{"row":1,"line":1,"action":"held","problem":"too_large"}`,
+      `{"row":2,"line":2,"column":"b","action":"held","problem":"too_long","source":"too long"}`,
+    ]
   })
 }

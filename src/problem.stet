@@ -25,4 +25,5 @@ pub table Problem    | explanation: Str {
   unwritable         | "the destination can't quote or escape the value"
   ends_the_data      | "the destination would take a line for the end of the data"
   reads_back_changed | "the destination would read a different value"
+  too_large          | "the converted row wouldn't fit in a chunk"
 }
