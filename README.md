@@ -17,6 +17,8 @@ That prints:
 
 Leave out the dump to read standard input. `--chunk-bytes` (64M by default) and `--chunk-rows` limit each chunk. No chunk is ever over them, so a row that wouldn't fit in one with the destination's header is held as `too_large`.
 
+`--expect-rows N` gives the table's count of rows. The run fails unless the loadable and held rows add up to it. Without it, a dump that was cut between two records looks complete.
+
 The exit code is 0 if every row is loadable, 1 if some are held, and 2 if the run failed.
 
 The `--out` folder has to be new or empty, and its parent has to exist. It gets:
@@ -118,6 +120,7 @@ There's a proof that no row is called loadable, and no run succeeds, without the
 - Each value reads back as the source had it, or as its column's rule changed it.
 - A value arrives as missing only if it was missing, and as empty text only if it was empty text, and each of those arrives as itself.
 - Each chunk has room for its header and its first record.
+- With `--expect-rows`, no folder is saved unless that many rows were read.
 - The reader has no more rows, and the chunks took as many as were loadable. Noticing where the input ends, and that a file has changed, is only tested.
 
 ### Proved

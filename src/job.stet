@@ -21,7 +21,9 @@ const tree_options = TreeOptions {
 
 const spool_memory_bytes = 1 << 20
 
-pub fn run(plan: Plan, edit dump: Dump, limits: Limits, out: Path) -> Summary {
+pub data WrongRowCount { expected: Int, found: Int }
+
+pub fn run(plan: Plan, edit dump: Dump, limits: Limits, expected_rows: Int?, out: Path) -> Summary {
   // Every row that's read is counted as loadable or held.
   claim if succeeds {
     result.loadable_rows + result.held_rows == dump.row_count - old dump.row_count
@@ -33,6 +35,11 @@ pub fn run(plan: Plan, edit dump: Dump, limits: Limits, out: Path) -> Summary {
 
   // This is checked on every run.
   claim if succeeds { is_complete(dump, result) }
+
+  // No folder is saved for a dump with the wrong count of rows.
+  claim if expected_rows is some(expected) and file_trees.save_tree_with returned _ {
+    dump.row_count - old dump.row_count == expected
+  }
 
   header = bridge.header(plan) catch problem {
     fail BadPlan { message: "a column's name can't go in the header: {problem.explanation}" }
@@ -50,6 +57,11 @@ pub fn run(plan: Plan, edit dump: Dump, limits: Limits, out: Path) -> Summary {
         () => next_loadable(plan, room, edit dump, edit summary, edit held, edit incidents),
       )
       if not is_complete(dump, summary) { panic("the chunks take every loadable row") }
+      found = summary.loadable_rows + summary.held_rows
+      if expected_rows is some(expected) and found != expected {
+        fail WrongRowCount { expected, found }
+      }
+
       save_spool(edit tree, "held.rows", edit held)
       save_spool(edit tree, "problems.jsonl", edit incidents)
       tree.add_file("summary.json", add => add(json.pretty(json.encode(summary)) + "\n"))

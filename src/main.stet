@@ -8,7 +8,7 @@ import settings
 import system
 import ./chunks { Limit, Limits }
 import ./dump { Dump, WrongHeader }
-import ./job
+import ./job { WrongRowCount }
 import ./plan { BadPlan, Plan }
 import ./summary { Summary }
 
@@ -24,6 +24,8 @@ claim never uses files except [
   file_changes.Spool.next,
 ]
 
+type RowCount = Int where it >= 0
+
 // Converts a table's dump to another dialect, and holds each row that wouldn't read back the same.
 // Exits with 0 if every row is loadable, with 1 if some are held, and with 2 if the run failed.
 data Options {
@@ -32,6 +34,7 @@ data Options {
   out: cli.File,              // a new or empty folder for the results
   chunk_bytes: Text = "64M",  // the most bytes in a chunk
   chunk_rows: Limit?,         // the most rows in a chunk
+  expect_rows: RowCount?,     // fail unless the dump has this many rows
 }
 
 Options is cli.Cli {
@@ -46,7 +49,7 @@ fn Options.limits(self) -> Limits? {
 fn run(options: Options, limits: Limits) -> Summary {
   plan = Plan.parse(io.reader(options.plan.path()).read_all())
   var dump = Dump.open(options.dump?.path(), plan)
-  job.run(plan, edit dump, limits, options.out.path())
+  job.run(plan, edit dump, limits, options.expect_rows, options.out.path())
 }
 
 fn main() -> u8 {
@@ -58,6 +61,7 @@ fn main() -> u8 {
     message = match failure {
       BadPlan(e) => "bad plan: {e.message}"
       WrongHeader(e) => e.message
+      WrongRowCount(e) => "--expect-rows is {e.expected}, but the dump's count of rows is {e.found}"
       io.Error(e) => "{e}"
       error.Error(e) => e.operator_message()
     }

@@ -130,7 +130,7 @@ test "a run that can't start says why, and writes nothing" with scenarios {
     expect run_command("empty dump --out o") == failure("bad plan: there are no columns")
     expect run_command("headed dump --out o") == failure(`column 1 of the header isn't "a"`)
     expect run_command("tabbed dump --out o").stderr.contains("can't go in the header")
-    for option in ["--chunk-bytes 0", "--chunk-bytes lots", "--chunk-rows 0"] {
+    for option in ["--chunk-bytes 0", "--chunk-bytes lots", "--chunk-rows 0", "--expect-rows -1"] {
       expect run_command("plan dump --out o {option}").exit_code == 2
     }
 
@@ -335,5 +335,30 @@ test "only an otherwise loadable row is too large, and its changes aren't report
       `{"row":1,"line":1,"action":"held","problem":"too_large"}`,
       `{"row":2,"line":2,"column":"b","action":"held","problem":"too_long","source":"too long"}`,
     ]
+  })
+}
+
+const counted_plan = plan_json(`postgres_csv; "header": true`, "mysql", ["integer", "text"])
+const counted_dump = "a,b\n1,\"two\nlines\"\nx,bad\n3,\n\\.\n"
+
+test "a run fails unless the loadable and held rows add up to the expected count" with scenarios {
+  expected = each(0, 2, 3, 4, 41, 1000)
+  with_tool(() => {
+    write_file("plan", counted_plan)
+    result = run_command("plan --out o --expect-rows {expected}", input: counted_dump)
+    if expected == 3 {
+      expect result.exit_code == 1 and result.stdout.starts_with("3 rows: 2 loadable, 1 held\n")
+    } else {
+      expect result == failure("--expect-rows is {expected}, but the dump's count of rows is 3")
+      expect_no_folder()
+    }
+  })
+}
+
+test "an empty table has no rows" with scenarios {
+  with_tool(() => {
+    expect run_command("plan --out o --expect-rows 1").exit_code == 2
+    expect run_command("plan --out o --expect-rows 0")
+      == CommandResult { stdout: "0 rows: 0 loadable, 0 held\n" }
   })
 }
