@@ -19,6 +19,8 @@ Leave out the dump to read standard input. `--chunk-bytes` (64M by default) and 
 
 `--expect-rows N` gives the table's count of rows. The run fails unless the loadable and held rows add up to it. Without it, a dump that was cut between two records looks complete.
 
+`--record-bytes SIZE` (64M by default) limits each record of the dump, header included, counting its line end. A longer one fails the run at once, with the line on which it starts. The usual cause is an unclosed quote or a wrong `line_end`.
+
 The exit code is 0 if every row is loadable, 1 if some are held, and 2 if the run failed.
 
 The `--out` folder has to be new or empty, and its parent has to exist. It gets:
@@ -30,7 +32,7 @@ The `--out` folder has to be new or empty, and its parent has to exist. It gets:
 | `problems.jsonl` | A line for each value that was held or changed, with its row, line, column and field. |
 | `summary.json` | The counts for each column and problem, and the list of chunks. |
 
-Memory use follows the longest record, and an unclosed quote makes the rest of the dump one record. Held rows and problems wait in `$TMPDIR` until the chunks are written.
+Memory use follows the longest record, so `--record-bytes` bounds it. Held rows and problems wait in `$TMPDIR` until the chunks are written.
 
 ## The plan
 
@@ -151,6 +153,7 @@ It's only tested that numbers, dates, booleans, binary data and other encodings 
 - The chunks take each record that they're passed once, whole and in order, after the header.
 - No chunk is empty or over `--chunk-rows` or `--chunk-bytes`, given the check above of its first record.
 - A row is held as `too_large` if it's otherwise loadable and its record is over the room in a chunk, and only then.
+- No row over `--record-bytes` is loaded or held, and the reader asks for at most one byte more than that of a record.
 - A record ends at the same byte whatever follows it.
 - A row with no line end is never loadable, unless the source has `last_line_end_optional`.
 - Files are written only by the library's calls that save a whole folder and keep temporary spools.

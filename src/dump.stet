@@ -10,6 +10,7 @@ import ./syntax { Syntax, byte_order_mark }
 pub data Row { number: Int, line: Int, record: Record, is_past_end: Bool }
 
 pub data WrongHeader { message: Text }
+pub data RecordTooLong { line: Int, max_bytes: Int }
 
 pub unique type Dump {
   // The byte-order mark and the header, as far as the dump has them.
@@ -17,6 +18,7 @@ pub unique type Dump {
   reader: io.Reader,
   file: DumpFile?,
   syntax: Syntax,
+  pub readonly max_record_bytes: Int,
   is_exhausted: Bool = false,
   is_past_end: Bool = false,
   pub readonly row_count: Int = 0,
@@ -53,9 +55,9 @@ fn open_input(path: Path?) -> (io.Reader, DumpFile?) {
 }
 
 // Reads standard input if there's no path.
-pub fn Dump.open(path: Path?, plan: Plan) -> Dump {
+pub fn Dump.open(path: Path?, plan: Plan, max_record_bytes: Int) -> Dump {
   (reader, file) = open_input(path)
-  var dump = Dump { reader, file, syntax: plan.source.syntax }
+  var dump = Dump { reader, file, syntax: plan.source.syntax, max_record_bytes }
   if dump.syntax.skips_bom { dump.skip_bom(plan.source.encoding) }
   if dump.syntax.has_header { dump.read_header(plan) }
   dump
@@ -114,14 +116,21 @@ pub fn Dump.read_row<T: Owned, E>(edit self, handle: fn(Row) -> T fails E) -> T?
   claim if succeeds { @row_count == old @row_count + Int(result is not none) }
   claim if succeeds and result is none { @is_finished() }
 
+  // However long a record is, no more of it is asked for than would show that it's too long.
+  claim before io.Reader.fill(_, wanted) { wanted <= old @max_record_bytes + 1 }
+
   loop {
     record = framing.first_record(@syntax, @reader.buffered())
+    size = record.bytes.size
+    if size > @max_record_bytes {
+      fail RecordTooLong { line: @line, max_bytes: @max_record_bytes }
+    }
+
     if not record.has_line_end and not @is_exhausted {
       @read_more()
       continue
     }
 
-    size = record.bytes.size
     if size == 0 { return none }
     line = @line
     @line += record.bytes.count(byte => byte == '\n')
@@ -142,9 +151,10 @@ pub fn Dump.read_row<T: Owned, E>(edit self, handle: fn(Row) -> T fails E) -> T?
   }
 }
 
-// The record is scanned again from its start, so doubling keeps a long one's cost linear.
+// The record is scanned again from its start, so doubling keeps a long one's cost linear. One
+// byte past the limit is enough to show that it's too long.
 fn Dump.read_more(edit self) {
-  wanted = 2 * @reader.buffered().size + 1
+  wanted = min(2 * @reader.buffered().size, @max_record_bytes) + 1
   @is_exhausted = @reader.fill(wanted) < wanted
   if @is_exhausted and @file is some(file) { file.check_unchanged() }
 }

@@ -5,11 +5,12 @@ import ./preset { Preset }
 
 with Fs, Disk, FileInfo, FileControl = FakeDisk.new(), Stdin = FakeStdin.new("")
 
+const no_limit = Int.max_value()
 const with_header = `csv; "header": true`
 
-fn open(source: Str, contents: Str) -> Dump {
+fn open(source: Str, contents: Str, max_record_bytes: Int = no_limit) -> Dump {
   io.save("dump", contents)
-  Dump.open("dump", Plan.parse(plan_json(source, "csv", ["text", "text"])))
+  Dump.open("dump", Plan.parse(plan_json(source, "csv", ["text", "text"])), max_record_bytes)
 }
 
 // Shows a row as its number, its line and its bytes. One past the end marker has a "!".
@@ -45,7 +46,7 @@ test "whatever the markers, a missing value is a row, or the plan is refused" {
   }
 
   io.save("dump", "{first}\n{second}\n")
-  var dump = Dump.open("dump", plan)
+  var dump = Dump.open("dump", plan, no_limit)
   expect dump.read_row(show) == "1@1 {first}\n"
   expect dump.read_row(show) == "2@2 {second}\n"
 }
@@ -96,6 +97,53 @@ test "however damaged a dump is, its rows have all of its bytes" (
   expect joined == contents.bytes and dump.is_finished()
 }
 
+fn line_and_size(row: Row) -> (Int, Int) { (row.line, row.record.bytes.size) }
+
+test "a limit fails the first record that's over it, and changes nothing before that" (
+  pieces: List<Piece>,
+  preset: Preset,
+  limit_choice: u8,
+) {
+  // The first read ends among the pieces.
+  padding = "x\n".repeat(max(4096 - pieces.size / 2, 0) / 2)
+  contents = padding + pieces.map(piece => piece.text).join("")
+  max_bytes = Int(limit_choice) % 12 + 2
+  var free = open(preset.name, contents), places = List<(Int, Int)>()
+  while free.read_row(line_and_size) is some(place) { places.push(place) }
+
+  var limited = open(preset.name, contents, max_bytes)
+  for (line, size) in places {
+    if size > max_bytes {
+      expect limited.read_row(show) fails RecordTooLong { line, max_bytes }
+      return
+    }
+
+    expect limited.read_row(line_and_size) == (line, size)
+  }
+
+  expect limited.read_row(show) is none
+}
+
+test "a record may be as long as the limit, with its line end, however many reads that takes" {
+  (size, line_end) = (each(3, 4095, 4096, 4097, 8193, 100_000), each("\n", "\r\n", ""))
+  record = "x".repeat(size - line_end.size) + line_end
+  contents = each("", "\u{feff}") + record
+  var roomy = open("csv", contents, size)
+  expect roomy.read_row(show) == "1@1 {record}"
+
+  var tight = open("csv", contents, size - 1)
+  expect tight.read_row(show) fails RecordTooLong { line: 1, .. }
+}
+
+test "the limit is on a header and an end marker too" {
+  expect open(with_header, "a,b\n", 4).preamble == "a,b\n".bytes
+  expect open(with_header, "a,b\n", 3) fails RecordTooLong { line: 1, .. }
+
+  var dump = open("postgres", "a\n\\.\n", 2)
+  expect dump.read_row(show) == "1@1 a\n"
+  expect dump.read_row(show) fails RecordTooLong { line: 2, .. }
+}
+
 test "a file that grows while it's read doesn't pass for complete" {
   var dump = open("postgres", "a\n")
   expect dump.read_row(show) == "1@1 a\n"
@@ -106,7 +154,7 @@ test "a file that grows while it's read doesn't pass for complete" {
 // Opens the file "dump" as `dumpbridge plan < dump` would.
 fn open_redirected(plan: Plan) -> Dump {
   Stdin.open_file.answer_next(:ok(io.open("dump").into_handle()))
-  Dump.open(none, plan)
+  Dump.open(none, plan, no_limit)
 }
 
 test "nor does one that grows behind standard input" {
@@ -129,7 +177,7 @@ test "however a dump's file is given and changed, the rows are all that it has, 
   size = (Int(row_count) + 1) * line.size
   io.save("dump", line.repeat(Int(row_count) + 1))
   plan = Plan.parse(plan_json("postgres", "csv", ["text"]))
-  var dump = if is_redirected { open_redirected(plan) } else { Dump.open("dump", plan) }
+  var dump = if is_redirected { open_redirected(plan) } else { Dump.open("dump", plan, no_limit) }
   var joined = List<u8>()
   for _ in 0..min(rows_before_edit, row_count) {
     _ = dump.read_row(row => joined.extend(row.record.bytes))

@@ -108,6 +108,7 @@ fn next_loadable(
     row.number == old dump.row_count + judge.calls.size + 1 and hold.calls.size == judge.calls.size
   }
 
+  claim before judge(_, _, row) { row.record.bytes.size <= old dump.max_record_bytes }
   claim if succeeds and result is some(record) {
     last judge returned :loadable(bytes, _) and record == bytes and record.size <= room
   }

@@ -130,7 +130,14 @@ test "a run that can't start says why, and writes nothing" with scenarios {
     expect run_command("empty dump --out o") == failure("bad plan: there are no columns")
     expect run_command("headed dump --out o") == failure(`column 1 of the header isn't "a"`)
     expect run_command("tabbed dump --out o").stderr.contains("can't go in the header")
-    for option in ["--chunk-bytes 0", "--chunk-bytes lots", "--chunk-rows 0", "--expect-rows -1"] {
+    for option in [
+      "--chunk-bytes 0",
+      "--chunk-bytes lots",
+      "--chunk-rows 0",
+      "--expect-rows -1",
+      "--record-bytes 0",
+      "--record-bytes lots",
+    ] {
       expect run_command("plan dump --out o {option}").exit_code == 2
     }
 
@@ -345,7 +352,8 @@ test "a run fails unless the loadable and held rows add up to the expected count
   expected = each(0, 2, 3, 4, 41, 1000)
   with_tool(() => {
     write_file("plan", counted_plan)
-    result = run_command("plan --out o --expect-rows {expected}", input: counted_dump)
+    result =
+      run_command("plan --out o --expect-rows {expected} --record-bytes 14", input: counted_dump)
     if expected == 3 {
       expect result.exit_code == 1 and result.stdout.starts_with("3 rows: 2 loadable, 1 held\n")
     } else {
@@ -360,5 +368,17 @@ test "an empty table has no rows" with scenarios {
     expect run_command("plan --out o --expect-rows 1").exit_code == 2
     expect run_command("plan --out o --expect-rows 0")
       == CommandResult { stdout: "0 rows: 0 loadable, 0 held\n" }
+  })
+}
+
+test "a record that's too long fails the run, and leaves no folder" with scenarios {
+  with_tool(() => {
+    write_file("plan", plan_json("csv", "postgres", ["integer", "text"]))
+    input = "1,\"a\nb\"\n2,\"never closed\n3,c\n4,d\n5,e\n"
+    expect run_command("plan --out o --record-bytes 20", input: input) == failure(
+      "the record that starts on line 3 is over 20 bytes. "
+        + "Look for an unclosed quote or a wrong line_end, or raise --record-bytes"
+    )
+    expect_no_folder()
   })
 }

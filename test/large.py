@@ -91,6 +91,13 @@ def test_held_rows_are_kept_byte_for_byte():
     assert read("damaged/problems.jsonl").count(b"\n") == ROW_COUNT + 1
 
 
+def test_a_record_may_have_64m_and_no_more():
+    record = b"x" * ((64 << 20) - 1) + b"\n"
+    assert bridge(CSV, CSV, record, "longest") == (1, [])
+    assert bridge(CSV, CSV, b"x" + record, "too-long") == (2, [])
+    assert not glob.glob("too-long") + glob.glob(".*too-long")
+
+
 def test_a_run_fails_if_held_rows_cannot_be_spooled():
     with mock.patch.dict(os.environ, TMPDIR=os.path.abspath("missing/folder")):
         assert bridge(CSV, CSV, b"too,few\n", "small") == (1, [])
@@ -100,4 +107,5 @@ def test_a_run_fails_if_held_rows_cannot_be_spooled():
 
 test_values_survive_a_tour_of_the_dialects()
 test_held_rows_are_kept_byte_for_byte()
+test_a_record_may_have_64m_and_no_more()
 test_a_run_fails_if_held_rows_cannot_be_spooled()

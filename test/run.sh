@@ -48,6 +48,13 @@ diff -r result empty
 expect_exit 2 "$PROGRAM" plan.json result/held.rows --out result
 diff -r result piped
 
+# An unclosed quote fails the run, though this dump never ends.
+sed 's/"mysql"/"mysql_csv"/' plan.json > quoted.json
+{ printf 'a,2024-02-29\n"'; yes; } |
+  expect_exit 2 "$PROGRAM" quoted.json --out endless --record-bytes 1M
+expect_text err 'line 2 is over 1048576 bytes'
+test ! -e endless
+
 # The exit code tells of the folder, even if the table can't be printed.
 expect_exit 1 sh -c '"$PROGRAM" plan.json dump --out unprinted >&-'
 expect_text err "couldn't print the summary"
