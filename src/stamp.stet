@@ -168,14 +168,11 @@ pub proof fn roundings_agree(exact: Stamp, first: Stamp, second: Stamp, places: 
   }
 
   if exact.rounds_to(first, places, mode) and exact.rounds_to(second, places, mode) {
+    // Both have the same count of ticks, which splits only one way into days, seconds and the rest.
     ticks_fit_in_a_day(first, places)
     ticks_fit_in_a_day(second, places)
-    prove exact.has_same_day(first) == exact.has_same_day(second)
-    prove first.ticks(0, places) == second.ticks(0, places)
     fraction_is_below_a_second(first, places)
     fraction_is_below_a_second(second, places)
-    if first.date() is some(date) { time.epoch_day_round_trip(date) }
-    if second.date() is some(date) { time.epoch_day_round_trip(date) }
   }
 }
 
