@@ -1,7 +1,7 @@
 # Notes
 
 ## Open questions about the spec
-None.
+- **Should the presets know the databases' other limits?** Today they know just those below. PostgreSQL also limits a value to 1 GB and a `numeric` to 131,072 digits before the point and 16,383 after it, and MySQL takes no offset of -14:00. Such values are loadable, and the load would refuse them.
 
 ## Rules that must always hold
 1. Every row of my dump is in exactly one place, in its order: a chunk, or the held file, byte for byte.

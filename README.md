@@ -32,7 +32,7 @@ The `--out` folder has to be new or empty, and its parent has to exist. It gets:
 | `problems.jsonl` | A line for each value that was held or changed, with its row, line, column and field. |
 | `summary.json` | The counts for each column and problem, and the list of chunks. |
 
-Memory use follows the longest record, so `--record-bytes` bounds it. Held rows and problems wait in `$TMPDIR` until the chunks are written.
+Memory use follows the longest record, so `--record-bytes` bounds it. A record of 64M took 260 MB as one value, and 1.1 GB as nothing but commas. Held rows and problems wait in `$TMPDIR` until the chunks are written.
 
 ## The plan
 
@@ -63,7 +63,7 @@ A MODE is `half_even`, `half_up`, `half_down`, `up` (away from zero), `down`, `c
 ### The database's limits
 The destination's preset adds these, whatever settings go beside it. A source's preset adds none, and nor do `csv` and `tsv`.
 
-With PostgreSQL's or MySQL's presets, a time type with over six places is a bad plan. Otherwise `text`, `binary` and `decimal` have no limit but MySQL's, where the names mean these types:
+With PostgreSQL's or MySQL's presets, a time type with over six places is a bad plan. `text`, `binary` and `decimal` have no limit except with MySQL's, where the names mean these types:
 
 | In the plan | In MySQL | Its limit |
 |-|-|-|
@@ -163,10 +163,10 @@ It's only tested that numbers, dates, booleans, binary data and other encodings 
 - Each reason, and each changed value of a loadable row, gets one line of JSON with its row, line, column, action and problem. It adds one to the summary's count for that column and problem.
 - The summary's loadable and held rows add up to the rows that were read.
 
-The last two groups are proved a stage at a time, and stop where bytes are handed to a file or a spool. It's only tested that the dump is cut into rows with no byte lost, that `job.run` connects the stages and puts each spool in the right file, and that the bytes reach the files.
+The last two groups are proved a stage at a time, and stop where bytes are handed to a file or a spool. It's only tested that the dump is cut into rows with no byte lost, that `job.run` connects the stages, takes the header off a chunk's room and puts each spool in the right file, and that the bytes reach the files.
 
 ### Only tested
-Besides what's named above: reading the plan and the options; the exit code; checking the source's header and byte-order mark; that reading a date or a time keeps all its digits; a problem's `source` and `written`, the summary's `first_row` and the printed table; and that the folder replaces nothing and appears whole or not at all, despite a kill, a power cut or a second run.
+Besides what's named above: reading the plan and the options; that a run isn't failed for a right count of rows, or for a record within the limit; the limit on a header or an end marker, and the line that's named for a record that's too long; the exit code; checking the source's header and byte-order mark; that reading a date or a time keeps all its digits; a problem's `source` and `written`, the summary's `first_row` and the printed table; and that the folder replaces nothing and appears whole or not at all, despite a kill, a power cut or a second run.
 
 test/dialects.py converts between all 81 pairs of nine dialects. It predicts the chunks' values, the held rows, the problems and the counts, with readers, writers and limits that share no code with the program.
 
