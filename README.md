@@ -152,7 +152,7 @@ It's only tested that numbers, dates, booleans, binary data and other encodings 
 - Each row that's read is judged once, in order. Then its own bytes are held, or its converted record is passed to the chunks, and never both.
 - The chunks take each record that they're passed once, whole and in order, after the header.
 - No chunk is empty or over `--chunk-rows` or `--chunk-bytes`, given the check above of its first record.
-- A row is held as `too_large` if it's otherwise loadable and its record is over the room in a chunk, and only then.
+- A row that's otherwise loadable is held, as `too_large`, if its record is over the room in a chunk, and only then.
 - No row over `--record-bytes` is loaded or held, and the reader asks for at most one byte more than that of a record.
 - A record ends at the same byte whatever follows it.
 - A row with no line end is never loadable, unless the source has `last_line_end_optional`.
