@@ -1,17 +1,18 @@
 # Notes
 
 ## Open questions about the spec
-- **Should the presets know the databases' other limits?** Today they know just those below. PostgreSQL also limits a value to 1 GB and a `numeric` to 131,072 digits before the point and 16,383 after it, and MySQL takes no offset of -14:00. Such values are loadable, and the load would refuse them.
+- **Does a column "store" a date that the destination's pattern can't spell?** Today it does, since patterns are judged only when a value is read back. So `"zero_date": "1900-01-01"` with a `YY` that starts at 1970 isn't a bad plan, and 0000-00-00 isn't replaced for a destination that stores it but writes `MON`. Either way the row is held as `reads_back_changed`.
 
 ## Rules that must always hold
 1. Every row of my dump is in exactly one place, in its order: a chunk, or the held file, byte for byte.
 2. Every value in a chunk reads back at the destination as it was in my dump, or as its column's rule changed it.
-3. A missing value, an empty string and text that spells the missing-value marker stay distinct, or the row is held.
+3. A missing value, an empty string and text that spells the missing-value marker stay distinct, or the row is held. A value that wasn't missing arrives as missing only if it was a zero date whose column says so.
 4. No value is rounded or shortened without a rule for its column, here or by the destination. A rule makes the longest prefix that fits, or the neighbor that its mode names.
 5. Chunks end only between records, so each one loads by itself. None is over `--chunk-bytes` or `--chunk-rows`.
-6. Every value that's held or changed is reported, with its row and column.
+6. Every value that's held or changed is reported, with its row and column. That includes every choice of an instant and every replaced zero date in a loadable row.
 7. No value that's called loadable is past the limits below of my destination's database.
 8. A run that fails leaves nothing that looks like a result, and no run overwrites my files. A dump with the wrong count of rows, or too long a record, fails the run.
+9. A time that's given a zone or moved arrives as the same instant, apart from its column's rounding. No instant is guessed without my rule.
 
 ## Other rules
 - A dump is one table's delimited rows. SQL statements aren't read.
@@ -32,11 +33,19 @@
 - A new spelling of the same value isn't a change: `+012.00` is the integer 12. Numbers are written without exponents, and an exponent of over three digits is unreadable.
 - A float fits if its shortest spelling is the same number. So 0.1 fits a `double`, and 0.10000000000000001 needs a rule.
 - A float's rule may round a tiny number such as 1e-400 to zero, and reports it.
-- No rule moves a value into range, replaces a character, or makes a value missing or empty.
+- No rule moves a value into range, replaces a character, or makes a value empty. Only `"zero_date": "missing"` makes one missing.
 - `truncate` cuts between code points, so it may separate an accent from its letter.
 - 24:00:00, leap seconds, BC dates, infinite dates, and offsets with seconds or beyond 14 hours are held.
 - A date with a zero month or day still has to reach `min_year`, unless its year is zero too.
-- A `timestamptz` needs an offset, and no other type may have one. Times are never moved between zones.
+- In a column with no zone, a `timestamptz` needs an offset, no other type may have one, and no time is moved.
+- `source_zone` gives an offset to a value that has none. A time that its clocks skipped is held, and so is one that they showed twice, unless `ambiguous` chooses.
+- `destination_zone` writes the instant as its clocks show it. A `timestamp` that they show twice is held, whatever `ambiguous` says.
+- In a column with a zone, the instant is found, then rounded, then moved, and a held value is reported for the first step that fails. `min_year`, the year 9999 and MySQL's TIMESTAMP range come last, and apply only to the result.
+- A zone's offset that has seconds or is beyond 14 hours holds the value as `out_of_range`. The source's is taken before rounding, and only for a value with no offset of its own. The destination's is taken after rounding.
+- A zone's name is case-sensitive, and may be an old one such as `US/Eastern`. An offset needs its sign, its colon and all four digits.
+- Zones don't apply to a value with a zero month or day.
+- `zero_date` replaces only 0000-00-00, with no offset and any time all zeros, and only where the column couldn't store that.
+- A `zero_date` value is judged without its column's rounding or zones. So a `timestamptz`'s needs its own offset, even beside `source_zone`.
 - A rule's changes are reported only for loadable rows, since a held row is kept as it was.
 - If the source skips a byte-order mark and the held file would start with a value's U+FEFF, a mark goes before it, so that a second run keeps the value. A `latin1` or `windows1252` source's held file gets no mark.
 - A chunk's header counts toward `--chunk-bytes`, where K is 1,024. With no loadable rows, there are no chunks.
