@@ -77,6 +77,8 @@ With PostgreSQL's or MySQL's presets, a time type with over six places is a bad 
 | `real` | FLOAT, and not REAL | |
 | the integers, `double`, `boolean`, `date`, `time(PLACES)` | the types of the same names | |
 
+The presets know no other limits, such as PostgreSQL's 1 GB for a value. A value past one is called loadable, since the load refuses it openly and doesn't change it.
+
 ### Dialects
 A dialect starts from a preset.
 
