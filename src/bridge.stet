@@ -3,7 +3,9 @@
 import ./column { Change, Column }
 import ./column_type { ColumnType, Length }
 import ./dialect { Dialect }
-import ./fitting { can_store, is_fair_change, is_within_limits }
+import ./fitting {
+  can_store, can_store_its_zero_date, is_fair_change, is_the_zero_date, is_within_limits,
+}
 import ./framing { Record, is_whole_field }
 import ./plan { Plan }
 import ./problem { Problem }
@@ -135,6 +137,8 @@ pub fn header(plan: Plan) -> List<u8> {
 }
 
 fn convert_value(plan: Plan, column: Column, field: [u8]) -> Converted {
+  proved require can_store_its_zero_date(column, plan.destination)
+
   claim if succeeds { is_faithful(plan, column, field, result) }
   claim if succeeds { is_whole_field(plan.destination.syntax, result.field) }
 
@@ -165,19 +169,26 @@ fn convert_value(plan: Plan, column: Column, field: [u8]) -> Converted {
   }
 }
 
-// Whatever the dialects and the rules, a value arrives as missing only if it was missing, and as an
-// empty string only if it was one. So no other text, such as a marker's, can arrive as either.
+// Whatever the dialects and the rules, a value arrives as missing only if it was missing, or was a
+// zero date whose column says so, and as an empty string only if it was one. So no other text, such
+// as a marker's, can arrive as either.
 pub proof fn missing_and_empty_stay_distinct(plan: Plan, column: Column, field: [u8]) {
+  require can_store_its_zero_date(column, plan.destination)  // Every plan's columns can.
+
   claim if convert_value(plan, column, field) returns converted {
     plan.source.read(column.column_type, field) returns original
       and plan.destination.read(column.column_type, converted.field) returns loaded
-      and (loaded is :missing) == (original is :missing)
+      and (loaded is :missing)
+        == (original is :missing
+          or (is_the_zero_date(original)
+            and column.zero_date is some(:missing)
+            and converted.change == :zero_replaced))
       and loaded.is_empty_text() == original.is_empty_text()
   }
 }
 
 pub proof fn nothing_changes_without_a_rule(plan: Plan, column: Column, field: [u8]) {
-  require column.rounding is none, not column.may_truncate
+  require column.rounding is none, not column.may_truncate, column.zero_date is none
 
   claim if convert_value(plan, column, field) returns converted {
     plan.source.read(column.column_type, field) returns original

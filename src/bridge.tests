@@ -230,3 +230,41 @@ test "a larger column, or another destination, takes more than TEXT and BLOB do"
   )
   expect not is_too_long(destination, column, "x".repeat(65_536))
 }
+
+test "only a date that's all zeros is replaced" {
+  column = `timestamp(1); "round": "down", "zero_date": "missing"`
+  (field, expected) = each(
+    ("0000-00-00 00:00:00", "\\N\n"),
+    ("0000-00-00 00:00:00.000000", "\\N\n"),
+    ("0000-00-00 00:00:00.01", "a: zero_date"),
+    ("0000-00-00 00:00:01", "a: zero_date"),
+    ("0000-00-00 00:00:00+00", "a: zero_date"),
+    ("0000-00-01 00:00:00", "a: zero_date"),
+    ("0000-01-00 00:00:00", "a: zero_date"),
+    ("2000-00-00 00:00:00", "a: zero_date"),
+    ("0000-01-01 00:00:00", "a: out_of_range"),
+  )
+  expect bridged("mysql", "postgres", [column], field + "\n") == expected
+}
+
+test "a zero date is replaced only where its column can't store it" {
+  column = `date; "zero_date": "1970-01-01"`
+  (destination, expected) = each(
+    ("mysql", "0000-00-00\n"),
+    (`mysql; "stores_zero_dates": false`, "1970-01-01\n"),
+    ("csv", "1970-01-01\n"),
+    (`csv; "stores_zero_dates": true`, "0000-00-00\n"),
+  )
+  expect bridged("mysql", destination, [column], "0000-00-00\n") == expected
+}
+
+test "a replacement is given in the presets' patterns, and has to read back in the destination's" {
+  short_years = `csv; "date_pattern": "DD/MM/YY", "null_markers": []`
+  (replacement, expected) = each(
+    ("1999-12-31", "31/12/99\n"),
+    ("1900-01-01", "a: reads_back_changed"),
+    ("missing", "a: no_null_marker"),
+  )
+  column = "date; \"zero_date\": \"{replacement}\""
+  expect bridged(short_years, short_years, [column], "00/00/00\n") == expected
+}

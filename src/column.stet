@@ -5,7 +5,8 @@ import ./column_type { ColumnType, FloatSize, Length }
 import ./dialect { Dialect }
 import ./encoding { Encoding }
 import ./fitting {
-  can_store, is_fair_change, is_longest_prefix, is_within_limits, nearest_float, stores_text,
+  can_store, can_store_its_zero_date, is_fair_change, is_longest_prefix, is_within_limits,
+  nearest_float, stores_text,
 }
 import ./number { Number }
 import ./pattern { Shape }
@@ -23,18 +24,20 @@ pub data Column {
   is_nullable: Bool = true,
   rounding: Round? = none,
   may_truncate: Bool = false,
+  zero_date: Value? = none,  // What to write for 0000-00-00, if the column can't store that.
 }
 
 pub table Change | explanation: Str {
   rounded        | "the column's rule rounded the value"
   truncated      | "the column's rule shortened the value"
+  zero_replaced  | "the column's rule replaced a zero date"
 }
 
 pub type Fit = exact | changed(Change, Value)
 
 // Fails if the column can't store the value, even by its rule.
 pub fn Column.fit(self, destination: Dialect, value: Value) -> Fit {
-  proved require value.is_read_as(@column_type)
+  proved require value.is_read_as(@column_type), can_store_its_zero_date(self, destination)
 
   // A value is left alone if the destination can store it, and only then.
   claim (succeeds and result is :exact) == can_store(self, destination, value)
@@ -57,13 +60,37 @@ pub fn Column.fit(self, destination: Dialect, value: Value) -> Fit {
   claim if succeeds and result is :changed(:rounded, _) { @rounding is not none }
   claim if succeeds and result is :changed(:truncated, _) { @may_truncate }
 
-  // No rule turns a value into a missing one or an empty string, or changes either of those.
-  claim if succeeds and result is :changed(_, changed) {
+  // No rule turns a value into a missing one or an empty string, or changes either of those,
+  // except that a zero date may be made missing.
+  claim if succeeds and result is :changed(change, changed) {
     value is not :missing
-      and changed is not :missing
+      and (changed is not :missing or change is :zero_replaced)
       and not value.is_empty_text()
       and not changed.is_empty_text()
   }
+
+  if @zero_date is some(replacement)
+      and value is :stamp(_, stamp)
+      and stamp.is_all_zeros()
+      and @refusal(destination, value) is not none {
+    return :changed(:zero_replaced, replacement)
+  }
+
+  @fit_within_limits(destination, value)
+}
+
+// Says why the column can't store the value as it stands, with no help from its rules.
+pub fn Column.refusal(self, destination: Dialect, value: Value) -> Problem? {
+  proved require value.is_read_as(@column_type)
+  claim (result is none) == can_store(self, destination, value)
+
+  without_rules = Column { name: @name, column_type: @column_type, is_nullable: @is_nullable }
+  _ = without_rules.fit_within_limits(destination, value) catch problem { return problem }
+  none
+}
+
+fn Column.fit_within_limits(self, destination: Dialect, value: Value) -> Fit {
+  proved require value.is_read_as(@column_type)
 
   fit = @fit_as_declared(destination, value)
   check_limits(destination, @column_type, if fit is :changed(_, changed) { changed } else { value })

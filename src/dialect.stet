@@ -100,7 +100,7 @@ pub fn Dialect.write(self, value: Value) -> List<u8> {
   fields.encode(@syntax, content)
 }
 
-fn Dialect.pattern(self, shape: Shape) -> read Pattern {
+pub fn Dialect.pattern(self, shape: Shape) -> read Pattern {
   match shape {
     :date => @date_pattern
     :time => @time_pattern

@@ -27,6 +27,23 @@ pub spec fn can_store(column: Column, destination: Dialect, value: Value) -> Boo
     and is_within_limits(destination, column.column_type, value)
 }
 
+pub spec fn can_store_its_zero_date(column: Column, destination: Dialect) -> Bool {
+  if column.zero_date is some(replacement) {
+    can_store(column, destination, replacement)
+  } else {
+    true
+  }
+}
+
+// 0000-00-00, with no offset and any time all zeros.
+pub spec fn is_the_zero_date(value: Value) -> Bool {
+  value is :stamp(_, stamp)
+    and (stamp.year, stamp.month, stamp.day) == (0, 0, 0)
+    and (stamp.hour, stamp.minute, stamp.second) == (0, 0, 0)
+    and stamp.fraction.size == 0
+    and stamp.offset_minutes is none
+}
+
 // The limits that a type's name doesn't show. In MySQL, text is TEXT, binary is BLOB and
 // timestamptz is TIMESTAMP.
 pub spec fn is_within_limits(destination: Dialect, column_type: ColumnType, value: Value) -> Bool {
@@ -92,6 +109,7 @@ spec fn rule_makes(
       and is_truncated(column.column_type, destination.encoding, original, changed)
     :rounded => column.rounding is some(mode)
       and is_rounded(column.column_type, destination, mode, original, changed)
+    :zero_replaced => is_the_zero_date(original) and column.zero_date == changed
   }
 }
 

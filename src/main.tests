@@ -382,3 +382,39 @@ test "a record that's too long fails the run, and leaves no folder" with scenari
     expect_no_folder()
   })
 }
+
+// Runs a dump that makes one chunk.
+fn expect_run(plan: Str, input: Str, exit_code: Int, stdout: Str, chunk: Str) {
+  with_tool(() => {
+    write_file("plan", plan)
+    expect run_command("plan --out o", input: input) == CommandResult { exit_code, stdout }
+    expect output("chunk-000001.dump") == chunk
+  })
+}
+
+test "MySQL keeps a zero date in a DATE, and needs the rule for a TIMESTAMP" with scenarios {
+  plan = plan_json("mysql", "mysql", [
+    `date; "zero_date": "missing"`,
+    `timestamptz(0); "zero_date": "missing"`,
+  ])
+  stdout = """
+    1 row: 1 loadable, 0 held
+
+    column  count  action   first row  problem
+    b           1  changed          1  zero_replaced: the column's rule replaced a zero date
+
+    """
+  expect_run(plan, "0000-00-00\t0000-00-00 00:00:00\n", 0, stdout, "0000-00-00\t\\N\n")
+}
+
+test "a column that needs a value can't make its zero dates missing" with scenarios {
+  column = `date; "nullable": false, "zero_date": "missing"`
+  with_tool(() => {
+    write_file("plan", plan_json("mysql", "postgres", [column]))
+    expect run_command("plan --out o", input: "2024-01-01\n") == failure(
+      `bad plan: column "a": zero_date can't be stored as it stands: `
+        + "the value is missing, and the column needs one"
+    )
+    expect_no_folder()
+  })
+}

@@ -6,11 +6,12 @@ import ./column { Column }
 import ./column_type { ColumnType }
 import ./dialect { Database, Dialect, Spellings }
 import ./encoding { Encoding }
-import ./fitting { has_type }
+import ./fitting { can_store_its_zero_date, has_type }
 import ./framing
 import ./pattern { Pattern, Shape }
 import ./preset { Preset }
 import ./syntax { Backslash, LineEnd, Syntax }
+import ./value { Value }
 
 const max_places = 6  // PostgreSQL and MySQL both keep microseconds.
 const mysql_max_precision = 65
@@ -23,6 +24,7 @@ pub type Plan {
 }
   // No column promises more digits than the destination's database keeps.
   claim every column in @columns { has_type(@destination.database, column.column_type) }
+  claim every column in @columns { can_store_its_zero_date(column, @destination) }
 
 pub data BadPlan { message: Text }
 
@@ -62,6 +64,7 @@ data ColumnEntry {
   nullable: Bool = true,
   round: Round?,
   truncate: Bool = false,
+  zero_date: Text?,
 }
 
 PlanEntry is Json
@@ -81,10 +84,8 @@ pub fn Plan.parse(text: [u8]) -> Plan {
 
   source = entry.source.resolve() catch e { fail e.inside("source") }
   destination = entry.destination.resolve() catch e { fail e.inside("destination") }
-  if destination.database is some(database) {
-    for column in columns {
-      check_type(database, column.column_type) catch e { fail e.inside(column_place(column.name)) }
-    }
+  for column in columns {
+    check_column(destination, column) catch e { fail e.inside(column_place(column.name)) }
   }
 
   Plan { source, destination, columns }
@@ -101,7 +102,10 @@ fn ensure(is_valid: Bool, message: Str) {
 fn ColumnEntry.resolve(self) -> Column {
   // A column has only the rules that its entry gives it.
   claim if succeeds {
-    result.rounding == @round and result.may_truncate == @truncate
+    result.rounding == @round
+      and result.may_truncate == @truncate
+      and (result.zero_date is none) == (@zero_date is none)
+      and (result.zero_date is some(:missing)) == (@zero_date == "missing")
   }
 
   column_type = ColumnType.parse(@type_name)
@@ -118,7 +122,23 @@ fn ColumnEntry.resolve(self) -> Column {
     is_nullable: @nullable,
     rounding: @round,
     may_truncate: @truncate,
+    zero_date: @zero_date.map(text => @parse_zero_date(column_type, text)),
   }
+}
+
+fn ColumnEntry.parse_zero_date(self, column_type: ColumnType, text: Str) -> Value {
+  shape: Shape = match column_type {
+    :stamp(declared, _, _) if declared is not :time => declared
+    else => fail BadPlan { message: "{@type_name} can't have zero_date" }
+  }
+
+  if text == "missing" { return :missing }
+  presets = Preset.csv.dialect()  // They all have the same patterns.
+  stamp = presets.pattern(shape).read(text) else fail BadPlan {
+    message: "zero_date has to be \"missing\", or a {shape.name} as the presets spell it",
+  }
+
+  :stamp(shape, stamp)
 }
 
 fn can_round(column_type: ColumnType, mode: Round) -> Bool {
@@ -127,6 +147,19 @@ fn can_round(column_type: ColumnType, mode: Round) -> Bool {
     :float(_) => mode is :half_even
     :stamp(shape, _, _) => shape is not :date
     :text(_) | :binary(_) | :any_decimal | :boolean => false
+  }
+}
+
+fn check_column(destination: Dialect, column: Column) {
+  proved require if column.zero_date is some(value) { value.is_read_as(column.column_type) }
+  claim succeeds
+    == (has_type(destination.database, column.column_type)
+      and can_store_its_zero_date(column, destination))
+
+  if destination.database is some(database) { check_type(database, column.column_type) }
+  if column.zero_date is some(replacement)
+      and column.refusal(destination, replacement) is some(problem) {
+    fail BadPlan { message: "zero_date can't be stored as it stands: {problem.explanation}" }
   }
 }
 

@@ -128,3 +128,23 @@ test "the refusal of a type says what to write instead" {
   expect type_refusal("mysql", "decimal(70,2)").ends_with("such as decimal(65,2)")
   expect type_refusal("mysql", "decimal(40,35)").ends_with("such as decimal(40,30)")
 }
+
+test "zero_date needs a type with a date, and a value that the column stores as it stands" {
+  (column, replacement, reason) = each(
+    ("text", "missing", "text can't have zero_date"),
+    ("time(0)", "missing", "time(0) can't have zero_date"),
+    ("date", "", "a date as the presets spell it"),
+    ("date", "1970-01-01 00:00:00", "a date as the presets spell it"),
+    ("timestamp(0)", "1970-01-01", "a timestamp as the presets spell it"),
+    (`date; "nullable": false`, "missing", "the column needs one"),
+    ("date", "2023-02-29", "no such date or time"),
+    ("date", "0999-12-31", "outside the column's range"),
+    (`timestamp(0); "round": "up"`, "2000-01-01 00:00:00.5", "would round the value"),
+    ("timestamp(0)", "2000-01-01 00:00:00+00", "drop the offset from UTC"),
+    ("timestamptz(0)", "2000-01-01 00:00:00", "guess the offset from UTC"),
+    ("timestamptz(0)", "1970-01-01 00:00:00+00", "outside the column's range"),
+  )
+  separator = if column.has(';') { "," } else { ";" }
+  message = type_refusal("mysql", "{column}{separator} \"zero_date\": \"{replacement}\"")
+  expect message.starts_with(`column "a": `) and message.ends_with(reason)
+}

@@ -74,6 +74,9 @@ pub fn Stamp.is_zero_date(self) -> Bool {
   (@month == 0 or @day == 0) and @month <= 12 and @day <= 31
 }
 
+// Whether this is 0000-00-00, with no offset and any time all zeros.
+pub fn Stamp.is_all_zeros(self) -> Bool { self == Stamp { year: 0, month: 0, day: 0 } }
+
 // Loaders that accept 24:00:00 or a leap second move it to the next day or minute.
 pub fn Stamp.has_real_time(self) -> Bool {
   if @offset_minutes is some(offset) and offset.abs() > max_offset_minutes { return false }
