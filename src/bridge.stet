@@ -13,8 +13,8 @@ import ./spelling { can_spell_anything }
 import ./syntax { Syntax, byte_order_mark }
 import ./value { Value }
 
-// A field for the destination, and what its column's rule did to the value, if anything.
-pub data Converted { field: List<u8>, change: Change? }
+// A field for the destination, and what its column's rules did to the value, in order.
+pub data Converted { field: List<u8>, changes: List<Change> = [] }
 
 // A problem with the record as a whole has no column.
 pub data Finding { column: Size?, problem: Problem }
@@ -26,9 +26,10 @@ pub type Verdict = loadable(record: List<u8>, values: List<Converted>) | held(Li
 spec fn is_faithful(plan: Plan, column: Column, field: [u8], converted: Converted) -> Bool {
   plan.source.read(column.column_type, field) returns original
     and plan.destination.read(column.column_type, converted.field) returns loaded
-    and match converted.change {
-      none => loaded == original and can_store(column, plan.destination, loaded)
-      some(change) => is_fair_change(column, plan.destination, change, original, loaded)
+    and if converted.changes.is_empty() {
+      loaded == original and can_store(column, plan.destination, loaded)
+    } else {
+      is_fair_change(column, plan.destination, converted.changes, original, loaded)
     }
 }
 
@@ -130,7 +131,6 @@ pub fn header(plan: Plan) -> List<u8> {
   if not plan.destination.syntax.has_header { return [] }
   names = plan.columns.map(column => Converted {
     field: write_checked(plan.destination, :text(:unlimited), :text(column.name)),
-    change: none,
   })
 
   assemble(plan.destination.syntax, names)
@@ -158,13 +158,10 @@ fn convert_value(plan: Plan, column: Column, field: [u8]) -> Converted {
 
   value = plan.source.read(column.column_type, field)
   match column.fit(plan.destination, value) {
-    :exact => Converted {
-      field: write_checked(plan.destination, column.column_type, value),
-      change: none,
-    }
-    :changed(change, changed) => Converted {
+    :exact => Converted { field: write_checked(plan.destination, column.column_type, value) }
+    :changed(changes, changed) => Converted {
       field: write_checked(plan.destination, column.column_type, changed),
-      change,
+      changes,
     }
   }
 }
@@ -182,7 +179,7 @@ pub proof fn missing_and_empty_stay_distinct(plan: Plan, column: Column, field: 
         == (original is :missing
           or (is_the_zero_date(original)
             and column.zero_date is some(:missing)
-            and converted.change == :zero_replaced))
+            and converted.changes is [:zero_replaced]))
       and loaded.is_empty_text() == original.is_empty_text()
   }
 }

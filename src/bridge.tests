@@ -183,7 +183,7 @@ test "a damaged row is held, or becomes one that the destination takes as it is"
       expect convert(again, framing.first_record(again.source.syntax, written))
           is :loadable(same, values)
         and same == written
-        and values.all(converted => converted.change is none)
+        and values.all(converted => converted.changes.is_empty())
     }
   }
 

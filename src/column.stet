@@ -33,7 +33,8 @@ pub table Change | explanation: Str {
   zero_replaced  | "the column's rule replaced a zero date"
 }
 
-pub type Fit = exact | changed(Change, Value)
+// The changes are in the order that they were made.
+pub type Fit = exact | changed(List<Change>, Value)
 
 // Fails if the column can't store the value, even by its rule.
 pub fn Column.fit(self, destination: Dialect, value: Value) -> Fit {
@@ -43,28 +44,31 @@ pub fn Column.fit(self, destination: Dialect, value: Value) -> Fit {
   claim (succeeds and result is :exact) == can_store(self, destination, value)
 
   // A changed value is the one that the rule names.
-  claim if succeeds and result is :changed(change, changed) {
-    is_fair_change(self, destination, change, value, changed)
+  claim if succeeds and result is :changed(changes, changed) {
+    is_fair_change(self, destination, changes, value, changed)
   }
 
   // No value is refused that its column's rule could make fit.
   claim if fails {
-    every change: Change {
+    every changes: List<Change> {
       every changed: Value {
-        not is_fair_change(self, destination, change, value, changed)
+        not is_fair_change(self, destination, changes, value, changed)
       }
     }
   }
 
   // No value is rounded or shortened without a rule.
-  claim if succeeds and result is :changed(:rounded, _) { @rounding is not none }
-  claim if succeeds and result is :changed(:truncated, _) { @may_truncate }
+  claim if succeeds and result is :changed(changes, _) and changes.has(:rounded) {
+    @rounding is not none
+  }
+
+  claim if succeeds and result is :changed(changes, _) and changes.has(:truncated) { @may_truncate }
 
   // No rule turns a value into a missing one or an empty string, or changes either of those,
   // except that a zero date may be made missing.
-  claim if succeeds and result is :changed(change, changed) {
+  claim if succeeds and result is :changed(changes, changed) {
     value is not :missing
-      and (changed is not :missing or change is :zero_replaced)
+      and (changed is not :missing or changes is [:zero_replaced])
       and not value.is_empty_text()
       and not changed.is_empty_text()
   }
@@ -73,7 +77,7 @@ pub fn Column.fit(self, destination: Dialect, value: Value) -> Fit {
       and value is :stamp(_, stamp)
       and stamp.is_all_zeros()
       and @refusal(destination, value) is not none {
-    return :changed(:zero_replaced, replacement)
+    return :changed([:zero_replaced], replacement)
   }
 
   @fit_within_limits(destination, value)
@@ -125,7 +129,7 @@ fn Column.fit_as_declared(self, destination: Dialect, value: Value) -> Fit {
     (:text(text), :text(length)) => @fit_text(destination, text, length)
     (:binary(bytes), :binary(some(max_bytes))) if bytes.size > max_bytes => {
       if not @may_truncate { fail Problem.too_long }
-      :changed(:truncated, :binary(bytes[..max_bytes]))
+      :changed([:truncated], :binary(bytes[..max_bytes]))
     }
     (:binary(_), :binary(_)) | (:boolean(_), :boolean) | (:number(_), :any_decimal) => :exact
     (:number(number), :integer(low, high)) =>
@@ -147,8 +151,8 @@ fn Column.fit_as_declared(self, destination: Dialect, value: Value) -> Fit {
 
 fn Column.fit_text(self, destination: Dialect, text: Str, length: Length) -> Fit {
   claim (succeeds and result is :exact) == stores_text(destination, length, text)
-  claim if succeeds and result is :changed(change, changed) {
-    change is :truncated
+  claim if succeeds and result is :changed(changes, changed) {
+    changes is [:truncated]
       and changed is :text(kept)
       and is_longest_prefix(length, destination.encoding, text, kept)
       and stores_text(destination, length, kept)
@@ -166,7 +170,7 @@ fn Column.fit_text(self, destination: Dialect, text: Str, length: Length) -> Fit
   if not destination.stores_nul and kept.has(0) { fail Problem.nul_character }
   if kept.size == text.size { return :exact }
   if not @may_truncate or kept.is_empty() { fail Problem.too_long }
-  :changed(:truncated, :text(kept))
+  :changed([:truncated], :text(kept))
 }
 
 fn prefix_within(length: Length, encoding: Encoding, text: Str) -> Str {
@@ -192,7 +196,7 @@ fn Column.fit_number(self, number: Number, scale: Size, is_in_range: fn(Number) 
   mode = @rounding else fail Problem.too_precise
   rounded = number.rounded(scale, mode)
   if not is_in_range(rounded) { fail Problem.out_of_range }
-  :changed(:rounded, :number(rounded))
+  :changed([:rounded], :number(rounded))
 }
 
 fn is_between(low: Int, high: u64, whole: Number) -> Bool {
@@ -221,7 +225,7 @@ fn Column.fit_float(self, number: Number, size: FloatSize) -> Fit {
   nearest = Number.parse(printed) else panic("a finite float prints as a number")
   if nearest == number { return :exact }
   if @rounding is none { fail Problem.too_precise }
-  :changed(:rounded, :number(nearest))
+  :changed([:rounded], :number(nearest))
 }
 
 fn check_stamp(destination: Dialect, shape: Shape, stamp: Stamp) {
@@ -246,5 +250,5 @@ fn Column.fit_stamp(self, stamp: Stamp, shape: Shape, places: Size) -> Fit {
   mode = @rounding else fail Problem.too_precise
   rounded = stamp.rounded(places, mode) else fail Problem.out_of_range
   if shape is :time and rounded.day != stamp.day { fail Problem.out_of_range }
-  :changed(:rounded, :stamp(shape, rounded))
+  :changed([:rounded], :stamp(shape, rounded))
 }

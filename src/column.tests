@@ -1,6 +1,6 @@
 import ./preset { Preset }
 
-// Says what becomes of a value: "exact", the problem's name, or the change and the new value.
+// Says what becomes of a value: "exact", the problem's name, or the changes and the new value.
 fn outcome(
   type_name: Str,
   field: Str,
@@ -13,8 +13,8 @@ fn outcome(
   spelling = Preset.mysql.dialect()
   value = spelling.read(column_type, field)
   fit = column.fit(into.dialect(), value) catch problem { return problem.name }
-  :changed(change, changed) = fit else return "exact"
-  "{change.name} to {spelling.write(changed).utf8_lossy()}"
+  :changed(changes, changed) = fit else return "exact"
+  "{changes.map(change => change.name).join(" and ")} to {spelling.write(changed).utf8_lossy()}"
 }
 
 test "long values are shortened only by rule, and only between characters" {
@@ -33,7 +33,7 @@ test "a length in bytes is measured in the destination's encoding" {
   latin = Dialect { ..Preset.csv.dialect(), encoding: each(:latin1, :windows1252) }
   column = Column { name: "c", column_type: :text(:bytes(2)), may_truncate: true }
   expect column.fit(latin, :text("éé")) == :exact
-  expect column.fit(latin, :text("ééé")) == :changed(:truncated, :text("éé"))
+  expect column.fit(latin, :text("ééé")) == :changed([:truncated], :text("éé"))
 }
 
 test "integers fit up to the ends of their range" {

@@ -88,11 +88,12 @@ spec fn fits_as_declared(column: Column, destination: Dialect, value: Value) -> 
 pub spec fn is_fair_change(
   column: Column,
   destination: Dialect,
-  change: Change,
+  changes: [Change],
   original: Value,
   changed: Value,
 ) -> Bool {
   not can_store(column, destination, original)
+    and changes is [change]
     and rule_makes(column, destination, change, original, changed)
     and (column.column_type is :float(_) or can_store(column, destination, changed))
 }

@@ -1,5 +1,5 @@
-// The lines of problems.jsonl: one for each value or record that was held, and for each value that
-// a rule changed.
+// The lines of problems.jsonl: one for each value or record that was held, and for each change that
+// a rule made.
 import codec
 import json { Json }
 import ./bridge { Converted, Verdict }
@@ -39,10 +39,9 @@ pub spec fn due_incidents(verdict: Verdict) -> [Incident] {
 
 spec fn changes_in(values: [Converted]) -> [Incident] {
   last = values.last() else return []
-  earlier = changes_in(values[..values.size - 1])
-  change = last.change else return earlier
-  earlier
-    + [Incident { column: Size.of(values.size - 1), cause: :changed(change), written: last.field }]
+  column = Size.of(values.size - 1)
+  changes_in(values[..values.size - 1])
+    + last.changes.map(change => Incident { column, cause: :changed(change), written: last.field })
 }
 
 pub fn incidents_of(verdict: Verdict) -> List<Incident> {
@@ -51,7 +50,7 @@ pub fn incidents_of(verdict: Verdict) -> List<Incident> {
   // No value changes silently.
   claim if verdict is :loadable(_, values) {
     every at, converted in values {
-      if converted.change is some(change) {
+      every change in converted.changes {
         result.any(incident => incident.column == at and incident.cause == :changed(change))
       }
     }
@@ -63,8 +62,9 @@ pub fn incidents_of(verdict: Verdict) -> List<Incident> {
     :loadable(_, values) => {
       var incidents = List<Incident>()
       for column, converted in values {
-        change = converted.change else continue
-        incidents.push(Incident { column, cause: :changed(change), written: converted.field })
+        for change in converted.changes {
+          incidents.push(Incident { column, cause: :changed(change), written: converted.field })
+        }
       }
 
       incidents
