@@ -13,6 +13,7 @@ import ./pattern { Shape }
 import ./problem { Problem }
 import ./stamp { Stamp }
 import ./value { Value }
+import ./zones { Zones }
 
 const max_integer_digits = 20          // The largest u64 has this many.
 const mysql_max_bytes = 65_535         // in a TEXT or a BLOB
@@ -24,16 +25,18 @@ pub data Column {
   is_nullable: Bool = true,
   rounding: Round? = none,
   may_truncate: Bool = false,
+  zones: Zones = Zones {},
   zero_date: Value? = none,  // What to write for 0000-00-00, if the column can't store that.
 }
 
 pub table Change | explanation: Str {
   rounded        | "the column's rule rounded the value"
   truncated      | "the column's rule shortened the value"
+  time_chosen    | "the column's rule chose one of two instants"
   zero_replaced  | "the column's rule replaced a zero date"
 }
 
-// The changes are in the order that they were made.
+// The changes are in the order that they were made. A time that's only given a zone has none.
 pub type Fit = exact | changed(List<Change>, Value)
 
 // Fails if the column can't store the value, even by its rule.
@@ -78,6 +81,10 @@ pub fn Column.fit(self, destination: Dialect, value: Value) -> Fit {
       and stamp.is_all_zeros()
       and @refusal(destination, value) is not none {
     return :changed([:zero_replaced], replacement)
+  }
+
+  if value is :stamp(shape, stamp) and @zones.apply_to(stamp) {
+    return @fit_instant(destination, shape, stamp)
   }
 
   @fit_within_limits(destination, value)
@@ -251,4 +258,20 @@ fn Column.fit_stamp(self, stamp: Stamp, shape: Shape, places: Size) -> Fit {
   rounded = stamp.rounded(places, mode) else fail Problem.out_of_range
   if shape is :time and rounded.day != stamp.day { fail Problem.out_of_range }
   :changed([:rounded], :stamp(shape, rounded))
+}
+
+// The column's range applies only to the result.
+fn Column.fit_instant(self, destination: Dialect, shape: Shape, stamp: Stamp) -> Fit {
+  :stamp(_, places, _) = @column_type else panic("a value is read as its column's type")
+  found = @zones.find(stamp)
+  var instant = found.instant, changes = List<Change>()
+  if found.is_chosen { changes.push(:time_chosen) }
+  if instant.fraction.size > places {
+    instant = instant.rounded(places, @rounding else fail Problem.too_precise)
+    changes.push(:rounded)
+  }
+
+  shown = Value.stamp(shape, instant.at_offset(found.offset_minutes) else fail Problem.out_of_range)
+  if @refusal(destination, shown) is some(problem) { fail problem }
+  :changed(changes, shown)
 }

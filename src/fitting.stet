@@ -110,6 +110,7 @@ spec fn rule_makes(
       and is_truncated(column.column_type, destination.encoding, original, changed)
     :rounded => column.rounding is some(mode)
       and is_rounded(column.column_type, destination, mode, original, changed)
+    :time_chosen => false
     :zero_replaced => is_the_zero_date(original) and column.zero_date == changed
   }
 }

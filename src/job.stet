@@ -144,7 +144,7 @@ fn sort_row(
 ) -> List<u8>? {
   claim before hold(held_row, _) { identical(held_row, row) and last judge returned :held(_) }
   claim before judge(used, given, judged) {
-    used == plan and given == room and identical(judged, row)
+    identical(used, plan) and given == room and identical(judged, row)
   }
 
   claim before report(_, reported, verdict, _, _) {

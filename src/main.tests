@@ -418,3 +418,39 @@ test "a column that needs a value can't make its zero dates missing" with scenar
     expect_no_folder()
   })
 }
+
+test "a source's zone gives an offset to each time that its clocks showed once" with scenarios {
+  plan = plan_json("mysql", "postgres", [`timestamptz(0); "source_zone": "Europe/Berlin"`])
+  input = """
+    2024-01-15 12:00:00
+    2024-07-15 12:00:00
+    2024-03-31 02:30:00
+    2024-10-27 02:30:00
+    2024-10-27 02:30:00-05
+    1890-01-01 12:00:00
+
+    """
+  stdout = """
+    6 rows: 3 loadable, 3 held
+
+    column  count  action  first row  problem
+    a           1  held            3  skipped_time: the zone's clocks skipped this time
+    a           1  held            4  ambiguous_time: the zone's clocks showed this time twice
+    a           1  held            6  out_of_range: the value is outside the column's range
+
+    """
+  chunk = "2024-01-15 12:00:00+01:00\n2024-07-15 12:00:00+02:00\n2024-10-27 02:30:00-05:00\n"
+  expect_run(plan, input, 1, stdout, chunk)
+}
+
+test "an unknown zone fails the run" with scenarios {
+  column = `timestamptz(0); "source_zone": "Europe/Berlim"`
+  with_tool(() => {
+    write_file("plan", plan_json("mysql", "postgres", [column]))
+    expect run_command("plan --out o", input: "2024-01-01 00:00:00\n") == failure(
+      `bad plan: column "a": source_zone "Europe/Berlim" isn't an IANA name such as Europe/Berlin, `
+        + "or an offset from -12:00 to +14:00"
+    )
+    expect_no_folder()
+  })
+}

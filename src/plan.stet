@@ -1,6 +1,7 @@
 // Reads a plan: the JSON file in which support staff describe two dialects and a table's columns.
 import json { Json }
 import time
+import zone { Zone }
 import ./binary { BinaryFormat }
 import ./column { Column }
 import ./column_type { ColumnType }
@@ -12,6 +13,7 @@ import ./pattern { Pattern, Shape }
 import ./preset { Preset }
 import ./syntax { Backslash, LineEnd, Syntax }
 import ./value { Value }
+import ./zones { Choice, Zones, parse_zone }
 
 const max_places = 6  // PostgreSQL and MySQL both keep microseconds.
 const mysql_max_precision = 65
@@ -64,6 +66,8 @@ data ColumnEntry {
   nullable: Bool = true,
   round: Round?,
   truncate: Bool = false,
+  source_zone: Text?,
+  ambiguous: Text?,  // As a Choice, a wrong one would be refused without the column's name.
   zero_date: Text?,
 }
 
@@ -122,8 +126,32 @@ fn ColumnEntry.resolve(self) -> Column {
     is_nullable: @nullable,
     rounding: @round,
     may_truncate: @truncate,
+    zones: @zones(column_type),
     zero_date: @zero_date.map(text => @parse_zero_date(column_type, text)),
   }
+}
+
+fn ColumnEntry.zones(self, column_type: ColumnType) -> Zones {
+  if @source_zone is none and @ambiguous is none { return Zones {} }
+  :stamp(:timestamp, _, has_offset) = column_type
+    else fail BadPlan { message: "{@type_name} can't have a zone or ambiguous" }
+  ensure(@ambiguous is none or @source_zone is not none, "ambiguous needs a source_zone")
+  ensure(has_offset, "{@type_name} keeps no offset")
+  Zones {
+    source: @source_zone.map(text => zone_setting("source_zone", text)),
+    ambiguous: @ambiguous.map(text => choice_setting(text)),
+  }
+}
+
+fn zone_setting(name: Str, text: Str) -> Zone {
+  parse_zone(text) else fail BadPlan {
+    message: "{name} {json.quote(text)} isn't an IANA name such as Europe/Berlin, "
+      + "or an offset from -12:00 to +14:00",
+  }
+}
+
+fn choice_setting(text: Str) -> Choice {
+  Choice.from_name(text) else fail BadPlan { message: `ambiguous has to be "earlier" or "later"` }
 }
 
 fn ColumnEntry.parse_zero_date(self, column_type: ColumnType, text: Str) -> Value {

@@ -13,7 +13,17 @@ test "a preset needs no settings, and a column has no rules unless they're given
   preset = each(Preset.all)
   plan = Plan.parse(plan_json(preset.name, "csv", ["text"]))
   expect plan.source == preset.dialect()
-  expect plan.columns == [Column { name: "a", column_type: :text(:unlimited) }]
+  expect plan.columns is [
+    Column {
+      name: "a",
+      column_type: :text(:unlimited),
+      is_nullable: true,
+      rounding: none,
+      may_truncate: false,
+      zones: Zones { source: none, ambiguous: none },
+      zero_date: none,
+    },
+  ]
 }
 
 test "settings replace the preset's" {
@@ -142,9 +152,23 @@ test "zero_date needs a type with a date, and a value that the column stores as 
     (`timestamp(0); "round": "up"`, "2000-01-01 00:00:00.5", "would round the value"),
     ("timestamp(0)", "2000-01-01 00:00:00+00", "drop the offset from UTC"),
     ("timestamptz(0)", "2000-01-01 00:00:00", "guess the offset from UTC"),
+    (`timestamptz(0); "source_zone": "UTC"`, "2000-01-01 00:00:00", "guess the offset from UTC"),
     ("timestamptz(0)", "1970-01-01 00:00:00+00", "outside the column's range"),
   )
   separator = if column.has(';') { "," } else { ";" }
   message = type_refusal("mysql", "{column}{separator} \"zero_date\": \"{replacement}\"")
   expect message.starts_with(`column "a": `) and message.ends_with(reason)
+}
+
+test "zones and choices have to be known, and to suit their column" {
+  (column, reason) = each(
+    (`date; "source_zone": "UTC"`, "date can't have a zone or ambiguous"),
+    (`time(0); "source_zone": "UTC"`, "time(0) can't have a zone or ambiguous"),
+    (`text; "ambiguous": "later"`, "text can't have a zone or ambiguous"),
+    (`timestamptz(0); "ambiguous": "later"`, "ambiguous needs a source_zone"),
+    (`timestamptz(0); "source_zone": "UTC", "ambiguous": "first"`, "ambiguous has to be"),
+    (`timestamptz(0); "source_zone": "+15:00"`, `source_zone "+15:00" isn't`),
+    (`timestamp(0); "source_zone": "UTC"`, "timestamp(0) keeps no offset"),
+  )
+  expect column_refusal(column).starts_with("column \"a\": {reason}")
 }

@@ -19,6 +19,8 @@ pub table Problem    | explanation: Str {
   impossible_date    | "there's no such date or time"
   offset_lost        | "the column would drop the offset from UTC"
   offset_missing     | "the destination would have to guess the offset from UTC"
+  skipped_time       | "the zone's clocks skipped this time"
+  ambiguous_time     | "the zone's clocks showed this time twice"
   unencodable        | "the destination's encoding lacks one of the characters"
   no_null_marker     | "the destination has no way to write a missing value"
   becomes_missing    | "the destination would read the value as missing"

@@ -4,8 +4,8 @@ import ./digits { are_digits, trailing_zeros_multiply, value_bounds, value_of, v
 import ./number { Number }
 import ./rounding { is_neighbor, stays_between }
 
-const seconds_per_day = 24 * 3600
-const max_offset_minutes = 14 * 60
+pub const seconds_per_day = 24 * 3600
+pub const max_offset_minutes = 14 * 60
 
 // The parts that a date or a time lacks keep their defaults.
 pub data Stamp {

@@ -1,0 +1,38 @@
+// A point in time, to any number of places. Unlike a stamp, it may lie outside the years 0 to 9999
+// on its way from one zone to another.
+import time
+import ./stamp { Stamp, seconds_per_day }
+
+pub data Instant {
+  seconds: Int,    // since 1970 began in UTC
+  fraction: Text,  // as in a Stamp
+}
+
+// It's rounded within its minute, so `up` means later even before 1970, as it does for any stamp.
+pub fn Instant.rounded(self, places: Size, mode: Round) -> Instant {
+  require places < @fraction.size
+
+  exact = Stamp { second: @seconds.floor_mod(60), fraction: @fraction }
+  rounded = exact.rounded(places, mode) else panic("a day's first minute rounds within that day")
+  Instant {
+    seconds: @seconds - exact.second + rounded.minute * 60 + rounded.second,
+    fraction: rounded.fraction,
+  }
+}
+
+// Returns none if the date at that offset is outside the years 0 to 9999.
+pub fn Instant.at_offset(self, offset_minutes: Int) -> Stamp? {
+  seconds = @seconds + offset_minutes * 60
+  date = time.Date.from_day_number(try time.DayNumber.of(seconds.floor_div(seconds_per_day)))
+  second_of_day = seconds.floor_mod(seconds_per_day)
+  Stamp {
+    year: date.year,
+    month: date.month,
+    day: date.day,
+    hour: second_of_day / 3600,
+    minute: second_of_day % 3600 / 60,
+    second: second_of_day % 60,
+    fraction: @fraction,
+    offset_minutes,
+  }
+}
