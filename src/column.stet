@@ -36,7 +36,8 @@ pub table Change | explanation: Str {
   zero_replaced  | "the column's rule replaced a zero date"
 }
 
-// The changes are in the order that they were made. A time that's only given a zone has none.
+// The changes are in the order that they were made. A time that's only given a zone or moved has
+// none.
 pub type Fit = exact | changed(List<Change>, Value)
 
 // Fails if the column can't store the value, even by its rule.
@@ -262,7 +263,7 @@ fn Column.fit_stamp(self, stamp: Stamp, shape: Shape, places: Size) -> Fit {
 
 // The column's range applies only to the result.
 fn Column.fit_instant(self, destination: Dialect, shape: Shape, stamp: Stamp) -> Fit {
-  :stamp(_, places, _) = @column_type else panic("a value is read as its column's type")
+  :stamp(_, places, has_offset) = @column_type else panic("a value is read as its column's type")
   found = @zones.find(stamp)
   var instant = found.instant, changes = List<Change>()
   if found.is_chosen { changes.push(:time_chosen) }
@@ -271,7 +272,7 @@ fn Column.fit_instant(self, destination: Dialect, shape: Shape, stamp: Stamp) ->
     changes.push(:rounded)
   }
 
-  shown = Value.stamp(shape, instant.at_offset(found.offset_minutes) else fail Problem.out_of_range)
+  shown = Value.stamp(shape, @zones.show(instant, found.offset_minutes, has_offset))
   if @refusal(destination, shown) is some(problem) { fail problem }
   :changed(changes, shown)
 }

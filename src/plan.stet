@@ -67,6 +67,7 @@ data ColumnEntry {
   round: Round?,
   truncate: Bool = false,
   source_zone: Text?,
+  destination_zone: Text?,
   ambiguous: Text?,  // As a Choice, a wrong one would be refused without the column's name.
   zero_date: Text?,
 }
@@ -132,13 +133,17 @@ fn ColumnEntry.resolve(self) -> Column {
 }
 
 fn ColumnEntry.zones(self, column_type: ColumnType) -> Zones {
-  if @source_zone is none and @ambiguous is none { return Zones {} }
+  if @source_zone is none and @destination_zone is none and @ambiguous is none { return Zones {} }
   :stamp(:timestamp, _, has_offset) = column_type
     else fail BadPlan { message: "{@type_name} can't have a zone or ambiguous" }
   ensure(@ambiguous is none or @source_zone is not none, "ambiguous needs a source_zone")
-  ensure(has_offset, "{@type_name} keeps no offset")
+  ensure(
+    has_offset or @destination_zone is not none,
+    "{@type_name} keeps no offset, so its source_zone needs a destination_zone",
+  )
   Zones {
     source: @source_zone.map(text => zone_setting("source_zone", text)),
+    destination: @destination_zone.map(text => zone_setting("destination_zone", text)),
     ambiguous: @ambiguous.map(text => choice_setting(text)),
   }
 }

@@ -20,7 +20,7 @@ test "a preset needs no settings, and a column has no rules unless they're given
       is_nullable: true,
       rounding: none,
       may_truncate: false,
-      zones: Zones { source: none, ambiguous: none },
+      zones: Zones { source: none, destination: none, ambiguous: none },
       zero_date: none,
     },
   ]
@@ -163,11 +163,13 @@ test "zero_date needs a type with a date, and a value that the column stores as 
 test "zones and choices have to be known, and to suit their column" {
   (column, reason) = each(
     (`date; "source_zone": "UTC"`, "date can't have a zone or ambiguous"),
-    (`time(0); "source_zone": "UTC"`, "time(0) can't have a zone or ambiguous"),
+    (`time(0); "destination_zone": "UTC"`, "time(0) can't have a zone or ambiguous"),
     (`text; "ambiguous": "later"`, "text can't have a zone or ambiguous"),
     (`timestamptz(0); "ambiguous": "later"`, "ambiguous needs a source_zone"),
     (`timestamptz(0); "source_zone": "UTC", "ambiguous": "first"`, "ambiguous has to be"),
     (`timestamptz(0); "source_zone": "+15:00"`, `source_zone "+15:00" isn't`),
+    (`timestamp(0); "destination_zone": ""`, `destination_zone "" isn't`),
+    (`timestamp(0); "destination_zone": "UTC", "ambiguous": "later"`, "ambiguous needs"),
     (`timestamp(0); "source_zone": "UTC"`, "timestamp(0) keeps no offset"),
   )
   expect column_refusal(column).starts_with("column \"a\": {reason}")

@@ -10,7 +10,7 @@ const min_fixed_minutes = -12 * 60
 
 pub type Choice = earlier | later
 
-pub data Zones { source: Zone? = none, ambiguous: Choice? = none }
+pub data Zones { source: Zone? = none, destination: Zone? = none, ambiguous: Choice? = none }
 
 // The instant that a stamp stands for, and the offset that it had or was given.
 pub data Found { instant: Instant, offset_minutes: Int, is_chosen: Bool }
@@ -25,7 +25,7 @@ pub fn parse_zone(text: Str) -> Zone? {
 }
 
 pub fn Zones.apply_to(self, stamp: Stamp) -> Bool {
-  @source is not none and stamp.month != 0 and stamp.day != 0
+  (@source is not none or @destination is not none) and stamp.month != 0 and stamp.day != 0
 }
 
 pub fn Zones.find(self, stamp: Stamp) -> Found {
@@ -49,6 +49,19 @@ fn Zones.source_offset(self, wall: LocalTime) -> (Int, Bool) {
     (:ambiguous(..), none) => fail Problem.ambiguous_time
     (:skipped(..), _) => fail Problem.skipped_time
   }
+}
+
+// Writes an instant as the destination's clocks show it, or with no such zone, at the given offset.
+pub fn Zones.show(self, instant: Instant, offset_minutes: Int, has_offset: Bool) -> Stamp {
+  destination =
+    @destination else return instant.at_offset(offset_minutes) else fail Problem.out_of_range
+  moment = Moment.from_seconds(instant.seconds)
+  shown = instant.at_offset(offset_minutes_at(destination, moment)) else fail Problem.out_of_range
+  if has_offset { return shown }
+
+  wall = wall_time(shown) else panic("an instant has a real date and time")
+  if destination.to_moment(wall) != :unique(moment) { fail Problem.ambiguous_time }
+  Stamp { ..shown, offset_minutes: none }
 }
 
 fn offset_minutes_at(clocks: Zone, moment: Moment) -> Int {

@@ -103,3 +103,56 @@ test "a zone mends no impossible date, and doesn't apply to a zero month or day"
     expect outcome(berlin, field, into: "mysql") == "offset_missing"
   }
 }
+
+fn into_zone(type_name: Str, name: Str) -> Text {
+  "{type_name}(0); \"round\": \"up\", \"destination_zone\": \"{name}\""
+}
+
+test "an instant is rounded before it's moved" {
+  (aware, naive) =
+    (into_zone("timestamptz", "Europe/Berlin"), into_zone("timestamp", "Europe/Berlin"))
+  expect outcome(aware, "2024-03-31 00:59:59.1Z") == "2024-03-31 03:00:00+02:00 rounded"
+  expect outcome(aware, "2024-10-27 00:59:59.1Z") == "2024-10-27 02:00:00+01:00 rounded"
+  expect outcome(naive, "2024-10-26 23:59:59.1Z") == "ambiguous_time"
+  expect outcome(naive, "2024-10-27 01:59:59.1Z") == "2024-10-27 03:00:00 rounded"
+}
+
+test "no choice lets a timestamp arrive as a time that's shown twice" {
+  column = into_zone("timestamp", "Europe/Berlin")
+    + ", \"source_zone\": \"Europe/Berlin\", \"ambiguous\": \"{each(Choice.all)}\""
+  expect outcome(column, "2024-10-27 02:30:00") == "ambiguous_time"
+}
+
+test "only the result has to be within the years" {
+  (name, field, expected) = each(
+    ("UTC", "0000-12-31 23:00:00-01", "0001-01-01 00:00:00"),
+    ("UTC", "0001-01-01 00:59:59+01", "out_of_range"),
+    ("UTC", "0000-01-01 00:00:00+14", "out_of_range"),
+    ("UTC", "9999-12-31 23:59:59.1+01", "9999-12-31 23:00:00 rounded"),
+    ("UTC", "9999-12-31 23:59:59.1+00", "out_of_range"),
+    ("America/Chicago", "9999-12-31 23:59:59.1-05", "9999-12-31 23:00:00 rounded"),
+  )
+  expect outcome(into_zone("timestamp", name), field) == expected
+}
+
+test "a destination's offset has to be whole minutes" {
+  column = into_zone(each("timestamp", "timestamptz"), "Africa/Monrovia")
+  expect outcome(column, "1972-01-07 00:44:29Z") == "out_of_range"
+  expect outcome(column, "1972-01-07 00:44:29.1Z").starts_with("1972-01-07 00:44:30")
+}
+
+test "a zone's offset may be 14 hours, and no more" {
+  (minutes, sign) = (each(840, 841), each(-1, 1))
+  clocks = Zone.from_changes(zone.Offset { seconds: sign * minutes * 60, name: "far" }, [])
+  if minutes == 840 {
+    expect offset_minutes_at(clocks, Moment.epoch()) == sign * minutes
+  } else {
+    expect offset_minutes_at(clocks, Moment.epoch()) fails :out_of_range
+  }
+}
+
+test "a value with a zero day is rounded but not moved" {
+  column = into_zone("timestamp", "Asia/Tokyo")
+  expect outcome(column, "2024-05-00 10:00:00.1", into: "mysql") == "2024-05-00 10:00:01 rounded"
+  expect outcome(column, "2024-05-00 10:00:00+00", into: "mysql") == "offset_lost"
+}
