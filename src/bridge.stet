@@ -3,15 +3,14 @@
 import ./column { Change, Column }
 import ./column_type { ColumnType, Length }
 import ./dialect { Dialect }
-import ./fitting {
-  can_store, can_store_its_zero_date, is_fair_change, is_the_zero_date, is_within_limits,
-}
+import ./fitting { can_store, is_fair_change, is_the_zero_date, is_within_limits }
 import ./framing { Record, is_whole_field }
 import ./plan { Plan }
 import ./problem { Problem }
 import ./spelling { can_spell_anything }
 import ./syntax { Syntax, byte_order_mark }
 import ./value { Value }
+import ./zoning { is_zoned }
 
 // A field for the destination, and what its column's rules did to the value, in order.
 pub data Converted { field: List<u8>, changes: List<Change> = [] }
@@ -21,12 +20,12 @@ pub data Finding { column: Size?, problem: Problem }
 
 pub type Verdict = loadable(record: List<u8>, values: List<Converted>) | held(List<Finding>)
 
-// The destination stores the value that the source held. Or else it couldn't, the change is on
-// record, and it stores what the column's rule names.
+// The destination stores the value that the source held. Or else it couldn't, or a zone applies,
+// and then any change is on record, and it stores what the column's rules name.
 spec fn is_faithful(plan: Plan, column: Column, field: [u8], converted: Converted) -> Bool {
   plan.source.read(column.column_type, field) returns original
     and plan.destination.read(column.column_type, converted.field) returns loaded
-    and if converted.changes.is_empty() {
+    and if converted.changes.is_empty() and not is_zoned(column.zones, original) {
       loaded == original and can_store(column, plan.destination, loaded)
     } else {
       is_fair_change(column, plan.destination, converted.changes, original, loaded)
@@ -137,19 +136,20 @@ pub fn header(plan: Plan) -> List<u8> {
 }
 
 fn convert_value(plan: Plan, column: Column, field: [u8]) -> Converted {
-  proved require can_store_its_zero_date(column, plan.destination)
+  proved require plan.has_column(column)
 
   claim if succeeds { is_faithful(plan, column, field, result) }
   claim if succeeds { is_whole_field(plan.destination.syntax, result.field) }
 
-  // No value is refused that the destination can store and spell.
+  // No value is refused that the destination can store and spell, unless a zone applies.
   claim if plan.source.read(column.column_type, field) returns original
       and can_store(column, plan.destination, original)
+      and not is_zoned(column.zones, original)
       and is_writable(plan.destination, column.column_type, original) {
     succeeds
   }
 
-  // Nor is one that a rule has made fit.
+  // Nor is one that a rule or a zone has made fit.
   claim if plan.source.read(column.column_type, field) returns original
       and column.fit(plan.destination, original) returns :changed(_, changed)
       and is_writable(plan.destination, column.column_type, changed) {
@@ -170,7 +170,7 @@ fn convert_value(plan: Plan, column: Column, field: [u8]) -> Converted {
 // zero date whose column says so, and as an empty string only if it was one. So no other text, such
 // as a marker's, can arrive as either.
 pub proof fn missing_and_empty_stay_distinct(plan: Plan, column: Column, field: [u8]) {
-  require can_store_its_zero_date(column, plan.destination)  // Every plan's columns can.
+  require plan.has_column(column)
 
   claim if convert_value(plan, column, field) returns converted {
     plan.source.read(column.column_type, field) returns original
@@ -185,7 +185,9 @@ pub proof fn missing_and_empty_stay_distinct(plan: Plan, column: Column, field: 
 }
 
 pub proof fn nothing_changes_without_a_rule(plan: Plan, column: Column, field: [u8]) {
+  require plan.has_column(column)
   require column.rounding is none, not column.may_truncate, column.zero_date is none
+  require column.zones.source is none, column.zones.destination is none
 
   claim if convert_value(plan, column, field) returns converted {
     plan.source.read(column.column_type, field) returns original

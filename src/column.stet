@@ -14,6 +14,7 @@ import ./problem { Problem }
 import ./stamp { Stamp }
 import ./value { Value }
 import ./zones { Zones }
+import ./zoning { is_zoned }
 
 const max_integer_digits = 20          // The largest u64 has this many.
 const mysql_max_bytes = 65_535         // in a TEXT or a BLOB
@@ -44,8 +45,9 @@ pub type Fit = exact | changed(List<Change>, Value)
 pub fn Column.fit(self, destination: Dialect, value: Value) -> Fit {
   proved require value.is_read_as(@column_type), can_store_its_zero_date(self, destination)
 
-  // A value is left alone if the destination can store it, and only then.
-  claim (succeeds and result is :exact) == can_store(self, destination, value)
+  // A value is left alone if the destination can store it and no zone applies, and only then.
+  claim (succeeds and result is :exact)
+    == (can_store(self, destination, value) and not is_zoned(@zones, value))
 
   // A changed value is the one that the rule names.
   claim if succeeds and result is :changed(changes, changed) {
@@ -263,6 +265,21 @@ fn Column.fit_stamp(self, stamp: Stamp, shape: Shape, places: Size) -> Fit {
 
 // The column's range applies only to the result.
 fn Column.fit_instant(self, destination: Dialect, shape: Shape, stamp: Stamp) -> Fit {
+  spec value = Value.stamp(shape, stamp)
+  proved require value.is_read_as(@column_type), is_zoned(@zones, value)
+  claim if succeeds {
+    result is :changed(changes, changed)
+      and is_fair_change(self, destination, changes, value, changed)
+  }
+
+  claim if fails {
+    every changes: List<Change> {
+      every changed: Value {
+        not is_fair_change(self, destination, changes, value, changed)
+      }
+    }
+  }
+
   :stamp(_, places, has_offset) = @column_type else panic("a value is read as its column's type")
   found = @zones.find(stamp)
   var instant = found.instant, changes = List<Change>()

@@ -66,3 +66,15 @@ pub proof fn fraction_against_half(digits: [u8]) {
   value_of_split(digits, 1)
   value_bounds(rest)
 }
+
+pub spec fn is_fraction(digits: [u8]) -> Bool { are_digits(digits) and not digits.ends_with("0") }
+
+pub proof fn fraction_is_below_one(digits: [u8], places: Int) {
+  claim if is_fraction(digits) and digits.size <= places {
+    units = value_of(digits) * pow10(places - digits.size)
+    0 <= units < pow10(places) and (units == 0) == (digits.size == 0)
+  } by {
+    value_bounds(digits)
+    pow10_of_sum(digits.size, places - digits.size)
+  }
+}

@@ -10,6 +10,7 @@ import ./pattern { Shape }
 import ./rounding { is_neighbor }
 import ./stamp { Stamp }
 import ./value { Value }
+import ./zoning { arrives_as, is_zoned }
 
 // Whether the database has a column that keeps every digit that this type allows.
 pub spec fn has_type(database: Database?, column_type: ColumnType) -> Bool {
@@ -83,8 +84,8 @@ spec fn fits_as_declared(column: Column, destination: Dialect, value: Value) -> 
   }
 }
 
-// Whether the value had to change, and became the one that its column's rule names, which fits.
-// That a rounded float needs no more rounding is only tested.
+// Whether the value had to change or has a zone, and became the one that its column's rules name,
+// which fits. That a rounded float needs no more rounding is only tested.
 pub spec fn is_fair_change(
   column: Column,
   destination: Dialect,
@@ -92,10 +93,28 @@ pub spec fn is_fair_change(
   original: Value,
   changed: Value,
 ) -> Bool {
+  if is_zoned(column.zones, original) {
+    return is_fairly_zoned(column, changes, original, changed)
+      and can_store(column, destination, changed)
+  }
+
   not can_store(column, destination, original)
     and changes is [change]
     and rule_makes(column, destination, change, original, changed)
     and (column.column_type is :float(_) or can_store(column, destination, changed))
+}
+
+spec fn is_fairly_zoned(
+  column: Column,
+  changes: [Change],
+  original: Value,
+  changed: Value,
+) -> Bool {
+  (column.column_type, original, changed)
+      is (:stamp(_, places, _), :stamp(shape, exact), :stamp(same_shape, arrived))
+    and same_shape == shape
+    and arrived.is_well_formed()
+    and arrives_as(column.zones, column.rounding, places, changes, exact, arrived)
 }
 
 spec fn rule_makes(
@@ -110,7 +129,7 @@ spec fn rule_makes(
       and is_truncated(column.column_type, destination.encoding, original, changed)
     :rounded => column.rounding is some(mode)
       and is_rounded(column.column_type, destination, mode, original, changed)
-    :time_chosen => false
+    :time_chosen => false  // Only a zone gives a choice.
     :zero_replaced => is_the_zero_date(original) and column.zero_date == changed
   }
 }

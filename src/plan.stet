@@ -28,6 +28,10 @@ pub type Plan {
   claim every column in @columns { has_type(@destination.database, column.column_type) }
   claim every column in @columns { can_store_its_zero_date(column, @destination) }
 
+pub spec fn Plan.has_column(self, column: Column) -> Bool {
+  any listed in @columns { identical(listed, column) }
+}
+
 pub data BadPlan { message: Text }
 
 data PlanEntry { source: DialectEntry, destination: DialectEntry, columns: List<ColumnEntry> }
@@ -111,6 +115,10 @@ fn ColumnEntry.resolve(self) -> Column {
       and result.may_truncate == @truncate
       and (result.zero_date is none) == (@zero_date is none)
       and (result.zero_date is some(:missing)) == (@zero_date == "missing")
+      and (result.zones.source is none) == (@source_zone is none)
+      and (result.zones.destination is none) == (@destination_zone is none)
+      and (result.zones.ambiguous == :earlier) == (@ambiguous == "earlier")
+      and (result.zones.ambiguous == :later) == (@ambiguous == "later")
   }
 
   column_type = ColumnType.parse(@type_name)

@@ -1,6 +1,8 @@
 // A date, a time of day or both, as a dump spells it. It may not exist, as 0000-00-00 doesn't.
 import time
-import ./digits { are_digits, trailing_zeros_multiply, value_bounds, value_of, value_of_join }
+import ./digits {
+  are_digits, fraction_is_below_one, trailing_zeros_multiply, value_bounds, value_of, value_of_join,
+}
 import ./number { Number }
 import ./rounding { is_neighbor, stays_between }
 
@@ -174,19 +176,9 @@ pub proof fn roundings_agree(exact: Stamp, first: Stamp, second: Stamp, places: 
     // Both have the same count of ticks, which splits only one way into days, seconds and the rest.
     ticks_fit_in_a_day(first, places)
     ticks_fit_in_a_day(second, places)
-    fraction_is_below_a_second(first, places)
-    fraction_is_below_a_second(second, places)
+    fraction_is_below_one(first.fraction, places)
+    fraction_is_below_one(second.fraction, places)
   }
-}
-
-proof fn fraction_is_below_a_second(stamp: Stamp, places: Int) {
-  require stamp.is_well_formed(), stamp.fraction.size <= places
-
-  spec ticks = value_of(stamp.fraction) * pow10(places - stamp.fraction.size)
-  claim 0 <= ticks < pow10(places) and (ticks == 0) == (stamp.fraction.size == 0)
-
-  value_bounds(stamp.fraction)
-  pow10_of_sum(stamp.fraction.size, places - stamp.fraction.size)
 }
 
 proof fn ticks_fit_in_a_day(stamp: Stamp, places: Int) {

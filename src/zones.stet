@@ -5,6 +5,7 @@ import zone { LocalTime, Zone }
 import ./instant { Instant }
 import ./problem { Problem }
 import ./stamp { Stamp, max_offset_minutes }
+import ./zoning { can_be_written, clock_seconds, is_shown_as, wall_of }
 
 const min_fixed_minutes = -12 * 60
 
@@ -29,6 +30,14 @@ pub fn Zones.apply_to(self, stamp: Stamp) -> Bool {
 }
 
 pub fn Zones.find(self, stamp: Stamp) -> Found {
+  claim succeeds == (zoning.source_offset(self, stamp) is some(offset) and can_be_written(offset))
+  claim if succeeds {
+    zoning.source_offset(self, stamp) == result.offset_minutes * 60
+      and result.instant.seconds == clock_seconds(stamp) - result.offset_minutes * 60
+      and result.instant.fraction == stamp.fraction
+      and result.is_chosen == zoning.is_chosen(self, stamp)
+  }
+
   wall = wall_time(stamp) else fail Problem.impossible_date
   (offset_minutes, is_chosen) = match stamp.offset_minutes {
     some(own) => (own, false)
@@ -53,10 +62,24 @@ fn Zones.source_offset(self, wall: LocalTime) -> (Int, Bool) {
 
 // Writes an instant as the destination's clocks show it, or with no such zone, at the given offset.
 pub fn Zones.show(self, instant: Instant, offset_minutes: Int, has_offset: Bool) -> Stamp {
-  destination =
-    @destination else return instant.at_offset(offset_minutes) else fail Problem.out_of_range
+  claim if succeeds {
+    is_shown_as(self, offset_minutes * 60, instant.seconds, result)
+      and result.fraction == instant.fraction
+  }
+
+  // If there's a way to write it, this is the one.
+  claim every other: Stamp {
+    if is_shown_as(self, offset_minutes * 60, instant.seconds, other)
+        and (other.offset_minutes is not none) == has_offset {
+      succeeds
+        and wall_of(result) == wall_of(other)
+        and result.offset_minutes == other.offset_minutes
+    }
+  }
+
+  destination = @destination else return instant.at_offset(offset_minutes)
   moment = Moment.from_seconds(instant.seconds)
-  shown = instant.at_offset(offset_minutes_at(destination, moment)) else fail Problem.out_of_range
+  shown = instant.at_offset(offset_minutes_at(destination, moment))
   if has_offset { return shown }
 
   wall = wall_time(shown) else panic("an instant has a real date and time")
