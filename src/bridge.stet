@@ -10,7 +10,7 @@ import ./problem { Problem }
 import ./spelling { can_spell_anything }
 import ./syntax { Syntax, byte_order_mark }
 import ./value { Value }
-import ./zoning { is_zoned }
+import ./zoning { is_same_instant, is_zoned }
 
 // A field for the destination, and what its column's rules did to the value, in order.
 pub data Converted { field: List<u8>, changes: List<Change> = [] }
@@ -194,6 +194,24 @@ pub proof fn nothing_changes_without_a_rule(plan: Plan, column: Column, field: [
       and plan.destination.read(column.column_type, converted.field) returns loaded
       and loaded == original
       and can_store(column, plan.destination, loaded)
+  }
+}
+
+pub proof fn a_zoned_time_keeps_its_instant(
+  plan: Plan,
+  column: Column,
+  field: [u8],
+  meant: Moment,
+  taken: Moment,
+) {
+  require plan.has_column(column)
+
+  claim if convert_value(plan, column, field) returns converted
+      and plan.source.read(column.column_type, field) returns original
+      and is_zoned(column.zones, original)
+      and original is :stamp(_, exact)
+      and plan.destination.read(column.column_type, converted.field) returns :stamp(_, loaded) {
+    is_same_instant(column.zones, converted.changes, exact, loaded, meant, taken)
   }
 }
 

@@ -4,7 +4,7 @@ import time
 import zone { LocalTime, Zone }
 import ./column { Change }
 import ./digits { fraction_is_below_one, is_fraction, value_of }
-import ./rounding { is_neighbor }
+import ./rounding { is_neighbor, stays_between }
 import ./stamp { Stamp }
 import ./value { Value }
 import ./zones { Zones }
@@ -135,6 +135,110 @@ pub spec fn rounds_to(
 
 spec fn ticks(seconds: Int, fraction: [u8], places: Int) -> Int {
   seconds * pow10(places) + value_of(fraction) * pow10(places - fraction.size)
+}
+
+// Whether the stamp's whole second may stand for this moment, by its own offset or else on these
+// clocks. This doesn't look at any rule.
+spec fn may_mean(clocks: Zone?, stamp: Stamp, moment: Moment) -> Bool {
+  wall = wall_of(stamp) else return false
+  match stamp.offset_minutes {
+    some(minutes) => moment.micros() == wall.date.at(wall.time).micros() - minutes * 60_000_000
+    none => clocks is some(local) and local.shows(moment, wall)
+  }
+}
+
+// Whichever instant a dump's time may mean, and whichever the new one may be taken for, they're the
+// same, unless a choice or a rounding is reported. The library's claims leave out two years.
+pub spec fn is_same_instant(
+  zones: Zones,
+  changes: [Change],
+  exact: Stamp,
+  arrived: Stamp,
+  meant: Moment,
+  taken: Moment,
+) -> Bool {
+  if exact.year is 0 | 9999 or arrived.year is 0 | 9999 { return true }
+  if not may_mean(zones.source, exact, meant) or not may_mean(zones.destination, arrived, taken) {
+    return true
+  }
+
+  gain = taken.micros() - meant.micros()
+  max_gain = if changes.has(:rounded) { 1_000_000 } else { 0 }
+  (gain >= 0 or (changes.has(:time_chosen) and zones.ambiguous == :earlier))
+    and (gain <= max_gain or (changes.has(:time_chosen) and zones.ambiguous == :later))
+    and (arrived.fraction == exact.fraction or changes.has(:rounded))
+}
+
+pub proof fn arrives_as_the_same_instant(
+  zones: Zones,
+  rounding: Round?,
+  places: Int,
+  changes: [Change],
+  exact: Stamp,
+  arrived: Stamp,
+  meant: Moment,
+  taken: Moment,
+) {
+  about arrives_as(zones, rounding, places, changes, exact, arrived),
+    is_same_instant(zones, changes, exact, arrived, meant, taken)
+  claim if arrives_as(zones, rounding, places, changes, exact, arrived)
+      and exact.is_well_formed()
+      and arrived.is_well_formed() {
+    is_same_instant(zones, changes, exact, arrived, meant, taken)
+  }
+
+  offset_gives_the_instant(zones, exact, meant)
+  offset_gives_the_instant(Zones { source: zones.destination }, arrived, taken)
+  if source_offset(zones, exact) is some(given)
+      and arrived_offset(zones, arrived) is some(shown)
+      and rounding is some(mode) {
+    rounding_gains_at_most_a_second(
+      clock_seconds(exact) - given,
+      exact.fraction,
+      clock_seconds(arrived) - shown,
+      arrived.fraction,
+      places,
+      mode,
+    )
+  }
+}
+
+proof fn offset_gives_the_instant(zones: Zones, stamp: Stamp, moment: Moment) {
+  claim if source_offset(zones, stamp) is some(offset)
+      and stamp.year is not 0 | 9999
+      and may_mean(zones.source, stamp, moment) {
+    found = (clock_seconds(stamp) - offset) * 1_000_000
+    (found >= moment.micros() or (is_chosen(zones, stamp) and zones.ambiguous == :earlier))
+      and (found <= moment.micros() or (is_chosen(zones, stamp) and zones.ambiguous == :later))
+  }
+}
+
+proof fn rounding_gains_at_most_a_second(
+  seconds: Int,
+  fraction: [u8],
+  new_seconds: Int,
+  new_fraction: [u8],
+  places: Int,
+  mode: Round,
+) {
+  claim if rounds_to(seconds, fraction, new_seconds, new_fraction, places, mode)
+      and is_fraction(fraction)
+      and is_fraction(new_fraction) {
+    seconds <= new_seconds <= seconds + 1
+  } by {
+    second = seconds.floor_mod(60)
+    fraction_is_below_one(fraction, fraction.size)
+    fraction_is_below_one(new_fraction, places)
+    pow10_of_sum(places, fraction.size - places)
+    stays_between(
+      mode,
+      ticks(second, fraction, fraction.size),
+      pow10(fraction.size - places),
+      ticks(new_seconds - seconds + second, new_fraction, places),
+      second * pow10(places),
+      (second + 1) * pow10(places),
+    )
+  }
 }
 
 // Any two results of a rounding are in the same second, and both or neither are at its start.
