@@ -44,7 +44,6 @@ pub fn Instant.at_offset(self, offset_minutes: Int) -> Stamp {
   seconds = @seconds + offset_minutes * 60
   day = time.DayNumber.of(seconds.floor_div(seconds_per_day)) else fail Problem.out_of_range
   date = time.Date.from_day_number(day)
-  proof time.date_round_trip_from_day(day)
   second_of_day = seconds.floor_mod(seconds_per_day)
   Stamp {
     year: date.year,

@@ -85,6 +85,10 @@ pub fn Plan.parse(text: [u8]) -> Plan {
 
   var columns = List<Column>(), names = Set<Text>()
   for column in entry.columns {
+    invariant every earlier in columns {
+      if earlier.zero_date is some(value) { value.is_read_as(earlier.column_type) }
+    }
+
     place = column_place(column.name)
     if names.has(column.name) { fail BadPlan { message: "{place} is listed twice" } }
     names.add(column.name)
@@ -120,6 +124,8 @@ fn ColumnEntry.resolve(self) -> Column {
       and (result.zones.ambiguous == :earlier) == (@ambiguous == "earlier")
       and (result.zones.ambiguous == :later) == (@ambiguous == "later")
   }
+
+  claim if succeeds and result.zero_date is some(value) { value.is_read_as(result.column_type) }
 
   column_type = ColumnType.parse(@type_name)
     else fail BadPlan { message: "{json.quote(@type_name)} isn't a type, or needs a size" }

@@ -4,7 +4,7 @@ import time
 import zone { LocalTime, Zone }
 import ./column { Change }
 import ./digits { fraction_is_below_one, is_fraction, value_of }
-import ./rounding { is_neighbor, stays_between }
+import ./rounding { is_neighbor }
 import ./stamp { Stamp }
 import ./value { Value }
 import ./zones { Zones }
@@ -187,6 +187,7 @@ pub proof fn arrives_as_the_same_instant(
     is_same_instant(zones, changes, exact, arrived, meant, taken)
   }
 
+  // Each side's offset fixes its instant, and only a rounding comes between those.
   offset_gives_the_instant(zones, exact, meant)
   offset_gives_the_instant(Zones { source: zones.destination }, arrived, taken)
   if source_offset(zones, exact) is some(given)
@@ -226,18 +227,9 @@ proof fn rounding_gains_at_most_a_second(
       and is_fraction(new_fraction) {
     seconds <= new_seconds <= seconds + 1
   } by {
-    second = seconds.floor_mod(60)
     fraction_is_below_one(fraction, fraction.size)
     fraction_is_below_one(new_fraction, places)
     pow10_of_sum(places, fraction.size - places)
-    stays_between(
-      mode,
-      ticks(second, fraction, fraction.size),
-      pow10(fraction.size - places),
-      ticks(new_seconds - seconds + second, new_fraction, places),
-      second * pow10(places),
-      (second + 1) * pow10(places),
-    )
   }
 }
 
@@ -272,7 +264,4 @@ pub proof fn a_second_has_one_wall(first: Stamp, second: Stamp) {
       and clock_seconds(first) == clock_seconds(second) {
     wall_of(first) == wall_of(second)
   }
-
-  if wall_of(first) is some(wall) { time.epoch_day_round_trip(wall.date) }
-  if wall_of(second) is some(wall) { time.epoch_day_round_trip(wall.date) }
 }
