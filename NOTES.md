@@ -5,7 +5,7 @@
 
 ## Rules that must always hold
 1. Every row of my dump is in exactly one place, in its order: a chunk, or the held file, byte for byte.
-2. Every value in a chunk reads back at the destination as it was in my dump, or as its column's rule changed it.
+2. Every value in a chunk reads back at the destination as it was in my dump, or as its column's rule changed it or its zones moved it.
 3. A missing value, an empty string and text that spells the missing-value marker stay distinct, or the row is held. A value that wasn't missing arrives as missing only if it was a zero date whose column says so.
 4. No value is rounded or shortened without a rule for its column, here or by the destination. A rule makes the longest prefix that fits, or the neighbor that its mode names.
 5. Chunks end only between records, so each one loads by itself. None is over `--chunk-bytes` or `--chunk-rows`.

@@ -29,7 +29,7 @@ The `--out` folder has to be new or empty, and its parent has to exist. It gets:
 |-|-|
 | `chunk-000001.dump`, … | The loadable rows, in the destination's dialect. Each chunk loads by itself. |
 | `held.rows` | The held rows, byte for byte, under the source's header if it has one. Mend them or the plan, and run this file as a dump. |
-| `problems.jsonl` | A line for each value that was held or changed, with its row, line, column and field. |
+| `problems.jsonl` | A line for each value that was held, and for each change to one, with its row, line, column and field. |
 | `summary.json` | The counts for each column and problem, and the list of chunks. |
 
 Memory use follows the longest record, so `--record-bytes` bounds it. A record of 64M took 260 MB as one value, and 1.1 GB as nothing but commas. Held rows and problems wait in `$TMPDIR` until the chunks are written.
@@ -50,7 +50,7 @@ Memory use follows the longest record, so `--record-bytes` bounds it. A record o
 ### Columns
 List them in the dump's order, with the destination's types. A column may have missing values unless it says `"nullable": false`.
 
-| Type | The rule that it may have |
+| Type | The rule that may round or shorten it |
 |-|-|
 | `varchar(N)`, `varchar(N bytes)`, `varbinary(N)` | `"truncate": true` |
 | `tinyint`, `smallint`, `mediumint`, `integer`, `bigint`, each perhaps followed by `unsigned` | `"round": MODE` |
@@ -59,6 +59,32 @@ List them in the dump's order, with the destination's types. A column may have m
 | `text`, `binary`, `decimal`, `boolean`, `date` | none |
 
 A MODE is `half_even`, `half_up`, `half_down`, `up` (away from zero), `down`, `ceiling` or `floor`.
+
+### Time zones and zero dates
+This plan takes a MySQL dump in Berlin's time to PostgreSQL:
+
+    {
+      "source": {"preset": "mysql"},
+      "destination": {"preset": "postgres"},
+      "columns": [
+        {"name": "shipped", "type": "date", "zero_date": "missing"},
+        {"name": "paid", "type": "timestamptz(0)", "source_zone": "Europe/Berlin", "ambiguous": "earlier"},
+        {"name": "made", "type": "timestamp(6)", "nullable": false, "source_zone": "Europe/Berlin",
+         "destination_zone": "UTC", "zero_date": "1970-01-01 00:00:00"}
+      ]
+    }
+
+A `timestamp` or `timestamptz` may have zones. Each is an IANA name such as `Europe/Berlin` or `UTC`, or an offset spelled like `+05:30`, from `-12:00` to `+14:00`. The zone data is IANA's version **2026f**. It's built into the program, so the machine's zone and zone files make no difference.
+
+| Setting | What it does |
+|-|-|
+| `source_zone` | Says whose clocks showed a value that has no offset. A value's own offset wins. A time that those clocks skipped is held as `skipped_time`, and one that they showed twice as `ambiguous_time`. A `timestamp` needs a `destination_zone` with it. |
+| `ambiguous` | With a `source_zone`, picks the `earlier` or the `later` of two instants, and reports `time_chosen`. |
+| `destination_zone` | Writes the instant as that zone's clocks show it. A `timestamptz` gets its offset, and without this setting keeps the one that it had or was given. A `timestamp` gets none, so a time that these clocks show twice is always held as `ambiguous_time`. A value with no offset and no `source_zone` is held as `offset_missing`. |
+
+The instant is found, then rounded, then moved. `min_year`, the year 9999 and MySQL's TIMESTAMP range apply to the result. A value is held as `out_of_range` if its zone's offset has seconds, as Berlin's did until 1893, or is beyond 14 hours. Giving or moving a zone isn't a change, and isn't reported. Zones don't apply to a value with a zero month or day.
+
+A `date`, `timestamp` or `timestamptz` may have `zero_date`. It replaces only 0000-00-00, with no offset and any time all zeros, and only where the column couldn't store that. It reports `zero_replaced`. `"missing"` makes it a missing value. Anything else is the value to write, spelled in the presets' patterns. That's never rounded or moved, and it's a bad plan if the column can't store it as it stands.
 
 ### The database's limits
 The destination's preset adds these, whatever settings go beside it. A source's preset adds none, and nor do `csv` and `tsv`.
@@ -121,8 +147,8 @@ Any of these settings can go beside a preset.
 ### Checked as it runs
 There's a proof that no row is called loadable, and no run succeeds, without these checks.
 - The converted row is one whole record, with a field for each column.
-- Each value reads back as the source had it, or as its column's rule changed it.
-- A value arrives as missing only if it was missing, and as empty text only if it was empty text, and each of those arrives as itself.
+- Each value reads back as the source had it, or as its column's rules and zones made it.
+- A value arrives as missing only if it was missing, or was a zero date whose column says so, and as empty text only if it was empty text. A missing value and empty text each arrive as themselves.
 - Each chunk has room for its header and its first record.
 - With `--expect-rows`, no folder is saved unless that many rows were read.
 - The reader has no more rows, and the chunks took as many as were loadable. Noticing where the input ends, and that a file has changed, is only tested.
@@ -131,9 +157,10 @@ There's a proof that no row is called loadable, and no run succeeds, without the
 The proofs don't rule out a crash or a run that never ends.
 
 **Columns and rules** (defined in src/fitting.stet and src/rounding.stet)
-- A value is left alone if it's within its column's length, scale, range and places, and its database's limits, and the destination stores such values, and only then.
+- A value is left alone if it's within its column's length, scale, range and places, and its database's limits, and the destination stores such values and no zone applies to it, and only then.
 - No plan has a type that its database lacks by the limits above, and no value in a loadable row is past those limits. No setting changes which database a preset stands for.
-- A value is changed only if it doesn't fit and its column has that rule. The result fits.
+- Apart from zones, a value is changed only if it doesn't fit and its column has that rule. With or without them, the result fits.
+- `zero_date` replaces only a date that's all zeros and that its column can't store, and always as a reported change. No plan has a replacement that its column can't store.
 - A shortened value is the longest prefix that fits, in whole characters if it's text.
 - A rounded integer, decimal or time is the neighbor that its mode names, however many digits it has.
 - Parsing a number and printing it each keep its value, and reading a field as a number drops only zeros that make no difference.
@@ -141,8 +168,15 @@ The proofs don't rule out a crash or a run that never ends.
 
 For `real` and `double`, these take the standard library's word for the nearest float, and it's only tested that a rounded one fits. They also take it that `latin1`, `windows1252` and `ascii` have one byte for each character.
 
+**Zones** (src/zoning.stet)
+- A time that's given a zone or moved arrives as the same instant, or as the neighbor that its column's mode names if it has too many places. It's written as the destination's zone shows it, or with no such zone, at the offset that it had or was given.
+- A time with no offset is loadable only if the source's zone showed it once, or `ambiguous` picks one of two instants. No `timestamp` arrives as a time that the destination's zone shows twice.
+- Its changes are `time_chosen` if there was a choice, then `rounded` if it was rounded, and nothing else.
+
+These take the zone library's word for a zone's offsets, and for which instants show a time. The library claims the second for the years 1 to 9998, and 9999 is only tested. So is finding the zone that a plan names.
+
 **Good rows aren't held** (src/spelling.stet)
-- Fitting refuses no value that its column's rule could make fit.
+- Fitting refuses no value that its column's rules and zones could make fit.
 - A value that's been read and fits is refused only if it has no field that reads back, or a line of that field is the end marker.
 - In every preset but `tsv`, the writer quotes and escapes any content by the format's rules, and the reader gets the content from any field that's spelled that way. Each is held to the rules by itself.
 - In those presets, any text reads back from UTF-8, even if it's empty or spells a marker, and a missing value reads back as missing.
@@ -170,6 +204,6 @@ The last two groups are proved a stage at a time, and stop where bytes are hande
 ### Only tested
 Besides what's named above: reading the plan and the options; that a run isn't failed for a right count of rows, or for a record within the limit; the limit on a header or an end marker, and the line that's named for a record that's too long; the exit code; checking the source's header and byte-order mark; that reading a date or a time keeps all its digits; a problem's `source` and `written`, the summary's `first_row` and the printed table; and that the folder replaces nothing and appears whole or not at all, despite a kill, a power cut or a second run.
 
-test/dialects.py converts between all 81 pairs of nine dialects. It predicts the chunks' values, the held rows, the problems and the counts, with readers, writers and limits that share no code with the program.
+test/dialects.py converts between all 81 pairs of nine dialects. It predicts the chunks' values, the held rows, the problems and the counts, with readers, writers and limits that share no code with the program. test/zones.py predicts the times and the problems between four zones, near their clocks' changes, from rules of its own.
 
 "Reads back" means by the destination as the plan declares it. The program contacts no database, and the presets haven't been tried against a live one.

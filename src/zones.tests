@@ -156,3 +156,5 @@ test "a value with a zero day is rounded but not moved" {
   expect outcome(column, "2024-05-00 10:00:00.1", into: "mysql") == "2024-05-00 10:00:01 rounded"
   expect outcome(column, "2024-05-00 10:00:00+00", into: "mysql") == "offset_lost"
 }
+
+test "the zone data has the version that README.md names" { expect tzdata.version == "2026f" }
