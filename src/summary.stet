@@ -40,6 +40,7 @@ spec fn total_in(tallies: [Tally], cause: Cause) -> Int {
 }
 
 pub fn Summary.new(columns: [Column]) -> Summary {
+  claim result.loadable_rows == 0 and result.held_rows == 0
   claim every column: Size? {
     every cause: Cause { result.total(column, cause) == 0 }
   }
