@@ -1,7 +1,7 @@
 # Notes
 
 ## Open questions about the spec
-- **Does a column "store" a date that the destination's pattern can't spell?** Today it does, since patterns are judged only when a value is read back. So `"zero_date": "1900-01-01"` with a `YY` that starts at 1970 isn't a bad plan, and 0000-00-00 isn't replaced for a destination that stores it but writes `MON`. Either way the row is held as `reads_back_changed`.
+- **May a stand-in be an empty string, or text that spells a missing-value marker?** The ticket for `if_missing` allows any text, but filling in `""` or `\N` would make a missing value the same as that text, against SPEC.md and rule 3. So today such a plan runs, and a row that needs that stand-in is held as `not_nullable`. The markers are the source's and the destination's.
 
 ## Rules that must always hold
 1. Every row of my dump is in exactly one place, in its order: a chunk, or the held file, byte for byte.
@@ -13,6 +13,8 @@
 7. No value that's called loadable is past the limits below of my destination's database.
 8. A run that fails leaves nothing that looks like a result, and no run overwrites my files. A dump with the wrong count of rows, or too long a record, fails the run.
 9. A time that's given a zone or moved arrives as the same instant, apart from its column's rounding. No instant is guessed without my rule.
+10. Only a missing value is filled in, and only with what I gave for its column.
+11. Every filled value in a loadable row is reported, with its row and column.
 
 ## Other rules
 - A dump is one table's delimited rows. SQL statements aren't read.
@@ -46,6 +48,10 @@
 - Zones don't apply to a value with a zero month or day.
 - `zero_date` replaces only 0000-00-00, with no offset and any time all zeros, and only where the column couldn't store that.
 - A `zero_date` value is judged without its column's rounding or zones. So a `timestamptz`'s needs its own offset, even beside `source_zone`.
+- Patterns and encodings don't decide what a column stores. So a `zero_date` or a stand-in that the destination can't spell isn't a bad plan, and its rows are held. Nor is 0000-00-00 replaced for a destination that stores it but writes `MON`.
+- `if_missing` fills in whatever the source reads as missing, which includes an empty string under `empty_is_null`.
+- A stand-in is judged without its column's other rules, as a `zero_date` is. So a `timestamptz`'s needs its own offset, and 0000-00-00 is a bad plan unless the column stores it.
+- A stand-in is written as the same value from a dump would be, so `+012.00` in an integer column is written as 12.
 - A rule's changes are reported only for loadable rows, since a held row is kept as it was.
 - If the source skips a byte-order mark and the held file would start with a value's U+FEFF, a mark goes before it, so that a second run keeps the value. A `latin1` or `windows1252` source's held file gets no mark.
 - A chunk's header counts toward `--chunk-bytes`, where K is 1,024. With no loadable rows, there are no chunks.
