@@ -61,6 +61,13 @@ pub fn Dialect.read(self, column_type: ColumnType, field: [u8]) -> Value {
   }
 
   content = fields.decode(@syntax, field) else return :missing
+  @read_content(column_type, content)
+}
+
+// Reads what's left of a field once its quotes and escapes are gone. That's never a missing value.
+pub fn Dialect.read_content(self, column_type: ColumnType, take content: List<u8>) -> Value {
+  claim if succeeds { result.is_read_as(column_type) and result is not :missing }
+
   match column_type {
     :text(_) => :text(@encoding.decode(content) else fail Problem.bad_encoding)
     :binary(_) => :binary(@binary.decode(content) else fail Problem.unreadable)

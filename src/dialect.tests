@@ -40,3 +40,8 @@ test "a value that isn't of its column's type is refused" {
   expect respell(:postgres, :csv, "binary", "abc") fails :unreadable
   expect respell(:mysql, :csv, "text", [0xe9]) fails :bad_encoding
 }
+
+test "content has no quotes, escapes or markers" {
+  (dialect, text) = (each(Preset.all).dialect(), each("", `\N`, "NULL", `"a"`, `a\tb`))
+  expect dialect.read_content(:text(:unlimited), text.bytes) == :text(text)
+}
