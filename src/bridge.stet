@@ -41,6 +41,13 @@ spec fn is_writable(destination: Dialect, column_type: ColumnType, value: Value)
     and loaded == value
 }
 
+spec fn is_empty_or_marker_text(plan: Plan, value: Value) -> Bool {
+  value is :text(text)
+    and (text.size == 0
+      or plan.source.syntax.null_markers.has(text)
+      or plan.destination.syntax.null_markers.has(text))
+}
+
 // A loader would take part of this record for the end marker, or for a byte-order mark.
 spec fn misleads_loader(syntax: Syntax, bytes: [u8]) -> Bool {
   syntax.has_end_marker_line(bytes) or (syntax.skips_bom and bytes.starts_with(byte_order_mark))
@@ -149,9 +156,10 @@ fn convert_value(plan: Plan, column: Column, field: [u8]) -> Converted {
     succeeds
   }
 
-  // Nor is one that a rule or a zone has made fit.
+  // Nor is one that a rule or a zone has made fit, unless a missing value wouldn't stay distinct.
   claim if plan.source.read(column.column_type, field) returns original
       and column.fit(plan.destination, original) returns :changed(_, changed)
+      and not (original is :missing and is_empty_or_marker_text(plan, changed))
       and is_writable(plan.destination, column.column_type, changed) {
     succeeds
   }
@@ -159,16 +167,26 @@ fn convert_value(plan: Plan, column: Column, field: [u8]) -> Converted {
   value = plan.source.read(column.column_type, field)
   match column.fit(plan.destination, value) {
     :exact => Converted { field: write_checked(plan.destination, column.column_type, value) }
-    :changed(changes, changed) => Converted {
-      field: write_checked(plan.destination, column.column_type, changed),
-      changes,
+    :changed(changes, changed) => {
+      written = write_checked(plan.destination, column.column_type, changed)
+      if value is :missing and not may_stand_in(plan, changed) { fail Problem.not_nullable }
+      Converted { field: written, changes }
     }
   }
 }
 
+// A missing value has to stay distinct from an empty string and from text that spells a marker,
+// whatever its column's rule says.
+fn may_stand_in(plan: Plan, stand_in: Value) -> Bool {
+  :text(text) = stand_in else return true
+  not text.is_empty()
+    and not plan.source.syntax.is_null_marker(text)
+    and not plan.destination.syntax.is_null_marker(text)
+}
+
 // Whatever the dialects and the rules, a value arrives as missing only if it was missing, or was a
 // zero date whose column says so, and as an empty string only if it was one. So no other text, such
-// as a marker's, can arrive as either.
+// as a marker's, can arrive as either. A missing value that's filled in is never a marker's text.
 pub proof fn missing_and_empty_stay_distinct(plan: Plan, column: Column, field: [u8]) {
   require plan.has_column(column)
 
@@ -176,18 +194,19 @@ pub proof fn missing_and_empty_stay_distinct(plan: Plan, column: Column, field: 
     plan.source.read(column.column_type, field) returns original
       and plan.destination.read(column.column_type, converted.field) returns loaded
       and (loaded is :missing)
-        == (original is :missing
+        == ((original is :missing and column.if_missing is none)
           or (is_the_zero_date(original)
             and column.zero_date is some(:missing)
             and converted.changes is [:zero_replaced]))
       and loaded.is_empty_text() == original.is_empty_text()
+      and not (original is :missing and is_empty_or_marker_text(plan, loaded))
   }
 }
 
 pub proof fn nothing_changes_without_a_rule(plan: Plan, column: Column, field: [u8]) {
   require plan.has_column(column)
   require column.rounding is none, not column.may_truncate, column.zero_date is none
-  require column.zones.source is none, column.zones.destination is none
+  require column.zones.source is none, column.zones.destination is none, column.if_missing is none
 
   claim if convert_value(plan, column, field) returns converted {
     plan.source.read(column.column_type, field) returns original

@@ -1,5 +1,5 @@
 import ./plan { BadPlan }
-import ./plans { plan_json }
+import ./plans { plan_json, with_stand_in }
 import ./preset { Preset }
 
 // Returns the converted record, or the reasons to hold it.
@@ -267,4 +267,72 @@ test "a replacement is given in the presets' patterns, and has to read back in t
   )
   column = "date; \"zero_date\": \"{replacement}\""
   expect bridged(short_years, short_years, [column], "00/00/00\n") == expected
+}
+
+test "a stand-in is written as it stands, in the destination's dialect" {
+  (column, stand_in, expected) = each(
+    ("text", " a\tb ", ` a\tb `),
+    ("text", `"a\tb"`, `"a\\tb"`),
+    ("text", "missing", "missing"),
+    ("varchar(1)", "é", "é"),
+    ("integer", "+012.00", "12"),
+    ("decimal(4,2)", "1.500", "1.50"),
+    ("double", "1e3", "1000"),
+    ("boolean", "true", "1"),
+    ("time(1)", "10:00:00.50", "10:00:00.5"),
+    (`date; "zero_date": "1970-01-01"`, "0000-00-00", "0000-00-00"),
+    (
+      `timestamp(0); "source_zone": "UTC", "destination_zone": "Europe/Berlin"`,
+      "2024-10-27 02:30:00",
+      "2024-10-27 02:30:00",
+    ),
+  )
+  source = `csv; "encoding": "latin1", "true_as": ["Y"], "time_pattern": "HH24"`
+  expect bridged(source, "mysql", [with_stand_in(column, stand_in)], "\n") == expected + "\n"
+}
+
+test "only what the source reads as missing is filled in" {
+  (source, field, expected) = each(
+    ("mysql_csv", `\N`, "x\n"),
+    ("mysql_csv", "NULL", "x\n"),
+    ("mysql_csv", `"NULL"`, "NULL\n"),
+    ("mysql_csv", `\\N`, "\\\\N\n"),
+    ("mysql_csv", "", "\n"),
+    ("mysql_csv", `\q`, "a: bad_escape"),
+    ("mysql_csv", "too long", "a: too_long"),
+    ("csv", "", "x\n"),
+    ("csv", `""`, "\n"),
+    (`csv; "empty_is_null": true`, `""`, "x\n"),
+  )
+  expect bridged(source, "postgres", [with_stand_in("varchar(4)", "x")], field + "\n") == expected
+}
+
+test "a missing value doesn't become an empty string or either dialect's marker" {
+  (source, destination, stand_in) = each(
+    ("postgres", "mysql", ""),
+    ("postgres", "mysql", `\N`),
+    ("postgres", "csv", `\N`),
+    ("postgres", "mysql_csv", "NULL"),
+    ("mysql_csv", "postgres", "NULL"),
+  )
+  columns: List<Str> = [with_stand_in("text", stand_in)]
+  expect bridged(source, destination, columns, "\\N\n") == "a: not_nullable"
+  expect bridged(source, destination, columns, "x\n") == "x\n"
+}
+
+test "a stand-in may spell some other dialect's marker" {
+  expect bridged("postgres", "mysql", [with_stand_in("text", "NULL")], "\\N\n") == "NULL\n"
+  expect bridged("csv", "postgres_csv", [with_stand_in("text", `\N`)], "\n") == "\\N\n"
+}
+
+test "a stand-in has to read back, as any value does" {
+  (destination, column, stand_in, expected) = each(
+    ("tsv", "text", "a\tb", "a: unwritable"),
+    ("tsv", "text", "", "a: becomes_missing"),
+    (`tsv; "null_markers": ["-1"]`, "integer", "-1", "a: becomes_missing"),
+    (`csv; "null_markers": ["-1"]`, "integer", "-1", "\"-1\"\n"),
+    ("postgres_csv", "text", "a\n\\.\nb", "a: ends_the_data"),
+    (`csv; "null_markers": []`, "text", "x", "x\n"),
+  )
+  expect bridged("mysql", destination, [with_stand_in(column, stand_in)], "\\N\n") == expected
 }

@@ -5,8 +5,8 @@ import ./column_type { ColumnType, FloatSize, Length }
 import ./dialect { Dialect }
 import ./encoding { Encoding }
 import ./fitting {
-  can_store, can_store_its_zero_date, is_fair_change, is_longest_prefix, is_within_limits,
-  nearest_float, stores_text,
+  can_store, can_store_its_stand_in, can_store_its_zero_date, is_fair_change, is_longest_prefix,
+  is_within_limits, nearest_float, stores_text,
 }
 import ./number { Number }
 import ./pattern { Shape }
@@ -27,7 +27,8 @@ pub data Column {
   rounding: Round? = none,
   may_truncate: Bool = false,
   zones: Zones = Zones {},
-  zero_date: Value? = none,  // What to write for 0000-00-00, if the column can't store that.
+  zero_date: Value? = none,   // What to write for 0000-00-00, if the column can't store that.
+  if_missing: Value? = none,  // The stand-in to write for a missing value.
 }
 
 pub table Change | explanation: Str {
@@ -35,6 +36,7 @@ pub table Change | explanation: Str {
   truncated      | "the column's rule shortened the value"
   time_chosen    | "the column's rule chose one of two instants"
   zero_replaced  | "the column's rule replaced a zero date"
+  filled         | "the column's rule filled in a missing value"
 }
 
 // The changes are in the order that they were made. A time that's only given a zone or moved has
@@ -44,6 +46,7 @@ pub type Fit = exact | changed(List<Change>, Value)
 // Fails if the column can't store the value, even by its rule.
 pub fn Column.fit(self, destination: Dialect, value: Value) -> Fit {
   proved require value.is_read_as(@column_type), can_store_its_zero_date(self, destination)
+  proved require can_store_its_stand_in(self, destination)
 
   // A value is left alone if the destination can store it and no zone applies, and only then.
   claim (succeeds and result is :exact)
@@ -71,13 +74,15 @@ pub fn Column.fit(self, destination: Dialect, value: Value) -> Fit {
   claim if succeeds and result is :changed(changes, _) and changes.has(:truncated) { @may_truncate }
 
   // No rule turns a value into a missing one or an empty string, or changes either of those,
-  // except that a zero date may be made missing.
+  // except that a zero date may be made missing, and a missing value may be filled in.
   claim if succeeds and result is :changed(changes, changed) {
-    value is not :missing
+    (value is :missing) == (changes is [:filled])
       and (changed is not :missing or changes is [:zero_replaced])
       and not value.is_empty_text()
-      and not changed.is_empty_text()
+      and (not changed.is_empty_text() or changes is [:filled])
   }
+
+  if value is :missing and @if_missing is some(stand_in) { return :changed([:filled], stand_in) }
 
   if @zero_date is some(replacement)
       and value is :stamp(_, stamp)

@@ -36,6 +36,15 @@ pub spec fn can_store_its_zero_date(column: Column, destination: Dialect) -> Boo
   }
 }
 
+// Only a column that needs a value has a stand-in.
+pub spec fn can_store_its_stand_in(column: Column, destination: Dialect) -> Bool {
+  if column.if_missing is some(stand_in) {
+    not column.is_nullable and can_store(column, destination, stand_in)
+  } else {
+    true
+  }
+}
+
 // 0000-00-00, with no offset and any time all zeros.
 pub spec fn is_the_zero_date(value: Value) -> Bool {
   value is :stamp(_, stamp)
@@ -131,6 +140,7 @@ spec fn rule_makes(
       and is_rounded(column.column_type, destination, mode, original, changed)
     :time_chosen => false  // Only a zone gives a choice.
     :zero_replaced => is_the_zero_date(original) and column.zero_date == changed
+    :filled => original is :missing and column.if_missing == changed
   }
 }
 

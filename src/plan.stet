@@ -7,7 +7,7 @@ import ./column { Column }
 import ./column_type { ColumnType }
 import ./dialect { Database, Dialect, Spellings }
 import ./encoding { Encoding }
-import ./fitting { can_store_its_zero_date, has_type }
+import ./fitting { can_store_its_stand_in, can_store_its_zero_date, has_type }
 import ./framing
 import ./pattern { Pattern, Shape }
 import ./preset { Preset }
@@ -27,6 +27,7 @@ pub type Plan {
   // No column promises more digits than the destination's database keeps.
   claim every column in @columns { has_type(@destination.database, column.column_type) }
   claim every column in @columns { can_store_its_zero_date(column, @destination) }
+  claim every column in @columns { can_store_its_stand_in(column, @destination) }
 
 pub spec fn Plan.has_column(self, column: Column) -> Bool {
   any listed in @columns { identical(listed, column) }
@@ -74,6 +75,7 @@ data ColumnEntry {
   destination_zone: Text?,
   ambiguous: Text?,  // As a Choice, a wrong one would be refused without the column's name.
   zero_date: Text?,
+  if_missing: json.Tree = :null,  // As a Text, a bare 0 would be refused without the column's name.
 }
 
 PlanEntry is Json
@@ -85,9 +87,7 @@ pub fn Plan.parse(text: [u8]) -> Plan {
 
   var columns = List<Column>(), names = Set<Text>()
   for column in entry.columns {
-    invariant every earlier in columns {
-      if earlier.zero_date is some(value) { value.is_read_as(earlier.column_type) }
-    }
+    invariant every earlier in columns { is_well_formed(earlier) }
 
     place = column_place(column.name)
     if names.has(column.name) { fail BadPlan { message: "{place} is listed twice" } }
@@ -102,6 +102,16 @@ pub fn Plan.parse(text: [u8]) -> Plan {
   }
 
   Plan { source, destination, columns }
+}
+
+// The values in the column's rules are of its type, and it has a stand-in only if it needs a value.
+spec fn is_well_formed(column: Column) -> Bool {
+  (if column.zero_date is some(value) { value.is_read_as(column.column_type) } else { true })
+    and if column.if_missing is some(value) {
+      value.is_read_as(column.column_type) and not column.is_nullable
+    } else {
+      true
+    }
 }
 
 fn column_place(name: Str) -> Text { "column {json.quote(name)}" }
@@ -119,13 +129,14 @@ fn ColumnEntry.resolve(self) -> Column {
       and result.may_truncate == @truncate
       and (result.zero_date is none) == (@zero_date is none)
       and (result.zero_date is some(:missing)) == (@zero_date == "missing")
+      and (result.if_missing is none) == (@if_missing is :null)
       and (result.zones.source is none) == (@source_zone is none)
       and (result.zones.destination is none) == (@destination_zone is none)
       and (result.zones.ambiguous == :earlier) == (@ambiguous == "earlier")
       and (result.zones.ambiguous == :later) == (@ambiguous == "later")
   }
 
-  claim if succeeds and result.zero_date is some(value) { value.is_read_as(result.column_type) }
+  claim if succeeds { is_well_formed(result) }
 
   column_type = ColumnType.parse(@type_name)
     else fail BadPlan { message: "{json.quote(@type_name)} isn't a type, or needs a size" }
@@ -143,6 +154,7 @@ fn ColumnEntry.resolve(self) -> Column {
     may_truncate: @truncate,
     zones: @zones(column_type),
     zero_date: @zero_date.map(text => @parse_zero_date(column_type, text)),
+    if_missing: @stand_in(column_type),
   }
 }
 
@@ -188,6 +200,18 @@ fn ColumnEntry.parse_zero_date(self, column_type: ColumnType, text: Str) -> Valu
   :stamp(shape, stamp)
 }
 
+fn ColumnEntry.stand_in(self, column_type: ColumnType) -> Value? {
+  if @if_missing is :null { return none }
+  ensure(not @nullable, `if_missing needs "nullable": false`)
+  ensure(column_type is not :binary(_), "{@type_name} can't have if_missing")
+  :text(text) = @if_missing else fail BadPlan { message: "if_missing has to be a JSON string" }
+
+  // Whatever the plan's dialects, it has csv's words for booleans and the presets' patterns.
+  Preset.csv.dialect().read_content(column_type, text.bytes) catch _ {
+    fail BadPlan { message: "if_missing {json.quote(text)} isn't of the type {@type_name}" }
+  }
+}
+
 fn can_round(column_type: ColumnType, mode: Round) -> Bool {
   match column_type {
     :integer(_, _) | :decimal(_, _) => true
@@ -198,15 +222,22 @@ fn can_round(column_type: ColumnType, mode: Round) -> Bool {
 }
 
 fn check_column(destination: Dialect, column: Column) {
-  proved require if column.zero_date is some(value) { value.is_read_as(column.column_type) }
+  proved require is_well_formed(column)
   claim succeeds
     == (has_type(destination.database, column.column_type)
-      and can_store_its_zero_date(column, destination))
+      and can_store_its_zero_date(column, destination)
+      and can_store_its_stand_in(column, destination))
 
   if destination.database is some(database) { check_type(database, column.column_type) }
-  if column.zero_date is some(replacement)
-      and column.refusal(destination, replacement) is some(problem) {
-    fail BadPlan { message: "zero_date can't be stored as it stands: {problem.explanation}" }
+  if column.zero_date is some(value) { check_stored(destination, column, "zero_date", value) }
+  if column.if_missing is some(value) { check_stored(destination, column, "if_missing", value) }
+}
+
+fn check_stored(destination: Dialect, column: Column, setting: Str, value: Value) {
+  proved require value.is_read_as(column.column_type)
+
+  if column.refusal(destination, value) is some(problem) {
+    fail BadPlan { message: "{setting} can't be stored as it stands: {problem.explanation}" }
   }
 }
 

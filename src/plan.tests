@@ -1,4 +1,4 @@
-import ./plans { plan_json }
+import ./plans { plan_json, with_stand_in }
 
 fn refusal(text: Str) -> Text {
   _ = Plan.parse(text) catch e { return e.message }
@@ -22,6 +22,7 @@ test "a preset needs no settings, and a column has no rules unless they're given
       may_truncate: false,
       zones: Zones { source: none, destination: none, ambiguous: none },
       zero_date: none,
+      if_missing: none,
     },
   ]
 }
@@ -173,4 +174,61 @@ test "zones and choices have to be known, and to suit their column" {
     (`timestamp(0); "source_zone": "UTC"`, "timestamp(0) keeps no offset"),
   )
   expect column_refusal(column).starts_with("column \"a\": {reason}")
+}
+
+test "if_missing has to be a string, on a column that needs a value and isn't binary" {
+  expect column_refusal(`text; "if_missing": "x"` + each("", `, "nullable": true`))
+    == `column "a": if_missing needs "nullable": false`
+  expect column_refusal(with_stand_in("binary", "00")) == `column "a": binary can't have if_missing`
+  expect column_refusal(with_stand_in("varbinary(2)", "00"))
+    == `column "a": varbinary(2) can't have if_missing`
+  expect column_refusal(`text; "nullable": false, "if_missing": ` + each("0", "true", `["x"]`))
+    == `column "a": if_missing has to be a JSON string`
+}
+
+test "null leaves if_missing out, as it does the other rules" {
+  plan = Plan.parse(plan_json("csv", "csv", [`date; "if_missing": null, "zero_date": null`]))
+  expect plan.columns is [Column { if_missing: none, zero_date: none, .. }]
+}
+
+test "a stand-in has to be of its column's type, whatever the dialects' spellings" {
+  (column, stand_in) = each(
+    ("integer", ""),
+    ("integer", " 1"),
+    ("integer", `"1"`),
+    ("double", `\N`),
+    ("boolean", "1"),
+    ("boolean", "t"),
+    ("boolean", "TRUE"),
+    ("date", "missing"),
+    ("date", "19991231"),
+    ("time(0)", "12:00"),
+    ("timestamp(0)", "1999-12-31"),
+  )
+  dialect = each("mysql", "postgres") + `; "date_pattern": "YYYYMMDD"`
+  expect refusal(plan_json(dialect, dialect, [with_stand_in(column, stand_in)]))
+    == "column \"a\": if_missing {json.quote(stand_in)} isn't of the type {column}"
+}
+
+test "a column has to store its stand-in with no help from its other rules" {
+  (destination, column, stand_in, reason) = each(
+    ("csv", `varchar(2); "truncate": true`, "abc", "too long for the column"),
+    ("csv", "varchar(3 bytes)", "éé", "too long for the column"),
+    ("mysql", "text", "x".repeat(65_536), "too long for the column"),
+    ("postgres", "text", "a\u{0}", "a NUL character"),
+    ("csv", "tinyint", "128", "outside the column's range"),
+    ("csv", `integer; "round": "up"`, "0.5", "would round the value"),
+    ("csv", `real; "round": "half_even"`, "16777217", "would round the value"),
+    ("mysql", "double", "NaN", "NaN or an infinity"),
+    ("csv", "date", "2023-02-29", "no such date or time"),
+    ("mysql", "date", "0999-12-31", "outside the column's range"),
+    ("postgres", `date; "zero_date": "1970-01-01"`, "0000-00-00", "a zero month or day"),
+    ("csv", `time(0); "round": "up"`, "10:00:00.5", "would round the value"),
+    ("csv", `timestamp(0); "destination_zone": "UTC"`, "2000-01-01 00:00:00+00", "from UTC"),
+    ("csv", `timestamptz(0); "source_zone": "UTC"`, "2000-01-01 00:00:00", "from UTC"),
+    ("mysql", "timestamptz(0)", "1970-01-01 00:00:00+00", "outside the column's range"),
+  )
+  message = type_refusal(destination, with_stand_in(column, stand_in))
+  expect message.starts_with(`column "a": if_missing can't be stored as it stands: `)
+  expect message.ends_with(reason)
 }
