@@ -40,6 +40,7 @@ BINARY_FORMATS = {
 }
 TEXT_PIECES = [*"\\\"',;|\t\r\n\b\f\v\x1a\0 N0xé€😀", "\\N", "NULL"]
 RULES = {"round": "rounded", "truncate": "truncated"}
+STAND_INS = ["none", "", "\\N", "NULL", "a,\"b'\t|;", "€"]
 MODES = ["half_even", "half_up", "half_down", "up", "down", "ceiling", "floor"]
 
 
@@ -80,6 +81,8 @@ class Dialect:
         if content is None:
             return rng.choice(self.markers)
         body = "".join(rng.choice(self.spellings(char)) for char in content)
+        if body in self.markers and not self.quote:  # Only an escape can tell it from the marker.
+            return self.field(content, rng)
         is_special = not self.escapes and set(content) & {self.delimiter, self.quote, "\r", "\n"}
         is_quoted = is_special or body in self.markers or rng.random() < 0.3
         return self.quote + body + self.quote if is_quoted else body
@@ -187,9 +190,10 @@ class Column:
     generate: callable
     stored: callable = lambda value, destination: value
     is_in_range: callable = lambda value: True
+    stand_in: object = None
 
 
-def columns_for(mode_name):
+def columns_for(mode_name, stand_in):
     mode = getattr(decimal, f"ROUND_{mode_name.upper()}")
     return [
         Column({"name": "note", "type": "varchar(5)"}, random_text, lambda text, _: text[:5]),
@@ -207,11 +211,24 @@ def columns_for(mode_name):
         Column({"name": "data", "type": "varbinary(4)", "truncate": True},
                lambda rng: random_text(rng).encode() + rng.randbytes(rng.randrange(2)),
                lambda data, _: data[:4]),
+        Column({"name": "state", "type": "varchar(20)", "nullable": False, "if_missing": stand_in},
+               lambda rng: rng.choice([stand_in, "done"]), stand_in=stand_in),
+        Column({"name": "paid", "type": "boolean", "nullable": False, "if_missing": "false"},
+               lambda rng: rng.random() < 0.5, stand_in=False),
+        Column({"name": "due", "type": "timestamp(1)", "round": mode_name, "nullable": False,
+                "if_missing": "1999-12-31 23:59:59.5"},
+               random_stamp, lambda stamp, _: rounded_stamp(stamp, mode),
+               stand_in=datetime(1999, 12, 31, 23, 59, 59, 500_000)),
     ]
 
 
-def outcome(column, value, destination):
+def outcome(column, value, source, destination):
     """Returns the content that should arrive, and the action and problem to report, if any."""
+    if value is None and column.stand_in is not None:
+        content, report = outcome(column, column.stand_in, source, destination)
+        if not report and column.stand_in in ("", *source.markers, *destination.markers):
+            return None, ("held", "not_nullable")
+        return content, report or ("changed", "filled")
     if value is None:
         return None, None if column.plan.get("nullable", True) else ("held", "not_nullable")
     stored = column.stored(value, destination)
@@ -278,7 +295,7 @@ def assert_same(found, expected):
 
 def check_pair(source, destination, seed):
     rng = random.Random(seed)
-    columns = columns_for(MODES[seed % len(MODES)])
+    columns = columns_for(MODES[seed % len(MODES)], rng.choice(STAND_INS))
     names = [column.plan["name"] for column in columns]
     dump = held = source.delimiter.join(names) + source.line_end if "header" in source.plan else ""
     loadable, problems = [], []
@@ -286,7 +303,8 @@ def check_pair(source, destination, seed):
         values = [source_value(column, source, rng) for column in columns]
         fields = [source.field(source.content(value), rng) for value in values]
         record = source.delimiter.join(fields) + source.line_end
-        contents, reports = zip(*(outcome(*pair, destination) for pair in zip(columns, values)))
+        outcomes = [outcome(*pair, source, destination) for pair in zip(columns, values)]
+        contents, reports = zip(*outcomes)
         action = "held" if any(report and report[0] == "held" for report in reports) else "changed"
         problems += [
             (row, dump.count("\n") + 1, name, *report)
