@@ -148,6 +148,13 @@ fn convert_value(plan: Plan, column: Column, field: [u8]) -> Converted {
   claim if succeeds { is_faithful(plan, column, field, result) }
   claim if succeeds { is_whole_field(plan.destination.syntax, result.field) }
 
+  // No stand-in turns a missing value into an empty string or a marker's text.
+  claim if succeeds
+      and plan.source.read(column.column_type, field) returns :missing
+      and plan.destination.read(column.column_type, result.field) returns loaded {
+    not is_empty_or_marker_text(plan, loaded)
+  }
+
   // No value is refused that the destination can store and spell, unless a zone applies.
   claim if plan.source.read(column.column_type, field) returns original
       and can_store(column, plan.destination, original)
@@ -213,6 +220,23 @@ pub proof fn nothing_changes_without_a_rule(plan: Plan, column: Column, field: [
       and plan.destination.read(column.column_type, converted.field) returns loaded
       and loaded == original
       and can_store(column, plan.destination, loaded)
+  }
+}
+
+// A missing value arrives as its own column's stand-in if there is one, with no other change. No
+// other value is filled in.
+pub proof fn only_missing_values_are_filled(plan: Plan, record: Record, at: Size) {
+  require at < plan.columns.size
+
+  spec column = plan.columns[at]
+  claim if convert(plan, record) returns :loadable(_, values) {
+    plan.source.read(column.column_type, record.fields[at]) returns original
+      and plan.destination.read(column.column_type, values[at].field) returns loaded
+      and if original is :missing and column.if_missing is some(stand_in) {
+        loaded == stand_in and values[at].changes is [:filled]
+      } else {
+        not values[at].changes.has(:filled) and (original is not :missing or loaded is :missing)
+      }
   }
 }
 

@@ -5,6 +5,7 @@ import json { Json }
 import ./bridge { Converted, Verdict }
 import ./column { Change }
 import ./dump { Row }
+import ./framing { Record }
 import ./plan { Plan }
 import ./problem { Problem }
 
@@ -69,6 +70,22 @@ pub fn incidents_of(verdict: Verdict) -> List<Incident> {
 
       incidents
     }
+  }
+}
+
+// Whatever the plan, a loadable row reports a column as filled if the dump had no value there
+// and the destination gets one.
+pub proof fn no_value_appears_unreported(plan: Plan, record: Record, at: Size) {
+  require at < plan.columns.size
+
+  spec column_type = plan.columns[at].column_type
+  claim if bridge.convert(plan, record) returns verdict
+      and verdict is :loadable(_, values)
+      and plan.source.read(column_type, record.fields[at]) returns :missing
+      and plan.destination.read(column_type, values[at].field) returns loaded
+      and loaded is not :missing
+      and incidents_of(verdict) returns incidents {
+    incidents.any(incident => incident.column == at and incident.cause == :changed(:filled))
   }
 }
 

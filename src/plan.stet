@@ -201,6 +201,11 @@ fn ColumnEntry.parse_zero_date(self, column_type: ColumnType, text: Str) -> Valu
 }
 
 fn ColumnEntry.stand_in(self, column_type: ColumnType) -> Value? {
+  // Text is the plan's string itself.
+  claim if succeeds and column_type is :text(_) and @if_missing is :text(text) {
+    result is some(:text(stand_in)) and stand_in == text
+  }
+
   if @if_missing is :null { return none }
   ensure(not @nullable, `if_missing needs "nullable": false`)
   ensure(column_type is not :binary(_), "{@type_name} can't have if_missing")
