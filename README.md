@@ -32,7 +32,7 @@ The `--out` folder has to be new or empty, and its parent has to exist. It gets:
 | `problems.jsonl` | A line for each value that was held, and for each change to one, with its row, line, column and field. |
 | `summary.json` | The counts for each column and problem, and the list of chunks. |
 
-Memory use follows the longest record, so `--record-bytes` bounds it. A record of 64M took 260 MB as one value, and 1.1 GB as nothing but commas. Held rows and problems wait in `$TMPDIR` until the chunks are written.
+Memory use follows the longest record, so `--record-bytes` bounds it, apart from any stand-ins that the plan adds to a row. A record of 64M took 260 MB as one value, and 1.1 GB as nothing but commas. Held rows and problems wait in `$TMPDIR` until the chunks are written.
 
 ## The plan
 
@@ -85,6 +85,23 @@ A `timestamp` or `timestamptz` may have zones. Each is an IANA name such as `Eur
 The instant is found, then rounded, then moved. `min_year`, the year 9999 and MySQL's TIMESTAMP range apply to the result. A value is held as `out_of_range` if its zone's offset has seconds, as Berlin's did until 1893, or is beyond 14 hours. Giving or moving a zone isn't a change, and isn't reported. Zones don't apply to a value with a zero month or day.
 
 A `date`, `timestamp` or `timestamptz` may have `zero_date`. It replaces only 0000-00-00, with no offset and any time all zeros, and only where the column couldn't store that. It reports `zero_replaced`. `"missing"` makes it a missing value. Anything else is the value to write, spelled in the presets' patterns. That's never rounded or moved, and it's a bad plan if the column can't store it as it stands.
+
+### Stand-ins for missing values
+A column with `"nullable": false` holds a missing value as `not_nullable`, unless it has `if_missing`. Then that's written instead, in the destination's dialect, and reported as `filled`.
+
+    {"name": "country", "type": "varchar(7)", "nullable": false, "if_missing": "unknown"},
+    {"name": "stock", "type": "integer", "nullable": false, "if_missing": "0"}
+
+The stand-in is always a JSON string, and its spelling doesn't depend on the plan's dialects. Text is the string itself, with no quoting or escapes. A number is spelled as in a dump, a boolean is `true` or `false`, and a date or a time is in the presets' patterns. It's never rounded, shortened, moved or replaced. A value that's unreadable or doesn't fit is still held.
+
+These are bad plans:
+- `if_missing` without `"nullable": false`, or on a `binary` or `varbinary` column.
+- A stand-in that isn't of the column's type, or that the column can't store as it stands.
+- `"zero_date": "missing"` with `"nullable": false`, even beside `if_missing`.
+
+With these stand-ins the plan runs, but the rows that need them are held:
+- One that the destination's pattern or encoding can't spell. The same goes for a `zero_date`.
+- An empty string, or text that spells one of the source's or the destination's `null_markers`, such as `\N`. A missing value has to stay distinct from those, so it's still held as `not_nullable`.
 
 ### The database's limits
 The destination's preset adds these, whatever settings go beside it. A source's preset adds none, and nor do `csv` and `tsv`.
@@ -148,7 +165,7 @@ Any of these settings can go beside a preset.
 There's a proof that no row is called loadable, and no run succeeds, without these checks.
 - The converted row is one whole record, with a field for each column.
 - Each value reads back as the source had it, or as its column's rules and zones made it.
-- A value arrives as missing only if it was missing, or was a zero date whose column says so, and as empty text only if it was empty text. A missing value and empty text each arrive as themselves.
+- A value arrives as missing only if it was missing, or was a zero date whose column says so, and as empty text only if it was empty text. Empty text arrives as itself. So does a missing value, unless its column has a stand-in, and it never arrives as text that spells either dialect's marker.
 - Each chunk has room for its header and its first record.
 - With `--expect-rows`, no folder is saved unless that many rows were read.
 - The reader has no more rows, and the chunks took as many as were loadable. Noticing where the input ends, and that a file has changed, is only tested.
@@ -161,6 +178,7 @@ The proofs don't rule out a crash or a run that never ends.
 - No plan has a type that its database lacks by the limits above, and no value in a loadable row is past those limits. No setting changes which database a preset stands for.
 - Apart from zones, a value is changed only if it doesn't fit and its column has that rule. With or without them, the result fits.
 - `zero_date` replaces only a date that's all zeros and that its column can't store, and always as a reported change. No plan has a replacement that its column can't store.
+- In a loadable row, a missing value whose column has a stand-in arrives as just that, and no other value is filled in. No plan has a stand-in that its column can't store, or on a column that may have missing values. That the stand-in is the one in the plan's file is only tested.
 - A shortened value is the longest prefix that fits, in whole characters if it's text.
 - A rounded integer, decimal or time is the neighbor that its mode names, however many digits it has.
 - Parsing a number and printing it each keep its value, and reading a field as a number drops only zeros that make no difference.
@@ -170,14 +188,14 @@ For `real` and `double`, these take the standard library's word for the nearest 
 
 **Zones** (src/zoning.stet)
 - A time that's given a zone or moved arrives as the same instant, or as the neighbor that its column's mode names if it has too many places. It's written as the destination's zone shows it, or with no such zone, at the offset that it had or was given.
-- A time with no offset is loadable only if the source's zone showed it once, or `ambiguous` picks one of two instants. No `timestamp` arrives as a time that the destination's zone shows twice.
+- A time with no offset is loadable only if the source's zone showed it once, or `ambiguous` picks one of two instants. No `timestamp` is moved to a time that the destination's zone shows twice.
 - Its changes are `time_chosen` if there was a choice, then `rounded` if it was rounded, and nothing else.
 
 These take the zone library's word for a zone's offsets, and for which instants show a time. The library claims the second for the years 1 to 9998, and 9999 is only tested. So is finding the zone that a plan names.
 
 **Good rows aren't held** (src/spelling.stet)
 - Fitting refuses no value that its column's rules and zones could make fit.
-- A value that's been read and fits is refused only if it has no field that reads back, or a line of that field is the end marker.
+- A value that's been read and fits is refused only if it has no field that reads back, or a line of that field is the end marker, or it's a stand-in that's empty or spells a marker.
 - In every preset but `tsv`, the writer quotes and escapes any content by the format's rules, and the reader gets the content from any field that's spelled that way. Each is held to the rules by itself.
 - In those presets, any text reads back from UTF-8, even if it's empty or spells a marker, and a missing value reads back as missing.
 - With one of those as the destination, a whole record with no refused value is loadable, unless it would have the end marker as a line, start with a byte-order mark that's skipped, or not fit in a chunk.
@@ -197,6 +215,7 @@ It's only tested that numbers, dates, booleans, binary data and other encodings 
 **Reports**
 - Each held row has a reason. If its record is whole, has the right number of fields and comes before the end marker, the reasons name just the columns whose values were refused.
 - Each reason, and each changed value of a loadable row, gets one line of JSON with its row, line, column, action and problem. It adds one to the summary's count for that column and problem.
+- If the dump had a missing value where a loadable row has a value, that's one of those changes, as `filled`.
 - The summary's loadable and held rows add up to the rows that were read.
 
 The last two groups are proved a stage at a time, and stop where bytes are handed to a file or a spool. It's only tested that the dump is cut into rows with no byte lost, that `job.run` connects the stages, takes the header off a chunk's room and puts each spool in the right file, and that the bytes reach the files.
@@ -204,6 +223,6 @@ The last two groups are proved a stage at a time, and stop where bytes are hande
 ### Only tested
 Besides what's named above: reading the plan and the options; that a run isn't failed for a right count of rows, or for a record within the limit; the limit on a header or an end marker, and the line that's named for a record that's too long; the exit code; checking the source's header and byte-order mark; that reading a date or a time keeps all its digits; a problem's `source` and `written`, the summary's `first_row` and the printed table; and that the folder replaces nothing and appears whole or not at all, despite a kill, a power cut or a second run.
 
-test/dialects.py converts between all 81 pairs of nine dialects. It predicts the chunks' values, the held rows, the problems and the counts, with readers, writers and limits that share no code with the program. test/zones.py predicts the times and the problems between four zones, near their clocks' changes, from rules of its own.
+test/dialects.py converts between all 81 pairs of nine dialects. It predicts the chunks' values, the held rows, the problems and the counts, stand-ins included, with readers, writers and limits that share no code with the program. test/zones.py predicts the times and the problems between four zones, near their clocks' changes, from rules of its own.
 
 "Reads back" means by the destination as the plan declares it. The program contacts no database, and the presets haven't been tried against a live one.
