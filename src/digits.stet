@@ -17,8 +17,6 @@ pub proof fn value_of_split(digits: [u8], at: Int) {
   require 0 <= at <= digits.size
   claim value_of(digits)
     == value_of(digits[..at]) * pow10(digits.size - at) + value_of(digits[at..])
-
-  value_of_join(digits[..at], digits[at..])
 }
 
 pub proof fn value_of_zeros(zeros: [u8]) {
@@ -29,8 +27,6 @@ pub proof fn value_of_zeros(zeros: [u8]) {
 pub proof fn leading_zeros_add_nothing(digits: [u8], count: Int) {
   require 0 <= count <= digits.size, every at in 0..count { digits[at] == '0' }
   claim value_of(digits) == value_of(digits[count..])
-
-  value_of_zeros(digits[..count])
 }
 
 pub proof fn trailing_zeros_multiply(digits: [u8], from: Int) {

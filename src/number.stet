@@ -185,7 +185,7 @@ fn rounds_away(mode: Round, is_negative: Bool, kept: Str, dropped: Str) -> Bool 
     fraction_against_half(lost)
     pow10_of_sum(lost.size, dropped.size - lost.size)
     prove (lost < "5") == (2 * value_of(dropped) < step)
-    prove (lost == "5") == (2 * value_of(dropped) == step)
+    prove (lost == "5") == (2 * value_of(dropped) == step)  // This is a tie.
   }
 
   match mode {

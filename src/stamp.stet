@@ -175,7 +175,7 @@ pub proof fn roundings_agree(exact: Stamp, first: Stamp, second: Stamp, places: 
   if exact.rounds_to(first, places, mode) and exact.rounds_to(second, places, mode) {
     // Both have the same count of ticks, which splits only one way into days, seconds and the rest.
     ticks_fit_in_a_day(first, places)
-    ticks_fit_in_a_day(second, places)
+    ticks_fit_in_a_day(second, places)  // The same goes for the other.
     fraction_is_below_one(first.fraction, places)
     fraction_is_below_one(second.fraction, places)
   }

@@ -189,6 +189,8 @@ pub proof fn arrives_as_the_same_instant(
 
   // Each side's offset fixes its instant, and only a rounding comes between those.
   offset_gives_the_instant(zones, exact, meant)
+
+  // Whoever reads the destination takes its zone as their source.
   offset_gives_the_instant(Zones { source: zones.destination }, arrived, taken)
   if source_offset(zones, exact) is some(given)
       and arrived_offset(zones, arrived) is some(shown)
