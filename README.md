@@ -160,6 +160,7 @@ Any of these settings can go beside a preset.
 | `stores_non_finite` | A destination stores NaN and infinities in floats. | true in PostgreSQL's |
 
 ## How far to trust it
+The checks and the proofs go by the program's own reading of the plan, the dump and the chunks. It's only tested that it reads the plan rightly, and that it reads and spells dates, times, booleans, binary data and encodings other than UTF-8 as the dialect says.
 
 ### Checked as it runs
 There's a proof that no row is called loadable, and no run succeeds, without these checks.
@@ -174,17 +175,19 @@ There's a proof that no row is called loadable, and no run succeeds, without the
 The proofs don't rule out a crash or a run that never ends.
 
 **Columns and rules** (defined in src/fitting.stet and src/rounding.stet)
-- A value is left alone if it's within its column's length, scale, range and places, and its database's limits, and the destination stores such values and no zone applies to it, and only then.
+
+A value *fits* if the destination stores such values, and it's within its column's length, scale, range and places, and its database's limits.
+- A value is left alone just when it fits and no zone applies to it.
 - No plan has a type that its database lacks by the limits above, and no value in a loadable row is past those limits. No setting changes which database a preset stands for.
 - Apart from zones, a value is changed only if it doesn't fit and its column has that rule. With or without them, the result fits.
 - `zero_date` replaces only a date that's all zeros and that its column can't store, and always as a reported change. No plan has a replacement that its column can't store.
 - In a loadable row, a missing value whose column has a stand-in arrives as just that, and no other value is filled in. No plan has a stand-in that its column can't store, or on a column that may have missing values. That the stand-in is the one in the plan's file is only tested.
 - A shortened value is the longest prefix that fits, in whole characters if it's text.
 - A rounded integer, decimal or time is the neighbor that its mode names, however many digits it has.
-- Parsing a number and printing it each keep its value, and reading a field as a number drops only zeros that make no difference.
-- A value is read as missing if its field decodes as missing, and only then, whatever its column's type.
+- Reading a number and writing it each keep its value.
+- A field that's exactly one of the dialect's `null_markers` is read as missing, whatever its column's type.
 
-For `real` and `double`, these take the standard library's word for the nearest float, and it's only tested that a rounded one fits. They also take it that `latin1`, `windows1252` and `ascii` have one byte for each character.
+A `real` or a `double` fits if Stet's library prints the nearest float as the same number. **A database may print it differently:** 250000.13 fits a `real` here, but PostgreSQL gives it back as 250000.12, which is held here (see REVIEWS.md). It's only tested that a rounded float fits. The proofs also assume that `latin1`, `windows1252` and `ascii` have one byte for each character.
 
 **Zones** (src/zoning.stet)
 - A time that's given a zone or moved arrives as the same instant, or as the neighbor that its column's mode names if it has too many places. It's written as the destination's zone shows it, or with no such zone, at the offset that it had or was given.
@@ -194,13 +197,17 @@ For `real` and `double`, these take the standard library's word for the nearest 
 These take the zone library's word for a zone's offsets, and for which instants show a time. The library claims the second for the years 1 to 9998, and 9999 is only tested. So is finding the zone that a plan names.
 
 **Good rows aren't held** (src/spelling.stet)
-- Fitting refuses no value that its column's rules and zones could make fit.
-- A value that's been read and fits is refused only if it has no field that reads back, or a line of that field is the end marker, or it's a stand-in that's empty or spells a marker.
-- In every preset but `tsv`, the writer quotes and escapes any content by the format's rules, and the reader gets the content from any field that's spelled that way. Each is held to the rules by itself.
+- A readable value that fits, after its column's rules and zones, is refused for only three reasons: it can't be written and read back, one of its lines is the end marker, or it's a stand-in that's empty or spells a marker.
+- In every preset but `tsv`, any value is quoted and escaped by the format's rules. A field that's spelled that way, and isn't a marker, is read with just that content, and never as missing.
 - In those presets, any text reads back from UTF-8, even if it's empty or spells a marker, and a missing value reads back as missing.
 - With one of those as the destination, a whole record with no refused value is loadable, unless it would have the end marker as a line, start with a byte-order mark that's skipped, or not fit in a chunk.
 
-It's only tested that numbers, dates, booleans, binary data and other encodings are spelled as the dialect says and succeed in reading back. So are `tsv`, escapes that the presets read but don't write, such as octal ones, and finding the end marker.
+The last three hold with any delimiter or line end, but these dialects are left out, and at most tested:
+- One with `null_after_unescaping` or `empty_is_null`, or a marker that starts with its quote.
+- One with neither a quote nor escapes, such as `tsv`.
+- One with no quote that has `skips_bom`, or markers other than `\N` and `\.`.
+
+It's only tested that values other than UTF-8 text and missing ones succeed in reading back. So are escapes that the presets read but don't write, such as octal ones, and finding the end marker.
 
 **Rows and chunks**
 - Each row that's read is judged once, in order. Then its own bytes are held, or its converted record is passed to the chunks, and never both.
@@ -210,7 +217,7 @@ It's only tested that numbers, dates, booleans, binary data and other encodings 
 - No row over `--record-bytes` is loaded or held, and the reader asks for at most one byte more than that of a record.
 - A record ends at the same byte whatever follows it.
 - A row with no line end is never loadable, unless the source has `last_line_end_optional`.
-- Files are written only by the library's calls that save a whole folder and keep temporary spools.
+- The program writes files only by saving a whole folder, or as temporary files.
 
 **Reports**
 - Each held row has a reason. If its record is whole, has the right number of fields and comes before the end marker, the reasons name just the columns whose values were refused.
@@ -218,7 +225,11 @@ It's only tested that numbers, dates, booleans, binary data and other encodings 
 - If the dump had a missing value where a loadable row has a value, that's one of those changes, as `filled`.
 - The summary's loadable and held rows add up to the rows that were read.
 
-The last two groups are proved a stage at a time, and stop where bytes are handed to a file or a spool. It's only tested that the dump is cut into rows with no byte lost, that `job.run` connects the stages, takes the header off a chunk's room and puts each spool in the right file, and that the bytes reach the files.
+The last two groups are proved a stage at a time, and stop where bytes are handed to a file. It's only tested that:
+- The dump is cut into rows with no byte lost, and its lines are counted rightly.
+- A held value's problem is the right one, such as `too_long` and not `out_of_range`.
+- A chunk's header names the columns, and is taken off the room for a row.
+- The stages are connected, and the bytes reach the right files.
 
 ### Only tested
 Besides what's named above: reading the plan and the options; that a run isn't failed for a right count of rows, or for a record within the limit; the limit on a header or an end marker, and the line that's named for a record that's too long; the exit code; checking the source's header and byte-order mark; that reading a date or a time keeps all its digits; a problem's `source` and `written`, the summary's `first_row` and the printed table; and that the folder replaces nothing and appears whole or not at all, despite a kill, a power cut or a second run.
