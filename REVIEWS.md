@@ -40,3 +40,33 @@ Each was seen, and most follow a rule in NOTES.md, but each could hurt a user.
 - Pipes, slow pipes, links, standard input that was partly read, a dump cut or replaced during the run, two runs to one folder, a kill and a rerun, and an `--out` that holds the input.
 
 No live database was tried.
+
+## 2027-01-08, a second review, at bd787af
+The code is the same as above, so that review's three bugs are still there.
+
+### Bugs, worst first
+Both are small. Neither loses or changes a value.
+
+**1. A right header fails the run if a column's name spells a missing-value marker.** The source is `{"preset": "csv", "header": true, "null_markers": ["NA"]}`, the columns are the integers `EU` and `NA`, and the dump's lines are `EU,NA` and `1,2`. That's one loadable row, since the header names the plan's columns exactly and in order, which is all that NOTES.md asks. The program exits with 2, and says `column 2 of the header isn't "NA"`. Quoting the name in the dump gets past it, but `tsv` fails in the same way and has no quotes. So does a column named `NULL` in `mysql_csv`, and one named `""` under the `csv` header `,a`.
+
+**2. A run can fail and still leave its folder.** This takes a disk error in the run's last `fsync`. For a dump that makes one chunk, run the program under `strace -f -e inject=fsync:error=EIO:when=8`. Rule 8 of NOTES.md says that a run that fails leaves nothing that looks like a result, so there should be no folder, or else no exit with 2. The program exits with 2, says "the system reported an error", and leaves the whole folder, summary.json included. Trying again then fails with "it already exists". ENOSPC does the same.
+
+### For the owner to decide
+Each was seen. All but the last exit with 0, and report nothing unless it says so.
+- **Listing `null_markers` for a MySQL destination can make text missing.** From `csv` to `{"preset": "mysql_csv", "null_markers": ["\\N"]}`, the text in `1,NULL` is written with no quotes. The plain `mysql_csv` preset reads that chunk's value as missing, and by README.md so does LOAD DATA, whose markers follow its quote and escapes. Should such text be quoted whatever the plan lists?
+- **A boolean's spelling may also be a marker, and the marker wins.** With the source `{"preset": "csv", "true_as": ["X"], "false_as": [""]}`, the false in `2,` arrives as missing. With `"if_missing": "true"` it arrives as true, and is reported as `filled`. A word that's both true and false is a bad plan. Should this be one too?
+- **A byte-order mark can turn a missing value into text.** PostgreSQL's and MySQL's presets don't skip one. So if a `postgres_csv` dump starts with a mark and then `,1`, its first text is U+FEFF, which passes `"nullable": false` and isn't filled. In `csv`, so is the first value of the second of two joined dumps.
+- **`"line_end": "crlf"` with MySQL's escapes joins rows that end in LF,** in a table of one text column. The bytes `a` LF `b` CR LF are one value. With `last_line_end_optional`, a whole dump with LF becomes one row.
+- **`base64` takes damaged values.** `aGVsbG8gd29` is a value cut short, with no padding and stray bits, and arrives as the bytes of `hello wo`. `N/A` arrives as 37 F0.
+- **A wrong `latin1` isn't noticed.** Windows-1252's € arrives as the control character U+0080, and UTF-8's é as Ã©. From `mysql` to `mysql` with `last_line_end_optional`, even UTF-16 with its byte-order mark is loadable.
+- **An empty `--out` folder loses its group.** One with the mode 2770 and the group `staff` came back as 750, with the runner's own group. So `staff` can no longer read the customer's rows, and that other group can. README.md doesn't say that the folder is replaced.
+
+### What was tried, with no other bug found
+- Against Python: 600 random pairs of timestamp patterns with 100 values each, every character from U+0020 up in each of the five encodings, all 25 pairs of binary spellings other than `raw`, and 30,000 `real`s at and beside halfway cases.
+- 150 dumps from Python's csv module, with quotes and line breaks in names and values. The chunks, their headers and sizes, the problems' rows and lines, and the summary's counts and `first_row` were all right.
+- 651 runs that each had one error injected into a call on a file. Apart from bug 2, each gave the right folder, or failed and left none.
+- 4.6 GB of loadable rows and of held ones, each in 15 MB of memory. A record of 2,200M, ten million short rows after a long one, and a million zoned times in the year 9990. 1,000,001 chunks, which took 229 MB. Each took under 40 s.
+- Dumps that end in megabytes of NUL, non-blocking pipes and sockets that give a byte at a time, and a dump that grows behind a link or /dev/stdin.
+- Odd numbers, offsets, octal escapes, type names, options and file names, a bad `$TMPDIR`, limits on open files and on a file's size, and SIGINT, SIGTERM and SIGHUP. `--out .` and a link to an empty folder are refused openly.
+
+No live database was tried.
