@@ -690,3 +690,43 @@ test "a plan with a bad stand-in fails the run, and names the column" with scena
     expect_no_folder()
   })
 }
+
+test "a float is loadable just if PostgreSQL would give it back" with scenarios {
+  plan = plan_json("csv", "postgres", ["real", "double"])
+  input = "250000.12,1.6394346152657121e+18\n250000.13,1\n1,1e23\n9e9,1\n8.999999e+09,0.1\n"
+  stdout = """
+    5 rows: 2 loadable, 3 held
+
+    column  count  action  first row  problem
+    a           2  held            2  too_precise: the column would round the value
+    b           1  held            3  too_precise: the column would round the value
+
+    """
+  expect_run(plan, input, 1, stdout, "250000.12\t1639434615265712100\n8999999000\t0.1\n")
+}
+
+test "another destination may print a float as a number that's halfway to the next" with scenarios {
+  plan = plan_json("csv", "csv", ["real", `real; "round": "half_even"`, "double"])
+  input = """
+    9e9,250000.12,1e23
+    250000.12,250000.13,0.1
+    0.1,8999999999,1.639434615265712e18
+    250000.13,1,1
+
+    """
+  stdout = """
+    4 rows: 3 loadable, 1 held
+
+    column  count  action   first row  problem
+    a           1  held             4  too_precise: the column would round the value
+    b           2  changed          2  rounded: the column's rule rounded the value
+
+    """
+  chunk = """
+    9000000000,250000.12,100000000000000000000000
+    250000.12,250000.12,0.1
+    0.1,9000000000,1639434615265712000
+
+    """
+  expect_run(plan, input, 1, stdout, chunk)
+}
