@@ -15,6 +15,7 @@
 9. A time that's given a zone or moved arrives as the same instant, apart from its column's rounding. No instant is guessed without my rule.
 10. Only a missing value is filled in, and only with what I gave for its column.
 11. Every filled value in a loadable row is reported, with its row and column.
+12. A float in a chunk comes back as the number that I gave, or my rule rounded it and that's reported.
 
 ## Other rules
 - A dump is one table's delimited rows. SQL statements aren't read.
@@ -33,8 +34,7 @@
 - A CR or LF that isn't quoted, escaped or the declared line end holds the row, except with MySQL's escapes, where it's data.
 - Spaces around a value are never trimmed, and an empty string isn't a number, a date or a boolean.
 - A new spelling of the same value isn't a change: `+012.00` is the integer 12. Numbers are written without exponents, and an exponent of over three digits is unreadable.
-- A float fits if its shortest spelling is the same number. So 0.1 fits a `double`, and 0.10000000000000001 needs a rule.
-- A float's rule may round a tiny number such as 1e-400 to zero, and reports it.
+- A float's rule may round a tiny number such as 1e-400 or -1e-400 to 0, and reports it.
 - No rule moves a value into range, replaces a character, or makes a value empty. Only `"zero_date": "missing"` makes one missing.
 - `truncate` cuts between code points, so it may separate an accent from its letter.
 - 24:00:00, leap seconds, BC dates, infinite dates, and offsets with seconds or beyond 14 hours are held.

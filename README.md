@@ -60,6 +60,13 @@ List them in the dump's order, with the destination's types. A column may have m
 
 A MODE is `half_even`, `half_up`, `half_down`, `up` (away from zero), `down`, `ceiling` or `floor`.
 
+### Floats
+A `real` or a `double` fits just when the destination would print the nearest float as the same number, and `round` writes that number. So 0.1 fits a `double`, and 0.10000000000000001 is held as `too_precise` unless it's rounded.
+
+A destination prints the shortest spelling that reads as that float. Among several it takes the nearest, and in a tie the even last digit, so the `real` 250000.12 fits and 250000.13 doesn't. PostgreSQL's presets never use a spelling that's exactly halfway between two floats. They print the `real` 9e9 as 8.999999e9, and the `double` 1e23 as 9.999999999999999e22, so those fit only the other presets.
+
+The program takes every destination to print this way. It doesn't know of one that shows fewer digits, as PostgreSQL does before version 12 or with `extra_float_digits` below 1, and as MySQL does for a FLOAT.
+
 ### Time zones and zero dates
 This plan takes a MySQL dump in Berlin's time to PostgreSQL:
 
@@ -187,7 +194,7 @@ A value *fits* if the destination stores such values, and it's within its column
 - Reading a number and writing it each keep its value.
 - A field that's exactly one of the dialect's `null_markers` is read as missing, whatever its column's type.
 
-A `real` or a `double` fits if Stet's library prints the nearest float as the same number. **A database may print it differently:** 250000.13 fits a `real` here, but PostgreSQL gives it back as 250000.12, which is held here (see REVIEWS.md). It's only tested that a rounded float fits. The proofs also assume that `latin1`, `windows1252` and `ascii` have one byte for each character.
+A float in a loadable row is the number that the program expects its destination to print: the one that you gave, or else its rule rounded it. **Working out that number (src/floats.stet) is only tested,** and so is that a rounded float fits. The proofs also assume that `latin1`, `windows1252` and `ascii` have one byte for each character.
 
 **Zones** (src/zoning.stet)
 - A time that's given a zone or moved arrives as the same instant, or as the neighbor that its column's mode names if it has too many places. It's written as the destination's zone shows it, or with no such zone, at the offset that it had or was given.
@@ -234,6 +241,6 @@ The last two groups are proved a stage at a time, and stop where bytes are hande
 ### Only tested
 Besides what's named above: reading the plan and the options; that a run isn't failed for a right count of rows, or for a record within the limit; the limit on a header or an end marker, and the line that's named for a record that's too long; the exit code; checking the source's header and byte-order mark; that reading a date or a time keeps all its digits; a problem's `source` and `written`, the summary's `first_row` and the printed table; and that the folder replaces nothing and appears whole or not at all, despite a kill, a power cut or a second run.
 
-test/dialects.py converts between all 81 pairs of nine dialects. It predicts the chunks' values, the held rows, the problems and the counts, stand-ins included, with readers, writers and limits that share no code with the program. test/zones.py predicts the times and the problems between four zones, near their clocks' changes, from rules of its own.
+test/dialects.py converts between all 81 pairs of nine dialects. It predicts the chunks' values, the held rows, the problems and the counts, stand-ins included, with readers, writers and limits that share no code with the program. test/zones.py predicts the times and the problems between four zones, near their clocks' changes, from rules of its own. test/floats.py predicts the floats that each preset holds or rounds, in exact fractions.
 
 "Reads back" means by the destination as the plan declares it. The program contacts no database, and the presets haven't been tried against a live one.

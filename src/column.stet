@@ -6,8 +6,9 @@ import ./dialect { Dialect }
 import ./encoding { Encoding }
 import ./fitting {
   can_store, can_store_its_stand_in, can_store_its_zero_date, is_fair_change, is_longest_prefix,
-  is_within_limits, nearest_float, stores_text,
+  is_within_limits, stores_text,
 }
+import ./floats { as_printed }
 import ./number { Number }
 import ./pattern { Shape }
 import ./problem { Problem }
@@ -151,7 +152,7 @@ fn Column.fit_as_declared(self, destination: Dialect, value: Value) -> Fit {
       @fit_number(number, 0, whole => is_between(low, high, whole))
     (:number(number), :decimal(precision, scale)) =>
       @fit_number(number, scale, stored => stored.whole_digit_count() <= precision - scale)
-    (:number(number), :float(size)) => @fit_float(number, size)
+    (:number(number), :float(size)) => @fit_float(destination, number, size)
     (:non_finite(_), :float(_)) if destination.stores_non_finite => :exact
     (:non_finite(_), _) => fail Problem.not_finite
     (:stamp(_, stamp), :stamp(shape, places, has_offset)) => {
@@ -224,20 +225,15 @@ fn is_between(low: Int, high: u64, whole: Number) -> Bool {
 }
 
 // A float fits if the destination would print the same number, so 0.1 does.
-fn Column.fit_float(self, number: Number, size: FloatSize) -> Fit {
+fn Column.fit_float(self, destination: Dialect, number: Number, size: FloatSize) -> Fit {
   claim (succeeds and result is :exact)
-    == (number.units() == 0 or nearest_float(size, number) == number)
+    == (number.units() == 0 or as_printed(destination.database, size, number) == number)
   claim if succeeds and result is :changed(_, changed) {
-    changed is :number(nearest) and nearest_float(size, number) == nearest
+    changed is :number(nearest) and as_printed(destination.database, size, number) == nearest
   }
 
   if number.is_zero() { return :exact }  // A float keeps the sign of zero, but doesn't print it.
-  printed = match size {
-    :single => (number.text().to_f32() else fail Problem.out_of_range).text()
-    :double => (number.text().to_float() else fail Problem.out_of_range).text()
-  }
-
-  nearest = Number.parse(printed) else panic("a finite float prints as a number")
+  nearest = as_printed(destination.database, size, number) else fail Problem.out_of_range
   if nearest == number { return :exact }
   if @rounding is none { fail Problem.too_precise }
   :changed([:rounded], :number(nearest))

@@ -62,18 +62,23 @@ test "a float fits if it would print as the same number" {
     == "exact"
   expect outcome("double", each("9007199254740993", "1e-400")) == "too_precise"
   expect outcome("double", "1e309", :half_even) == "out_of_range"
-  expect outcome("double", "1e-400", :half_even) == "rounded to 0"
+  expect outcome("double", each("1e-400", "-1e-400"), :half_even) == "rounded to 0"
   expect outcome("real", "0.1") == "exact"
   expect outcome("real", "16777217") == "too_precise"
   expect outcome("real", "16777217", :half_even) == "rounded to 16777216"
   expect outcome("real", "1e39") == "out_of_range"
 }
 
-test "a rounded float needs no more rounding" (digits: Int, exponent: i16, is_double: Bool) {
+test "a rounded float needs no more rounding" (
+  digits: Int,
+  exponent: i16,
+  is_double: Bool,
+  into: Preset,
+) {
   (type_name, span) = if is_double { ("double", 350) } else { ("real", 70) }
-  first = outcome(type_name, "{digits}e{Int(exponent) % span}", :half_even)
+  first = outcome(type_name, "{digits}e{Int(exponent) % span}", :half_even, into: into)
   if first.strip_prefix("rounded to ") is some(rounded) {
-    expect outcome(type_name, rounded) == "exact"
+    expect outcome(type_name, rounded, into: into) == "exact"
   }
 }
 

@@ -1,10 +1,11 @@
 // Says what a column can store, and what its rule makes of a value that it can't. Only claims use
-// this, and it calls none of the code that they judge.
+// this. Apart from how a float prints, which is only tested, it calls none of the code they judge.
 import time
 import ./column { Change, Column }
-import ./column_type { ColumnType, FloatSize, Length }
+import ./column_type { ColumnType, Length }
 import ./dialect { Database, Dialect }
 import ./encoding { Encoding }
+import ./floats { as_printed }
 import ./number { Number }
 import ./pattern { Shape }
 import ./rounding { is_neighbor }
@@ -85,7 +86,7 @@ spec fn fits_as_declared(column: Column, destination: Dialect, value: Value) -> 
     (:text(text), :text(length)) => stores_text(destination, length, text)
     (:binary(bytes), :binary(some(max_bytes))) => bytes.size <= max_bytes
     (:binary(_), :binary(none)) | (:boolean(_), :boolean) => true
-    (:number(number), _) => stores_number(column.column_type, number)
+    (:number(number), _) => stores_number(destination, column.column_type, number)
     (:non_finite(_), :float(_)) => destination.stores_non_finite
     (:stamp(_, stamp), :stamp(shape, places, has_offset)) =>
       stores_stamp(destination, shape, places, has_offset, stamp)
@@ -170,7 +171,8 @@ spec fn is_rounded(
     (:integer(_, _), :number(exact), :number(rounded)) => rounds_to(exact, rounded, 0, mode)
     (:decimal(_, scale), :number(exact), :number(rounded)) => rounds_to(exact, rounded, scale, mode)
     // A plan allows a float no mode but half_even.
-    (:float(size), :number(exact), :number(rounded)) => nearest_float(size, exact) == rounded
+    (:float(size), :number(exact), :number(rounded)) =>
+      as_printed(destination.database, size, exact) == rounded
     (:stamp(_, places, has_offset), :stamp(shape, exact), :stamp(same_shape, rounded)) => same_shape
         == shape
       and places < exact.fraction.size
@@ -188,23 +190,14 @@ spec fn rounds_to(exact: Number, rounded: Number, scale: Int, mode: Round) -> Bo
     and is_neighbor(mode, exact.units(), pow10(exact.scale - scale), rounded.units())
 }
 
-spec fn stores_number(column_type: ColumnType, number: Number) -> Bool {
+spec fn stores_number(destination: Dialect, column_type: ColumnType, number: Number) -> Bool {
   match column_type {
     :integer(low, high) => number.scale == 0 and low <= number.units() <= high
     :decimal(precision, scale) =>
       number.scale <= scale <= precision and number.is_below_power_of_ten(precision - scale)
     :any_decimal => true
-    :float(size) => number.units() == 0 or nearest_float(size, number) == number
+    :float(size) => number.units() == 0 or as_printed(destination.database, size, number) == number
     else => false
-  }
-}
-
-// This takes the standard library's word for which float is nearest, and for how it prints.
-pub spec fn nearest_float(size: FloatSize, number: Number) -> Number? {
-  match size {
-    :single if number.text().to_f32() is some(float) => Number.parse(float.text())
-    :double if number.text().to_float() is some(float) => Number.parse(float.text())
-    else => none
   }
 }
 

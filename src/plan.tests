@@ -232,3 +232,9 @@ test "a column has to store its stand-in with no help from its other rules" {
   expect message.starts_with(`column "a": if_missing can't be stored as it stands: `)
   expect message.ends_with(reason)
 }
+
+test "a float's stand-in has to be one that its destination would print" {
+  column = with_stand_in("real", "9e9")
+  expect type_refusal(each("csv", "mysql"), column) == "accepted"
+  expect type_refusal(each("postgres", "postgres_csv"), column).ends_with("would round the value")
+}

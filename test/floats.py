@@ -4,6 +4,7 @@
 The model tries spellings of each length in turn, as README.md words the rule, and uses no float
 parser or printer. So it shares no belief with the program or its library.
 """
+import functools
 import itertools
 import json
 import math
@@ -11,7 +12,7 @@ import os
 import random
 import subprocess
 from dataclasses import dataclass
-from decimal import Decimal
+from decimal import Context, Inexact
 from fractions import Fraction
 from pathlib import Path
 
@@ -20,7 +21,7 @@ PRESETS = ["postgres", "postgres_csv", "mysql", "mysql_csv", "csv", "tsv"]
 TWO, TEN = Fraction(2), Fraction(10)
 
 
-@dataclass
+@dataclass(frozen=True)
 class Format:
     name: str
     bits: int
@@ -40,6 +41,7 @@ class Format:
     def is_halfway(self, number):
         return (number / self.gap(number)).denominator == 2
 
+    @functools.cache
     def printed(self, value, is_postgres):
         for below, above, unit in neighbors(value):
             spellings = [
@@ -61,8 +63,8 @@ def neighbors(value):
 
 
 def spelled(number):
-    places = next(count for count in itertools.count() if 10**count % number.denominator == 0)
-    return f"{Decimal(f'{int(number * 10**places)}e-{places}'):f}"
+    exact = Context(prec=1100, traps=[Inexact])
+    return f"{exact.divide(number.numerator, number.denominator):f}"
 
 
 def floats_to_try(form, rng):
