@@ -730,3 +730,28 @@ test "another destination may print a float as a number that's halfway to the ne
     """
   expect_run(plan, input, 1, stdout, chunk)
 }
+
+test "a MySQL dump's CR LF holds its row if the plan gives no line_end" with scenarios {
+  plan = plan_json("mysql_csv", "postgres", ["integer", "text"])
+  input = "1,abc\r\n2,NULL\r\n3,a\rb\n4,abc\\r\n5,abc\\\r\n"
+  stdout = """
+    5 rows: 3 loadable, 2 held
+
+    column  count  action  first row  problem
+    b           2  held            1  stray_line_break: a line break is neither quoted nor escaped
+
+    """
+  expect_run(plan, input, 1, stdout, "3\ta\\rb\n4\tabc\\r\n5\tabc\\r\n")
+}
+
+test "a source with MySQL's escapes can't take either line end" with scenarios {
+  source = each(`mysql; "line_end": "either"`, `csv; "backslash": "mysql", "binary": "raw"`)
+  with_tool(() => {
+    write_file("plan", plan_json(source, "postgres", ["binary"]))
+    expect run_command("plan --out o", input: "blob\r\n") == failure(
+      `bad plan: source: with MySQL's escapes a value may end in a bare CR, `
+        + `so line_end has to be "lf" or "crlf", and not "either"`
+    )
+    expect_no_folder()
+  })
+}
