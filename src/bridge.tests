@@ -336,3 +336,43 @@ test "a stand-in has to read back, as any value does" {
   )
   expect bridged("mysql", destination, [with_stand_in(column, stand_in)], "\\N\n") == expected
 }
+
+table Piece | text: Str {
+  letter    | "a"
+  marker    | "NULL"
+  comma     | ","
+  quote     | `"`
+  backslash | `\`
+  cr        | "\r"
+  lf        | "\n"
+}
+
+// A CR that a record's line end could take is in doubt, whichever preset has MySQL's escapes.
+test "with MySQL's escapes, a CR before the LF is kept or dropped only as the plan says" (
+  pieces: List<Piece>,
+) {
+  source = "{each(Preset.all)}; \"backslash\": \"mysql\", \"binary\": \"raw\", \"delimiter\": \",\""
+  with_lf = "{source}, \"line_end\": \"lf\""
+  lf = Plan.parse(plan_json(with_lf, "csv", ["text"])).source.syntax
+  dump = pieces.map(piece => piece.text).join("") + each("\n", "\r\n", "\\\r\n", "\\\\\r\n")
+  record = framing.first_record(lf, dump)
+  if not record.has_line_end or record.fields.size > 20 { return }
+
+  as_crlf = framing.first_record(Syntax { ..lf, line_end: :crlf }, record.bytes)
+  is_in_doubt = as_crlf.has_line_end
+  columns: List<Str> = record.fields.map(_ => "binary")
+  told_lf = bridged(with_lf, "csv", columns, record.bytes)
+  expect not told_lf.contains("stray_line_break")
+
+  untold = bridged(source, "csv", columns, record.bytes) catch BadPlan(e) {
+    expect source.starts_with("csv") or source.starts_with("tsv")
+    expect e.message.contains("line_end")
+    return
+  }
+
+  if is_in_doubt {
+    expect untold.ends_with("{Char('a' + u8(columns.size - 1))}: stray_line_break")
+  } else {
+    expect untold == told_lf
+  }
+}

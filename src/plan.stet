@@ -29,6 +29,9 @@ pub type Plan {
   claim every column in @columns { can_store_its_zero_date(column, @destination) }
   claim every column in @columns { can_store_its_stand_in(column, @destination) }
 
+  // No CR is dropped on a guess from a dump whose values may end in a bare one.
+  claim not (@source.syntax.backslash is :mysql and @source.syntax.line_end is :either)
+
 pub spec fn Plan.has_column(self, column: Column) -> Bool {
   any listed in @columns { identical(listed, column) }
 }
