@@ -16,6 +16,7 @@
 10. Only a missing value is filled in, and only with what I gave for its column.
 11. Every filled value in a loadable row is reported, with its row and column.
 12. A float in a chunk comes back as the number that I gave, or my rule rounded it and that's reported.
+13. A CR before a MySQL dump's LF is kept or dropped only as my plan says.
 
 ## Other rules
 - A dump is one table's delimited rows. SQL statements aren't read.
@@ -31,7 +32,8 @@
 - A blank line is a row with one empty field. After the end marker, blank lines and further markers are ignored, and other rows are held.
 - A quote in the middle of an unquoted field holds its row, and doesn't hide later line ends.
 - A backslash before a letter or digit that's no escape in the dialect holds the row, though a loader would just drop the backslash. With PostgreSQL's escapes, so does a backslash before a period, unless that's the end marker's line.
-- A CR or LF that isn't quoted, escaped or the declared line end holds the row, except with MySQL's escapes, where it's data.
+- A CR or LF that isn't quoted, escaped or the declared line end holds the row, except with MySQL's escapes, where it's data unless it's the CR of a CR LF and the plan gives no `line_end`.
+- Such a CR is the only problem that's reported for the last value. A record with the wrong number of fields is still held for that.
 - Spaces around a value are never trimmed, and an empty string isn't a number, a date or a boolean.
 - A new spelling of the same value isn't a change: `+012.00` is the integer 12. Numbers are written without exponents, and an exponent of over three digits is unreadable.
 - A float's rule may round a tiny number such as 1e-400 or -1e-400 to 0, and reports it.

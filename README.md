@@ -166,6 +166,18 @@ Any of these settings can go beside a preset.
 | `stores_nul` | A destination stores NUL in text. | true in MySQL's |
 | `stores_non_finite` | A destination stores NaN and infinities in floats. | true in PostgreSQL's |
 
+#### MySQL's line ends
+MySQL doesn't escape a CR, so a dump can't show whether a CR before an LF is data or half of the line end. For a source with MySQL's escapes, whatever its preset, the plan has to say.
+
+| The source's `line_end` | A record that ends in an unescaped CR and LF |
+|-|-|
+| not given | Its last value is held as `stray_line_break`. |
+| `lf` | The CR is data. |
+| `crlf` | The CR is part of the line end. An LF with no CR before it is data, and ends no record. |
+| `either`, even from `csv` or `tsv` | It's a bad plan. |
+
+An escaped CR, or one anywhere else, is data. The program takes the plan's word, so a wrong `lf` still adds a CR to each last value, and turns a missing one into text or holds it.
+
 ## How far to trust it
 The checks and the proofs go by the program's own reading of the plan, the dump and the chunks. It's only tested that it reads the plan rightly, and that it reads and spells dates, times, booleans, binary data and encodings other than UTF-8 as the dialect says.
 
@@ -207,7 +219,7 @@ These take the zone library's word for a zone's offsets, and for which instants 
 - A readable value that fits, after its column's rules and zones, is refused for only three reasons: it can't be written and read back, one of its lines is the end marker, or it's a stand-in that's empty or spells a marker.
 - In every preset but `tsv`, any value is quoted and escaped by the format's rules. A field that's spelled that way, and isn't a marker, is read with just that content, and never as missing.
 - In those presets, any text reads back from UTF-8, even if it's empty or spells a marker, and a missing value reads back as missing.
-- With one of those as the destination, a whole record with no refused value is loadable, unless it would have the end marker as a line, start with a byte-order mark that's skipped, or not fit in a chunk.
+- With one of those as the destination, a whole record with no refused value and no CR in doubt is loadable, unless it would have the end marker as a line, start with a byte-order mark that's skipped, or not fit in a chunk.
 
 The last three hold with any delimiter or line end, but these dialects are left out, and at most tested:
 - One with `null_after_unescaping` or `empty_is_null`, or a marker that starts with its quote.
@@ -224,10 +236,11 @@ It's only tested that values other than UTF-8 text and missing ones succeed in r
 - No row over `--record-bytes` is loaded or held, and the reader asks for at most one byte more than that of a record.
 - A record ends at the same byte whatever follows it.
 - A row with no line end is never loadable, unless the source has `last_line_end_optional`.
+- No plan's source has MySQL's escapes and `either`. With those escapes and no `line_end`, a record that's found to end in an unescaped CR and LF is never loadable. Finding that CR is only tested.
 - The program writes files only by saving a whole folder, or as temporary files.
 
 **Reports**
-- Each held row has a reason. If its record is whole, has the right number of fields and comes before the end marker, the reasons name just the columns whose values were refused.
+- Each held row has a reason. If its record is whole, has the right number of fields and comes before the end marker, the reasons name just the columns whose values were refused, and the last if its CR is in doubt.
 - Each reason, and each changed value of a loadable row, gets one line of JSON with its row, line, column, action and problem. It adds one to the summary's count for that column and problem.
 - If the dump had a missing value where a loadable row has a value, that's one of those changes, as `filled`.
 - The summary's loadable and held rows add up to the rows that were read.

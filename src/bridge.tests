@@ -376,3 +376,17 @@ test "with MySQL's escapes, a CR before the LF is kept or dropped only as the pl
     expect untold == told_lf
   }
 }
+
+test "a CR that's in doubt holds the last value whatever it is, and hides no other problem" {
+  (column, field) = each(("integer", "1"), ("text", `\N`), ("text", `"a"`), ("text", `a\\`))
+  expect bridged("mysql_csv", "postgres", ["date", column], "x,{field}\r\n")
+    == "a: unreadable, b: stray_line_break"
+  expect bridged("mysql_csv", "postgres", [column], "x,{field}\r\n") == "row: wrong_field_count"
+}
+
+test "a CR isn't in doubt if the plan gives a line_end, or no LF follows it" {
+  expect bridged(`mysql_csv; "line_end": "lf"`, "postgres", ["text"], "NULL\r\n") == "NULL\\r\n"
+  expect bridged(`mysql_csv; "line_end": "crlf"`, "postgres", ["text"], "NULL\r\n") == "\\N\n"
+  expect bridged(`mysql; "last_line_end_optional": true`, "postgres", ["text"], "a\r") == "a\\r\n"
+  expect bridged("mysql", "postgres", ["text", "text"], "a\r\tb\n") == "a\\r\tb\n"
+}

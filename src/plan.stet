@@ -23,6 +23,7 @@ pub type Plan {
   pub readonly source: Dialect,
   pub readonly destination: Dialect,
   pub readonly columns: List<Column>,
+  pub readonly gives_line_end: Bool,  // The source's isn't just its preset's.
 }
   // No column promises more digits than the destination's database keeps.
   claim every column in @columns { has_type(@destination.database, column.column_type) }
@@ -104,7 +105,8 @@ pub fn Plan.parse(text: [u8]) -> Plan {
     check_column(destination, column) catch e { fail e.inside(column_place(column.name)) }
   }
 
-  Plan { source, destination, columns }
+  check_line_end(source.syntax) catch e { fail e.inside("source") }
+  Plan { source, destination, columns, gives_line_end: entry.source.line_end is not none }
 }
 
 // The values in the column's rules are of its type, and it has a stand-in only if it needs a value.
@@ -344,6 +346,14 @@ fn DialectEntry.pattern(self, text: Text?, shape: Shape) -> Pattern? {
   Pattern.parse(try text, shape, @century_start) catch e {
     fail BadPlan { message: "{shape.name}_pattern {e.message}" }
   }
+}
+
+fn check_line_end(source: Syntax) {
+  ensure(
+    source.backslash is not :mysql or source.line_end is not :either,
+    `with MySQL's escapes a value may end in a bare CR, `
+      + `so line_end has to be "lf" or "crlf", and not "either"`,
+  )
 }
 
 fn check_spellings(dialect: Dialect) {
