@@ -755,3 +755,22 @@ test "a source with MySQL's escapes can't take either line end" with scenarios {
     expect_no_folder()
   })
 }
+
+test "MySQL gets the text NULL in quotes, though the plan lists only the other marker"
+    with scenarios {
+  plan = plan_json("csv", `mysql_csv; "null_markers": ["\\N"]`, ["integer", "text"])
+  stdout = """
+    3 rows: 2 loadable, 1 held
+
+    column    count  action  first row  problem
+    (record)      1  held            3  too_large: the converted row wouldn't fit in a chunk
+
+    """
+  with_tool(() => {
+    write_file("plan", plan)
+    expect run_command("plan --out o --chunk-bytes 9", input: "1,NULL\n2,\n33,NULL\n")
+      == CommandResult { exit_code: 1, stdout }
+    expect output("chunk-000001.dump") == "1,\"NULL\"\n"
+      and output("chunk-000002.dump") == "2,\\N\n"
+  })
+}
