@@ -1,3 +1,4 @@
+import json
 import ./plan { BadPlan }
 import ./plans { plan_json, with_stand_in }
 import ./preset { Preset }
@@ -88,6 +89,28 @@ test "with any quotes and escapes, just what MySQL takes for missing is missing"
   for field in ["", "NULL", "'NULL'", "null", `\N`, `\\N`] {
     expect plan.source.read(:text(:unlimited), field)
       == as_mysql_loads(field, is_enclosed, is_escaped)
+  }
+}
+
+test "whatever markers a plan lists, MySQL takes no value of any type for missing" {
+  (is_enclosed, is_escaped) = each((true, true), (true, false), (false, true))
+  quote = if is_enclosed { `"'"` } else { "null" }
+  backslash = if is_escaped { "mysql" } else { "literal" }
+  markers = each("[]", `["\\N"]`, `["NULL"]`, `["NA", ""]`)
+  word = each("NULL", "null", `\N`, "NA", "N")
+  (column, field) = each(
+    ("text", word),
+    ("binary", word),
+    ("boolean", "true"),
+    ("varchar({word.size}); \"truncate\": true", word + "x"),
+  )
+  mysql = "{each("mysql", "mysql_csv")}; \"quote\": {quote}, \"backslash\": \"{backslash}\", "
+    + "\"null_markers\": {markers}, \"true_as\": [{json.quote(word)}]"
+  written = bridged(`csv; "binary": "raw"`, mysql, [column], field + "\n")
+  if written.strip_suffix("\n") is some(loadable) {
+    expect as_mysql_loads(loadable, is_enclosed, is_escaped) == :text(word)
+  } else {
+    expect not is_enclosed and written == "a: becomes_missing"
   }
 }
 

@@ -93,6 +93,14 @@ fn read_numeric(content: [u8], normalize: fn(take Number) -> Number) -> Value {
 
 // Returns the dialect's best field for a value. It may still read back as another.
 pub fn Dialect.write(self, value: Value) -> List<u8> {
+  // With a quote, LOAD DATA reads a bare NULL as missing, whatever markers the plan lists.
+  claim if succeeds
+      and @database == :mysql
+      and @syntax.quote is not none
+      and value is not :missing {
+    result != "NULL".bytes
+  }
+
   content: List<u8> = match value {
     :missing => return fields.encode_missing(@syntax)
     :text(text) => @encoding.encode(text) else fail Problem.unencodable
