@@ -17,6 +17,7 @@
 11. Every filled value in a loadable row is reported, with its row and column.
 12. A float in a chunk comes back as the number that I gave, or my rule rounded it and that's reported.
 13. A CR before a MySQL dump's LF is kept or dropped only as my plan says.
+14. A missing value and a value that's there never turn into each other without my rule.
 
 ## Other rules
 - A dump is one table's delimited rows. SQL statements aren't read.

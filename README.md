@@ -143,6 +143,8 @@ A dialect starts from a preset.
 
 MySQL's markers follow its other settings, as in LOAD DATA: `\N` needs escapes, and `NULL` needs a quote. With neither, the plan has to list `null_markers`.
 
+A destination with one of MySQL's presets and a quote writes any value that's spelled `NULL` in quotes, whatever markers it lists, since LOAD DATA would read it as missing. Otherwise the program takes a plan's `null_markers` on trust: a missing value is written as the first, even if MySQL would load that as text, and a source's bare `NULL` is text unless it's listed.
+
 Any of these settings can go beside a preset.
 
 | Setting | What it says | In the presets |
@@ -205,6 +207,7 @@ A value *fits* if the destination stores such values, and it's within its column
 - A rounded integer, decimal or time is the neighbor that its mode names, however many digits it has.
 - Reading a number and writing it each keep its value.
 - A field that's exactly one of the dialect's `null_markers` is read as missing, whatever its column's type.
+- With one of MySQL's presets and a quote, only a missing value is written as a bare `NULL`.
 
 A float in a loadable row is the number that the program expects its destination to print: the one that you gave, or else its rule rounded it. **Working out that number (src/floats.stet) is only tested,** and so is that a rounded float fits. The proofs also assume that `latin1`, `windows1252` and `ascii` have one byte for each character.
 

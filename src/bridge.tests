@@ -170,6 +170,11 @@ test "a header is written only for a destination that has one" {
   expect header(Plan.parse(plan_json(with_header, "csv", ["date", "text"]))).is_empty()
 }
 
+test "NULL stays bare where it's no marker and the destination isn't MySQL with a quote" {
+  destination = each("mysql", `mysql; "backslash": "postgres"`, `csv; "backslash": "mysql"`)
+  expect text_into(destination, "NULL") == "NULL\n"
+}
+
 const columns_with_rules: [Str] = [
   `tinyint; "round": "up"`,
   `decimal(3,1); "round": "half_even"`,

@@ -107,12 +107,15 @@ pub fn Dialect.write(self, value: Value) -> List<u8> {
     :binary(bytes) => @binary.encode(bytes)
     :number(number) => number.text().into_bytes()
     :non_finite(special) => special.spelling.bytes
-    :boolean(is_true) =>
-      return fields.encode(@syntax, if is_true { @true_as[0] } else { @false_as[0] })
+    :boolean(is_true) => return @write_content(if is_true { @true_as[0] } else { @false_as[0] })
     :stamp(shape, stamp) => @pattern(shape).write(stamp).into_bytes()
   }
 
-  fields.encode(@syntax, content)
+  @write_content(content)
+}
+
+fn Dialect.write_content(self, content: [u8]) -> List<u8> {
+  fields.encode(@syntax, content, quotes_null: @database == :mysql)
 }
 
 pub fn Dialect.pattern(self, shape: Shape) -> read Pattern {
