@@ -774,3 +774,14 @@ test "MySQL gets the text NULL in quotes, though the plan lists only the other m
       and output("chunk-000002.dump") == "2,\\N\n"
   })
 }
+
+test "a source can't spell false as it does a missing value" with scenarios {
+  column = each("boolean", with_stand_in("boolean", "true"))
+  plan = plan_json(`csv; "true_as": ["X"], "false_as": [""]`, "postgres", ["integer", column])
+  with_tool(() => {
+    write_file("plan", plan)
+    expect run_command("plan --out o", input: "1,X\n2,\n")
+      == failure(`bad plan: source: false_as has "", which would be read as a missing value`)
+    expect_no_folder()
+  })
+}
