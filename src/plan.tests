@@ -238,3 +238,22 @@ test "a float's stand-in has to be one that its destination would print" {
   expect type_refusal(each("csv", "mysql"), column) == "accepted"
   expect type_refusal(each("postgres", "postgres_csv"), column).ends_with("would round the value")
 }
+
+test "a plan with a boolean column is refused just if its source would read one as missing" {
+  (setting, other) = each(("true_as", "false_as"), ("false_as", "true_as"))
+  word = each("", "NULL", "NA", "?")
+  source = "{each(Preset.all)}; \"{other}\": [\"Y\"], \"{setting}\": [\"X\", {json.quote(word)}]"
+    + each("", `, "null_markers": []`, `, "null_markers": ["-", "NA"]`)
+    + each("", `, "empty_is_null": true`, `, "null_after_unescaping": true`)
+
+  // The spellings matter only to a source that has a boolean column.
+  expect refusal(plan_json("csv", source, ["boolean"])) == "accepted"
+  loaded = Plan.parse(plan_json(source, "csv", ["text"])).source.read(:boolean, word)
+
+  message = refusal(plan_json(source, "csv", ["text", "boolean"]))
+  if loaded is :missing {
+    expect message.starts_with("source: {setting} has ")
+  } else {
+    expect message == "accepted" and loaded == :boolean(setting == "true_as")
+  }
+}
