@@ -143,6 +143,8 @@ A dialect starts from a preset.
 
 MySQL's markers follow its other settings, as in LOAD DATA: `\N` needs escapes, and `NULL` needs a quote. With neither, the plan has to list `null_markers`.
 
+With a `boolean` column, it's a bad plan if the source's `true_as` or `false_as`, even its preset's, has one of its markers, or `""` under `empty_is_null`. A marker that spells a number or a date, such as `-1`, is allowed, and is read as missing.
+
 A destination with one of MySQL's presets and a quote writes any value that's spelled `NULL` in quotes, whatever markers it lists, since LOAD DATA would read it as missing. Otherwise the program takes a plan's `null_markers` on trust: a missing value is written as the first, even if MySQL would load that as text, and a source's bare `NULL` is text unless it's listed.
 
 Any of these settings can go beside a preset.

@@ -105,7 +105,7 @@ pub fn Plan.parse(text: [u8]) -> Plan {
     check_column(destination, column) catch e { fail e.inside(column_place(column.name)) }
   }
 
-  check_line_end(source.syntax) catch e { fail e.inside("source") }
+  check_source(source, columns) catch e { fail e.inside("source") }
   Plan { source, destination, columns, gives_line_end: entry.source.line_end is not none }
 }
 
@@ -348,12 +348,26 @@ fn DialectEntry.pattern(self, text: Text?, shape: Shape) -> Pattern? {
   }
 }
 
-fn check_line_end(source: Syntax) {
+// A destination may have these settings, since what's written is read back.
+fn check_source(source: Dialect, columns: [Column]) {
   ensure(
-    source.backslash is not :mysql or source.line_end is not :either,
+    source.syntax.backslash is not :mysql or source.syntax.line_end is not :either,
     `with MySQL's escapes a value may end in a bare CR, `
       + `so line_end has to be "lf" or "crlf", and not "either"`,
   )
+  if columns.any(column => column.column_type is :boolean) {
+    check_booleans(source.syntax, "true_as", source.true_as)
+    check_booleans(source.syntax, "false_as", source.false_as)
+  }
+}
+
+fn check_booleans(source: Syntax, setting: Str, words: [Text]) {
+  for word in words {
+    ensure(
+      not source.is_null_marker(word) and not (source.empty_is_null and word.is_empty()),
+      "{setting} has {json.quote(word)}, which would be read as a missing value",
+    )
+  }
 }
 
 fn check_spellings(dialect: Dialect) {
