@@ -785,3 +785,17 @@ test "a source can't spell false as it does a missing value" with scenarios {
     expect_no_folder()
   })
 }
+
+test "a byte-order mark that the plan says nothing of fails the run" with scenarios {
+  with_tool(() => {
+    write_file("plan", plan_json("postgres_csv", "postgres", [
+      `text; "nullable": false`,
+      "integer",
+    ]))
+    expect run_command("plan --out o", input: "\u{feff},1\nb,2\n") == failure(
+      "bad plan: the dump starts with UTF-8's byte-order mark. "
+        + "Set the source's skips_bom to true to skip it, or to false if it's data"
+    )
+    expect_no_folder()
+  })
+}
