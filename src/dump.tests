@@ -58,6 +58,28 @@ test "a header and a byte-order mark are kept apart from the rows" {
   expect rows("postgres", "\u{feff}a\n") == ["1@1 \u{feff}a\n"]
 }
 
+test "a dump's first mark is data only if the plan says so, and a later one always is" {
+  (preset, skips_bom) = (each(Preset.all), each("null", "true", "false"))
+  source = "{preset}; \"skips_bom\": {skips_bom}"
+  (first, second) = (each("", `\N`, "NULL", "x") + "\n", "\u{feff}y\n")
+  expect rows(source, first + second) == ["1@1 {first}", "2@2 {second}"]
+
+  marked = "\u{feff}{first}{second}"
+  if skips_bom == "false" {
+    expect rows(source, marked) == ["1@1 \u{feff}{first}", "2@2 {second}"]
+  } else if skips_bom == "true" or preset is :csv | :tsv {
+    expect rows(source, marked) == ["1@1 {first}", "2@2 {second}"]
+  } else {
+    settings = each("", `, "header": true`, `, "encoding": "latin1"`)
+    _ = open(source + settings, marked) catch BadPlan(e) {
+      expect e.message.contains("skips_bom")
+      return
+    }
+
+    panic("the dump is refused")
+  }
+}
+
 test "the header has to name the plan's columns, in order" {
   expect open(with_header, each("", "a\n", "b,a\n", "a,b\"\n", "1,2\n")) fails WrongHeader { .. }
 }
