@@ -161,7 +161,7 @@ Any of these settings can go beside a preset.
 | `last_line_end_optional` | A last row with no line end wasn't cut short. | false |
 | `header` | The first record names the columns. | false |
 | `end_marker` | A line that ends the data, or `null` | `\.` in PostgreSQL's |
-| `skips_bom` | UTF-8's byte-order mark at the start isn't data. A `latin1` or `windows1252` dump that has one fails the run. | true in csv and tsv |
+| `skips_bom` | UTF-8's byte-order mark at the start isn't data. A `latin1` or `windows1252` dump that has one fails the run. With `false`, it's data. | true in csv and tsv, or else see below |
 | `encoding` | `utf8`, `utf8mb3`, `latin1`, `windows1252` (MySQL's "latin1") or `ascii` | `utf8` |
 | `date_pattern`, `time_pattern`, `timestamp_pattern` | `YYYY YY MM M MON DD D HH24 MI SS .FF`, with punctuation, spaces and `T`. An offset such as `+05:30` may follow a value. | `YYYY-MM-DD`, `HH24:MI:SS.FF`, and both with a space |
 | `century_start` | The first of the hundred years that `YY` stands for | 1970 |
@@ -169,6 +169,11 @@ Any of these settings can go beside a preset.
 | `stores_zero_dates` | A destination stores 0000-00-00. | true in MySQL's |
 | `stores_nul` | A destination stores NUL in text. | true in MySQL's |
 | `stores_non_finite` | A destination stores NaN and infinities in floats. | true in PostgreSQL's |
+
+#### Byte-order marks
+With PostgreSQL's and MySQL's presets, a dump that starts with UTF-8's byte-order mark fails the run, unless the plan gives the source `skips_bom`. A held file or a chunk whose first value starts with U+FEFF needs `false` to be run as a dump.
+
+A mark later in a dump is always data. So if two dumps were joined, the second's mark becomes part of a value, and turns a missing one into text or holds it.
 
 #### MySQL's line ends
 MySQL doesn't escape a CR, so a dump can't show whether a CR before an LF is data or half of the line end. For a source with MySQL's escapes, whatever its preset, the plan has to say.

@@ -58,7 +58,8 @@ fn open_input(path: Path?) -> (io.Reader, DumpFile?) {
 pub fn Dump.open(path: Path?, plan: Plan, max_record_bytes: Int) -> Dump {
   (reader, file) = open_input(path)
   var dump = Dump { reader, file, syntax: plan.source.syntax, max_record_bytes }
-  if dump.syntax.skips_bom { dump.skip_bom(plan.source.encoding) }
+  bom_is_data = plan.gives_skips_bom and not dump.syntax.skips_bom
+  if not bom_is_data { dump.skip_bom(plan.source.encoding) }
   if dump.syntax.has_header { dump.read_header(plan) }
   dump
 }
@@ -66,6 +67,13 @@ pub fn Dump.open(path: Path?, plan: Plan, max_record_bytes: Int) -> Dump {
 fn Dump.skip_bom(edit self, encoding: Encoding) {
   _ = @reader.fill(byte_order_mark.size)
   if not @reader.buffered().starts_with(byte_order_mark) { return }
+  if not @syntax.skips_bom {
+    fail BadPlan {
+      message: "the dump starts with UTF-8's byte-order mark. "
+        + "Set the source's skips_bom to true to skip it, or to false if it's data",
+    }
+  }
+
   if not encoding.is_subset_of_utf8() {
     fail BadPlan {
       message: "the source is {encoding}, but the dump starts with UTF-8's byte-order mark. "

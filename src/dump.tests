@@ -55,7 +55,7 @@ test "a header and a byte-order mark are kept apart from the rows" {
   contents = "\u{feff}\"a\",b\r\n1,2\r\n"
   expect rows(with_header, contents) == ["1@2 1,2\r\n"]
   expect open(with_header, contents).preamble == "\u{feff}\"a\",b\r\n".bytes
-  expect rows("postgres", "\u{feff}a\n") == ["1@1 \u{feff}a\n"]
+  expect rows(`postgres; "skips_bom": false`, "\u{feff}a\n") == ["1@1 \u{feff}a\n"]
 }
 
 test "a dump's first mark is data only if the plan says so, and a later one always is" {

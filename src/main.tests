@@ -799,3 +799,15 @@ test "a byte-order mark that the plan says nothing of fails the run" with scenar
     expect_no_folder()
   })
 }
+
+test "a held file that starts with a value's U+FEFF needs the plan to say that it's data"
+    with scenarios {
+  with_tool(() => {
+    write_file("plan", plan_json("postgres", "postgres", ["varchar(1)"]))
+    write_file("wide", plan_json(`postgres; "skips_bom": false`, "postgres", ["text"]))
+    expect run_command("plan --out o", input: "x\n\u{feff}y\n").exit_code == 1
+    expect run_command("plan o/held.rows --out second").stderr.contains("skips_bom")
+    expect run_command("wide o/held.rows --out second").exit_code == 0
+    expect read_file_bytes("second/chunk-000001.dump") == "\u{feff}y\n".bytes
+  })
+}

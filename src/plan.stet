@@ -23,7 +23,10 @@ pub type Plan {
   pub readonly source: Dialect,
   pub readonly destination: Dialect,
   pub readonly columns: List<Column>,
-  pub readonly gives_line_end: Bool,  // The source's isn't just its preset's.
+
+  // Whether the plan itself gives the source these settings, which no dump can settle.
+  pub readonly gives_line_end: Bool,
+  pub readonly gives_skips_bom: Bool,
 }
   // No column promises more digits than the destination's database keeps.
   claim every column in @columns { has_type(@destination.database, column.column_type) }
@@ -106,7 +109,13 @@ pub fn Plan.parse(text: [u8]) -> Plan {
   }
 
   check_source(source, columns) catch e { fail e.inside("source") }
-  Plan { source, destination, columns, gives_line_end: entry.source.line_end is not none }
+  Plan {
+    source,
+    destination,
+    columns,
+    gives_line_end: entry.source.line_end is not none,
+    gives_skips_bom: entry.source.skips_bom is not none,
+  }
 }
 
 // The values in the column's rules are of its type, and it has a stand-in only if it needs a value.
