@@ -811,3 +811,9 @@ test "a held file that starts with a value's U+FEFF needs the plan to say that i
     expect read_file_bytes("second/chunk-000001.dump") == "\u{feff}y\n".bytes
   })
 }
+
+test "MySQL's latin1 has the bytes that Windows-1252 leaves out" with scenarios {
+  source = `mysql; "encoding": "windows1252", "line_end": "lf", "skips_bom": false`
+  plan = plan_json(source, "postgres", ["text", "text"])
+  expect_run(plan, "\u{feff}a\t”\r\n", 0, "1 row: 1 loadable, 0 held\n", "ï»¿a\tâ€\u{9d}\\r\n")
+}
