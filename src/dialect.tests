@@ -41,6 +41,26 @@ test "a value that isn't of its column's type is refused" {
   expect respell(:mysql, :csv, "text", [0xe9]) fails :bad_encoding
 }
 
+test "in windows1252, MySQL has a character for every byte, and the other presets lack five" {
+  preset = each(Preset.all)
+  dialect = Dialect { ..preset.dialect(), encoding: :windows1252 }
+  for code in 0x80..=0xff {
+    field: List<u8> = [u8(code)]
+    own_number = Value.text(Text.from_latin1(field))
+    if Encoding.windows1252.decode(field) is some(text) {
+      expect dialect.read(:text(:unlimited), field) == :text(text)
+      expect dialect.write(:text(text)) == field
+      if own_number != :text(text) { expect dialect.write(own_number) fails :unencodable }
+    } else if preset is :mysql | :mysql_csv {
+      expect dialect.read(:text(:unlimited), field) == own_number
+      expect dialect.write(own_number) == field
+    } else {
+      expect dialect.read(:text(:unlimited), field) fails :bad_encoding
+      expect dialect.write(own_number) fails :unencodable
+    }
+  }
+}
+
 test "content has no quotes, escapes or markers" {
   (dialect, text) = (each(Preset.all).dialect(), each("", `\N`, "NULL", `"a"`, `a\tb`))
   expect dialect.read_content(:text(:unlimited), text.bytes) == :text(text)
