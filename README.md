@@ -170,6 +170,8 @@ Any of these settings can go beside a preset.
 | `stores_nul` | A destination stores NUL in text. | true in MySQL's |
 | `stores_non_finite` | A destination stores NaN and infinities in floats. | true in PostgreSQL's |
 
+With MySQL's presets only, `windows1252` also has the bytes 81, 8D, 8F, 90 and 9D, which are read and written as the characters of those numbers. With any other preset, a value that has one is held. UTF-8 that was stored in a latin1 column isn't mended, so E2 80 9D arrives as three characters.
+
 #### Byte-order marks
 With PostgreSQL's and MySQL's presets, a dump that starts with UTF-8's byte-order mark fails the run, unless the plan gives the source `skips_bom`. A held file or a chunk whose first value starts with U+FEFF needs `false` to be run as a dump.
 

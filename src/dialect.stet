@@ -43,6 +43,8 @@ fn standard_pattern(text: Str, shape: Shape) -> Pattern {
   Pattern.parse(text, shape, 0) catch _ { panic("the standard patterns are valid") }
 }
 
+fn Dialect.is_mysql(self) -> Bool { @database == :mysql }
+
 // Returns the value that a field spells, whether or not a column of this type has room for it.
 pub fn Dialect.read(self, column_type: ColumnType, field: [u8]) -> Value {
   claim if succeeds { result.is_read_as(column_type) }
@@ -69,7 +71,7 @@ pub fn Dialect.read_content(self, column_type: ColumnType, take content: List<u8
   claim if succeeds { result.is_read_as(column_type) and result is not :missing }
 
   match column_type {
-    :text(_) => :text(@encoding.decode(content) else fail Problem.bad_encoding)
+    :text(_) => :text(@encoding.decode(content, @is_mysql()) else fail Problem.bad_encoding)
     :binary(_) => :binary(@binary.decode(content) else fail Problem.unreadable)
     :integer(_, _) =>
       read_numeric(content, number => number.without_spare_zeros(0).without_negative_zero())
@@ -103,7 +105,7 @@ pub fn Dialect.write(self, value: Value) -> List<u8> {
 
   content: List<u8> = match value {
     :missing => return fields.encode_missing(@syntax)
-    :text(text) => @encoding.encode(text) else fail Problem.unencodable
+    :text(text) => @encoding.encode(text, @is_mysql()) else fail Problem.unencodable
     :binary(bytes) => @binary.encode(bytes)
     :number(number) => number.text().into_bytes()
     :non_finite(special) => special.spelling.bytes
@@ -115,7 +117,7 @@ pub fn Dialect.write(self, value: Value) -> List<u8> {
 }
 
 fn Dialect.write_content(self, content: [u8]) -> List<u8> {
-  fields.encode(@syntax, content, quotes_null: @database == :mysql)
+  fields.encode(@syntax, content, quotes_null: @is_mysql())
 }
 
 pub fn Dialect.pattern(self, shape: Shape) -> read Pattern {
