@@ -817,3 +817,14 @@ test "MySQL's latin1 has the bytes that Windows-1252 leaves out" with scenarios 
   plan = plan_json(source, "postgres", ["text", "text"])
   expect_run(plan, "\u{feff}a\t”\r\n", 0, "1 row: 1 loadable, 0 held\n", "ï»¿a\tâ€\u{9d}\\r\n")
 }
+
+test "an empty stand-in fails the run, and the message says why" with scenarios {
+  with_tool(() => {
+    write_file("plan", plan_json("postgres", "tsv", ["integer", with_stand_in("text", "")]))
+    expect run_command("plan --out o", input: "1\t\\N\n") == failure(
+      `bad plan: column "b": if_missing can't be empty, `
+        + "since a missing value has to stay distinct from an empty string"
+    )
+    expect_no_folder()
+  })
+}
