@@ -32,12 +32,21 @@ pub type Plan {
   claim every column in @columns { has_type(@destination.database, column.column_type) }
   claim every column in @columns { can_store_its_zero_date(column, @destination) }
   claim every column in @columns { can_store_its_stand_in(column, @destination) }
+  claim every column in @columns { keeps_missing_distinct(@source, @destination, column) }
 
   // No CR is dropped on a guess from a dump whose values may end in a bare one.
   claim not (@source.syntax.backslash is :mysql and @source.syntax.line_end is :either)
 
 pub spec fn Plan.has_column(self, column: Column) -> Bool {
   any listed in @columns { identical(listed, column) }
+}
+
+// No stand-in would make a missing value the same as an empty string or a marker's text.
+spec fn keeps_missing_distinct(source: Dialect, destination: Dialect, column: Column) -> Bool {
+  some(:text(text)) = column.if_missing else return true
+  text.size > 0
+    and not source.syntax.null_markers.has(text)
+    and not destination.syntax.null_markers.has(text)
 }
 
 pub data BadPlan { message: Text }
