@@ -5,11 +5,13 @@ import csv
 import decimal
 import glob
 import json
+import math
 import os
 import random
 import struct
 import subprocess
 from datetime import datetime, timedelta
+from fractions import Fraction
 from unittest import mock
 
 ROW_COUNT = 100_000
@@ -55,6 +57,12 @@ def expected(note, data, price, ratio, seen):
     return note, data, price.quantize(decimal.Decimal("0.01")), ratio, seen
 
 
+def is_spelled_halfway(ratio):
+    """Python may spell a float as a number that's halfway to the next, which PostgreSQL won't."""
+    neighbors = [math.nextafter(ratio, toward) for toward in (0, math.inf)]
+    return any(2 * Fraction(repr(ratio)) == Fraction(ratio) + Fraction(each) for each in neighbors)
+
+
 def parsed(note, data, price, ratio, seen):
     when = datetime.strptime(seen, "%Y-%m-%d %H:%M:%S" + (".%f" if "." in seen else ""))
     return note, base64.b64decode(data), decimal.Decimal(price), float(ratio), when
@@ -74,14 +82,21 @@ def test_values_survive_a_tour_of_the_dialects():
     for source, destination in zip(tour, tour[1:]):
         dump = b"".join(map(read, chunks))
         code, chunks = bridge(source, destination, dump, destination["preset"])
-        assert code == 0, destination
+        assert code == (1 if destination["preset"] == "postgres" else 0), destination
+
+    halfway = {number for number, row in enumerate(rows, 1) if is_spelled_halfway(row[3])}
+    problems = map(json.loads, read("postgres/problems.jsonl").splitlines())
+    assert [(each["row"], each["column"], each["problem"]) for each in problems] == [
+        (number, "ratio", "too_precise") for number in sorted(halfway)
+    ]
 
     arrived = []
     for chunk in chunks:  # Each chunk has to make sense by itself.
         assert os.path.getsize(chunk) <= 1 << 20
         with open(chunk, newline="", encoding="utf-8") as file:
             arrived += [parsed(*fields) for fields in csv.reader(file, strict=True)]
-    assert arrived == [expected(*row) for row in rows]
+    kept = [row for number, row in enumerate(rows, 1) if number not in halfway]
+    assert arrived == [expected(*row) for row in kept]
 
 
 def test_held_rows_are_kept_byte_for_byte():
