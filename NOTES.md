@@ -1,7 +1,7 @@
 # Notes
 
 ## Open questions about the spec
-- **May a stand-in be an empty string, or text that spells a missing-value marker?** The ticket for `if_missing` allows any text, but filling in `""` or `\N` would make a missing value the same as that text, against SPEC.md and rule 3. So today such a plan runs, and a row that needs that stand-in is held as `not_nullable`. The markers are the source's and the destination's.
+None.
 
 ## Rules that must always hold
 1. Every row of my dump is in exactly one place, in its order: a chunk, or the held file, byte for byte.
@@ -54,6 +54,7 @@
 - Patterns and encodings don't decide what a column stores. So a `zero_date` or a stand-in that the destination can't spell isn't a bad plan, and its rows are held. Nor is 0000-00-00 replaced for a destination that stores it but writes `MON`.
 - `if_missing` fills in whatever the source reads as missing, which includes an empty string under `empty_is_null`.
 - A stand-in is judged without its column's other rules, as a `zero_date` is. So a `timestamptz`'s needs its own offset, and 0000-00-00 is a bad plan unless the column stores it.
+- The markers that a text stand-in can't spell are the dialects' `null_markers`. So `NULL` is allowed, and quoted, for a MySQL destination whose list leaves it out.
 - A stand-in is written as the same value from a dump would be, so `+012.00` in an integer column is written as 12.
 - A rule's changes are reported only for loadable rows, since a held row is kept as it was.
 - If the source skips a byte-order mark and the held file would start with a value's U+FEFF, a mark goes before it, so that a second run keeps the value. A `latin1` or `windows1252` source's held file gets no mark.

@@ -105,10 +105,9 @@ These are bad plans:
 - `if_missing` without `"nullable": false`, or on a `binary` or `varbinary` column.
 - A stand-in that isn't of the column's type, or that the column can't store as it stands.
 - `"zero_date": "missing"` with `"nullable": false`, even beside `if_missing`.
+- A text stand-in that's empty, or spells one of the source's or the destination's `null_markers`, such as `\N`. A missing value has to stay distinct from those.
 
-With these stand-ins the plan runs, but the rows that need them are held:
-- One that the destination's pattern or encoding can't spell. The same goes for a `zero_date`.
-- An empty string, or text that spells one of the source's or the destination's `null_markers`, such as `\N`. A missing value has to stay distinct from those, so it's still held as `not_nullable`.
+If the destination can't spell a stand-in, as its pattern or encoding may not, the plan runs, and the rows that need it are held. The same goes for a `zero_date`.
 
 ### The database's limits
 The destination's preset adds these, whatever settings go beside it. A source's preset adds none, and nor do `csv` and `tsv`.
@@ -211,7 +210,7 @@ A value *fits* if the destination stores such values, and it's within its column
 - No plan has a type that its database lacks by the limits above, and no value in a loadable row is past those limits. No setting changes which database a preset stands for.
 - Apart from zones, a value is changed only if it doesn't fit and its column has that rule. With or without them, the result fits.
 - `zero_date` replaces only a date that's all zeros and that its column can't store, and always as a reported change. No plan has a replacement that its column can't store.
-- In a loadable row, a missing value whose column has a stand-in arrives as just that, and no other value is filled in. No plan has a stand-in that its column can't store, or on a column that may have missing values. That the stand-in is the one in the plan's file is only tested.
+- In a loadable row, a missing value whose column has a stand-in arrives as just that, and no other value is filled in. No plan has a stand-in that its column can't store, that's empty text or spells either dialect's marker, or that's on a column that may have missing values. That the stand-in is the one in the plan's file is only tested.
 - A shortened value is the longest prefix that fits, in whole characters if it's text.
 - A rounded integer, decimal or time is the neighbor that its mode names, however many digits it has.
 - Reading a number and writing it each keep its value.
@@ -228,7 +227,7 @@ A float in a loadable row is the number that the program expects its destination
 These take the zone library's word for a zone's offsets, and for which instants show a time. The library claims the second for the years 1 to 9998, and 9999 is only tested. So is finding the zone that a plan names.
 
 **Good rows aren't held** (src/spelling.stet)
-- A readable value that fits, after its column's rules and zones, is refused for only three reasons: it can't be written and read back, one of its lines is the end marker, or it's a stand-in that's empty or spells a marker.
+- A readable value that fits, after its column's rules and zones, is refused for only three reasons: it can't be written and read back, one of its lines is the end marker, or it ends in a CR that's in doubt.
 - In every preset but `tsv`, any value is quoted and escaped by the format's rules. A field that's spelled that way, and isn't a marker, is read with just that content, and never as missing.
 - In those presets, any text reads back from UTF-8, even if it's empty or spells a marker, and a missing value reads back as missing.
 - With one of those as the destination, a whole record with no refused value and no CR in doubt is loadable, unless it would have the end marker as a line, start with a byte-order mark that's skipped, or not fit in a chunk.

@@ -188,10 +188,9 @@ fn convert_value(plan: Plan, column: Column, field: [u8]) -> Converted {
     succeeds
   }
 
-  // Nor is one that a rule or a zone has made fit, unless a missing value wouldn't stay distinct.
+  // Nor is one that a rule or a zone has made fit.
   claim if plan.source.read(column.column_type, field) returns original
       and column.fit(plan.destination, original) returns :changed(_, changed)
-      and not (original is :missing and is_empty_or_marker_text(plan, changed))
       and is_writable(plan.destination, column.column_type, changed) {
     succeeds
   }
@@ -199,21 +198,11 @@ fn convert_value(plan: Plan, column: Column, field: [u8]) -> Converted {
   value = plan.source.read(column.column_type, field)
   match column.fit(plan.destination, value) {
     :exact => Converted { field: write_checked(plan.destination, column.column_type, value) }
-    :changed(changes, changed) => {
-      written = write_checked(plan.destination, column.column_type, changed)
-      if value is :missing and not may_stand_in(plan, changed) { fail Problem.not_nullable }
-      Converted { field: written, changes }
+    :changed(changes, changed) => Converted {
+      field: write_checked(plan.destination, column.column_type, changed),
+      changes,
     }
   }
-}
-
-// A missing value has to stay distinct from an empty string and from text that spells a marker,
-// whatever its column's rule says.
-fn may_stand_in(plan: Plan, stand_in: Value) -> Bool {
-  :text(text) = stand_in else return true
-  not text.is_empty()
-    and not plan.source.syntax.is_null_marker(text)
-    and not plan.destination.syntax.is_null_marker(text)
 }
 
 // Whatever the dialects and the rules, a value arrives as missing only if it was missing, or was a

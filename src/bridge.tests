@@ -335,19 +335,6 @@ test "only what the source reads as missing is filled in" {
   expect bridged(source, "postgres", [with_stand_in("varchar(4)", "x")], field + "\n") == expected
 }
 
-test "a missing value doesn't become an empty string or either dialect's marker" {
-  (source, destination, stand_in) = each(
-    ("postgres", "mysql", ""),
-    ("postgres", "mysql", `\N`),
-    ("postgres", "csv", `\N`),
-    ("postgres", "mysql_csv", "NULL"),
-    ("mysql_csv", "postgres", "NULL"),
-  )
-  columns: List<Str> = [with_stand_in("text", stand_in)]
-  expect bridged(source, destination, columns, "\\N\n") == "a: not_nullable"
-  expect bridged(source, destination, columns, "x\n") == "x\n"
-}
-
 test "a stand-in may spell some other dialect's marker" {
   expect bridged("postgres", "mysql", [with_stand_in("text", "NULL")], "\\N\n") == "NULL\n"
   expect bridged("csv", "postgres_csv", [with_stand_in("text", `\N`)], "\n") == "\\N\n"
@@ -356,11 +343,11 @@ test "a stand-in may spell some other dialect's marker" {
 test "a stand-in has to read back, as any value does" {
   (destination, column, stand_in, expected) = each(
     ("tsv", "text", "a\tb", "a: unwritable"),
-    ("tsv", "text", "", "a: becomes_missing"),
     (`tsv; "null_markers": ["-1"]`, "integer", "-1", "a: becomes_missing"),
     (`csv; "null_markers": ["-1"]`, "integer", "-1", "\"-1\"\n"),
     ("postgres_csv", "text", "a\n\\.\nb", "a: ends_the_data"),
     (`csv; "null_markers": []`, "text", "x", "x\n"),
+    (`mysql_csv; "null_markers": []`, "text", "NULL", "\"NULL\"\n"),
   )
   expect bridged("mysql", destination, [with_stand_in(column, stand_in)], "\\N\n") == expected
 }

@@ -114,7 +114,9 @@ pub fn Plan.parse(text: [u8]) -> Plan {
   source = entry.source.resolve() catch e { fail e.inside("source") }
   destination = entry.destination.resolve() catch e { fail e.inside("destination") }
   for column in columns {
-    check_column(destination, column) catch e { fail e.inside(column_place(column.name)) }
+    place = column_place(column.name)
+    check_column(destination, column) catch e { fail e.inside(place) }
+    check_distinct(source, destination, column) catch e { fail e.inside(place) }
   }
 
   check_source(source, columns) catch e { fail e.inside("source") }
@@ -267,6 +269,18 @@ fn check_stored(destination: Dialect, column: Column, setting: Str, value: Value
   if column.refusal(destination, value) is some(problem) {
     fail BadPlan { message: "{setting} can't be stored as it stands: {problem.explanation}" }
   }
+}
+
+fn check_distinct(source: Dialect, destination: Dialect, column: Column) {
+  claim succeeds == keeps_missing_distinct(source, destination, column)
+
+  some(:text(text)) = column.if_missing else return
+  reason = "since a missing value has to stay distinct from"
+  ensure(not text.is_empty(), "if_missing can't be empty, {reason} an empty string")
+  ensure(
+    not source.syntax.is_null_marker(text) and not destination.syntax.is_null_marker(text),
+    "if_missing can't be {json.quote(text)}, {reason} text that spells either dialect's marker",
+  )
 }
 
 fn check_type(database: Database, column_type: ColumnType) {

@@ -257,3 +257,19 @@ test "a plan with a boolean column is refused just if its source would read one 
     expect message == "accepted" and loaded == :boolean(setting == "true_as")
   }
 }
+
+test "a missing value doesn't become an empty string or either dialect's marker" {
+  (source, destination, stand_in) = each(
+    ("postgres", "mysql", ""),
+    ("postgres", "mysql", `\N`),
+    ("postgres", "csv", `\N`),
+    ("postgres", "mysql_csv", "NULL"),
+    ("mysql_csv", "postgres", "NULL"),
+    ("mysql", "tsv", ""),
+    (`csv; "null_markers": ["", "NA"]`, "postgres", "NA"),
+  )
+  plan = plan_json(source, destination, [with_stand_in(each("text", "varchar(4)"), stand_in)])
+  reason = if stand_in.is_empty() { "an empty string" } else { "either dialect's marker" }
+  message = refusal(plan)
+  expect message.starts_with(`column "a": if_missing can't be `) and message.ends_with(reason)
+}

@@ -40,7 +40,7 @@ BINARY_FORMATS = {
 }
 TEXT_PIECES = [*"\\\"',;|\t\r\n\b\f\v\x1a\0 N0xé€😀", "\\N", "NULL"]
 RULES = {"round": "rounded", "truncate": "truncated"}
-STAND_INS = ["none", "", "\\N", "NULL", "a,\"b'\t|;", "€"]
+STAND_INS = ["none", "\\N", "NULL", "a,\"b'\t|;", "€"]
 MODES = ["half_even", "half_up", "half_down", "up", "down", "ceiling", "floor"]
 
 
@@ -226,8 +226,6 @@ def outcome(column, value, source, destination):
     """Returns the content that should arrive, and the action and problem to report, if any."""
     if value is None and column.stand_in is not None:
         content, report = outcome(column, column.stand_in, source, destination)
-        if not report and column.stand_in in ("", *source.markers, *destination.markers):
-            return None, ("held", "not_nullable")
         return content, report or ("changed", "filled")
     if value is None:
         return None, None if column.plan.get("nullable", True) else ("held", "not_nullable")
@@ -293,9 +291,23 @@ def assert_same(found, expected):
         assert found_item == expected_item, f"found {found_item}, expected {expected_item}"
 
 
+def bridge(source, destination, columns, dump, out):
+    plan = {"source": source.plan, "destination": destination.plan}
+    Path("plan.json").write_text(json.dumps({**plan, "columns": [each.plan for each in columns]}))
+    command = [os.environ["PROGRAM"], "plan.json", "--out", out]
+    command += ["--chunk-bytes", str(CHUNK_BYTES), "--chunk-rows", str(CHUNK_ROWS)]
+    return subprocess.run(command, input=dump.encode("latin1"), capture_output=True)
+
+
 def check_pair(source, destination, seed):
     rng = random.Random(seed)
-    columns = columns_for(MODES[seed % len(MODES)], rng.choice(STAND_INS))
+    mode, out = MODES[seed % len(MODES)], Path(f"out-{seed}")
+    refused = {"", *source.markers, *destination.markers}
+    for stand_in in refused:
+        run = bridge(source, destination, columns_for(mode, stand_in), "", out)
+        assert run.returncode == 2 and b'column "state": if_missing' in run.stderr
+
+    columns = columns_for(mode, rng.choice([each for each in STAND_INS if each not in refused]))
     names = [column.plan["name"] for column in columns]
     dump = held = source.delimiter.join(names) + source.line_end if "header" in source.plan else ""
     loadable, problems = [], []
@@ -317,13 +329,7 @@ def check_pair(source, destination, seed):
             loadable.append(list(contents))
     assert CHUNK_ROWS < len(loadable) < ROW_COUNT
 
-    plan = {"source": source.plan, "destination": destination.plan}
-    Path("plan.json").write_text(json.dumps({**plan, "columns": [each.plan for each in columns]}))
-    out = Path(f"out-{seed}")
-    command = [os.environ["PROGRAM"], "plan.json", "--out", out]
-    command += ["--chunk-bytes", str(CHUNK_BYTES), "--chunk-rows", str(CHUNK_ROWS)]
-    run = subprocess.run(command, input=dump.encode("latin1"), stdout=subprocess.PIPE)
-    assert run.returncode == 1
+    assert bridge(source, destination, columns, dump, out).returncode == 1
     check_reports(out, problems, len(loadable))
     check_chunks(out, destination, names, loadable)
     assert (out / "held.rows").read_bytes() == held.encode("latin1")
