@@ -1,7 +1,8 @@
 # Notes
 
 ## Open questions about the spec
-None.
+- **Should a `real` for MySQL fit only if it has at most six digits?** The ticket on floats has every destination print the shortest spelling, and the program follows it. As far as we know, MySQL stores all of a FLOAT but shows only six digits, so 250000.12 would be shown as 250000, against rule 12. No MySQL was at hand to try.
+- **Should a MySQL destination's first marker have to be one that LOAD DATA has?** With `"null_markers": ["NA"]`, a missing value is written as NA, which a plain LOAD DATA takes for text. Today the plan's list counts as the rule that rule 14 asks for.
 
 ## Rules that must always hold
 1. Every row of my dump is in exactly one place, in its order: a chunk, or the held file, byte for byte.
@@ -34,7 +35,7 @@ None.
 - A quote in the middle of an unquoted field holds its row, and doesn't hide later line ends.
 - A backslash before a letter or digit that's no escape in the dialect holds the row, though a loader would just drop the backslash. With PostgreSQL's escapes, so does a backslash before a period, unless that's the end marker's line.
 - A CR or LF that isn't quoted, escaped or the declared line end holds the row, except with MySQL's escapes, where it's data unless it's the CR of a CR LF and the plan gives no `line_end`.
-- Such a CR is the only problem that's reported for the last value. A record with the wrong number of fields is still held for that.
+- That CR is the only problem that's reported for the last value. A record with the wrong number of fields is held as `wrong_field_count` instead.
 - Spaces around a value are never trimmed, and an empty string isn't a number, a date or a boolean.
 - A new spelling of the same value isn't a change: `+012.00` is the integer 12. Numbers are written without exponents, and an exponent of over three digits is unreadable.
 - A float's rule may round a tiny number such as 1e-400 or -1e-400 to 0, and reports it.

@@ -217,7 +217,7 @@ A value *fits* if the destination stores such values, and it's within its column
 - A field that's exactly one of the dialect's `null_markers` is read as missing, whatever its column's type.
 - With one of MySQL's presets and a quote, only a missing value is written as a bare `NULL`.
 
-A float in a loadable row is the number that the program expects its destination to print: the one that you gave, or else its rule rounded it. **Working out that number (src/floats.stet) is only tested,** and so is that a rounded float fits. The proofs also assume that `latin1`, `windows1252` and `ascii` have one byte for each character.
+A float is left alone just if the program expects its destination to print the same number. Otherwise it's held, or its rule writes the expected number and that's reported. **Working out that number (src/floats.stet) is only tested,** and so is that a rounded float fits. The proofs also assume that `latin1`, `windows1252` and `ascii` have one byte for each character.
 
 **Zones** (src/zoning.stet)
 - A time that's given a zone or moved arrives as the same instant, or as the neighbor that its column's mode names if it has too many places. It's written as the destination's zone shows it, or with no such zone, at the offset that it had or was given.
@@ -227,7 +227,7 @@ A float in a loadable row is the number that the program expects its destination
 These take the zone library's word for a zone's offsets, and for which instants show a time. The library claims the second for the years 1 to 9998, and 9999 is only tested. So is finding the zone that a plan names.
 
 **Good rows aren't held** (src/spelling.stet)
-- A readable value that fits, after its column's rules and zones, is refused for only three reasons: it can't be written and read back, one of its lines is the end marker, or it ends in a CR that's in doubt.
+- A readable value that fits, after its column's rules and zones, is refused for only three reasons: it can't be written and read back, one of its lines is the end marker, or it ends in a CR that a MySQL dump's plan leaves in doubt.
 - In every preset but `tsv`, any value is quoted and escaped by the format's rules. A field that's spelled that way, and isn't a marker, is read with just that content, and never as missing.
 - In those presets, any text reads back from UTF-8, even if it's empty or spells a marker, and a missing value reads back as missing.
 - With one of those as the destination, a whole record with no refused value and no CR in doubt is loadable, unless it would have the end marker as a line, start with a byte-order mark that's skipped, or not fit in a chunk.
@@ -263,7 +263,7 @@ The last two groups are proved a stage at a time, and stop where bytes are hande
 - The stages are connected, and the bytes reach the right files.
 
 ### Only tested
-Besides what's named above: reading the plan and the options; that a run isn't failed for a right count of rows, or for a record within the limit; the limit on a header or an end marker, and the line that's named for a record that's too long; the exit code; checking the source's header and byte-order mark; that reading a date or a time keeps all its digits; a problem's `source` and `written`, the summary's `first_row` and the printed table; and that the folder replaces nothing and appears whole or not at all, despite a kill, a power cut or a second run.
+Besides what's named above: reading the plan and the options, and refusing a boolean that's spelled like a missing value; that a run isn't failed for a right count of rows, or for a record within the limit; the limit on a header or an end marker, and the line that's named for a record that's too long; the exit code; checking the source's header and byte-order mark; that reading a date or a time keeps all its digits; a problem's `source` and `written`, the summary's `first_row` and the printed table; and that the folder replaces nothing and appears whole or not at all, despite a kill, a power cut or a second run.
 
 test/dialects.py converts between all 81 pairs of nine dialects. It predicts the chunks' values, the held rows, the problems and the counts, stand-ins included, with readers, writers and limits that share no code with the program. test/zones.py predicts the times and the problems between four zones, near their clocks' changes, from rules of its own. test/floats.py predicts the floats that each preset holds or rounds, in exact fractions.
 
