@@ -1,9 +1,5 @@
 # Notes
 
-## Open questions about the spec
-- **Should a `real` for MySQL fit only if it has at most six digits?** The ticket on floats has every destination print the shortest spelling, and the program follows it. As far as we know, MySQL stores all of a FLOAT but shows only six digits, so 250000.12 would be shown as 250000, against rule 12. No MySQL was at hand to try.
-- **Should a MySQL destination's first marker have to be one that LOAD DATA has?** With `"null_markers": ["NA"]`, a missing value is written as NA, which a plain LOAD DATA takes for text. Today the plan's list counts as the rule that rule 14 asks for.
-
 ## Rules that must always hold
 1. Every row of my dump is in exactly one place, in its order: a chunk, or the held file, byte for byte.
 2. Every value in a chunk reads back at the destination as it was in my dump, or as its column's rule changed it or its zones moved it.

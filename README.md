@@ -17,7 +17,7 @@ That prints:
 
 Leave out the dump to read standard input. `--chunk-bytes` (64M by default) and `--chunk-rows` limit each chunk. No chunk is ever over them, so a row that wouldn't fit in one with the destination's header is held as `too_large`.
 
-`--expect-rows N` gives the table's count of rows. The run fails unless the loadable and held rows add up to it. Without it, a dump that was cut between two records looks complete.
+`--expect-rows N` gives the table's count of rows. The run fails unless the loadable and held rows add up to it.
 
 `--record-bytes SIZE` (64M by default) limits each record of the dump, header included, counting its line end. A longer one fails the run at once, with the line on which it starts. The usual cause is an unclosed quote or a wrong `line_end`.
 
@@ -64,8 +64,6 @@ A MODE is `half_even`, `half_up`, `half_down`, `up` (away from zero), `down`, `c
 A `real` or a `double` fits just when the destination would print the nearest float as the same number, and `round` writes that number. So 0.1 fits a `double`, and 0.10000000000000001 is held as `too_precise` unless it's rounded.
 
 A destination prints the shortest spelling that reads as that float. Among several it takes the nearest, and in a tie the even last digit, so the `real` 250000.12 fits and 250000.13 doesn't. PostgreSQL's presets never use a spelling that's exactly halfway between two floats. They print the `real` 9e9 as 8.999999e9, and the `double` 1e23 as 9.999999999999999e22, so those fit only the other presets.
-
-The program takes every destination to print this way. It doesn't know of one that shows fewer digits, as PostgreSQL does before version 12 or with `extra_float_digits` below 1, and as MySQL does for a FLOAT.
 
 ### Time zones and zero dates
 This plan takes a MySQL dump in Berlin's time to PostgreSQL:
@@ -126,8 +124,6 @@ With PostgreSQL's or MySQL's presets, a time type with over six places is a bad 
 | `real` | FLOAT, and not REAL | |
 | the integers, `double`, `boolean`, `date`, `time(PLACES)` | the types of the same names | |
 
-The presets know no other limits, such as PostgreSQL's 1 GB for a value. A value past one is called loadable, since the load refuses it openly and doesn't change it.
-
 ### Dialects
 A dialect starts from a preset.
 
@@ -144,7 +140,7 @@ MySQL's markers follow its other settings, as in LOAD DATA: `\N` needs escapes, 
 
 With a `boolean` column, it's a bad plan if the source's `true_as` or `false_as`, even its preset's, has one of its markers, or `""` under `empty_is_null`. A marker that spells a number or a date, such as `-1`, is allowed, and is read as missing.
 
-A destination with one of MySQL's presets and a quote writes any value that's spelled `NULL` in quotes, whatever markers it lists, since LOAD DATA would read it as missing. Otherwise the program takes a plan's `null_markers` on trust: a missing value is written as the first, even if MySQL would load that as text, and a source's bare `NULL` is text unless it's listed.
+A destination with one of MySQL's presets and a quote writes any value that's spelled `NULL` in quotes, whatever markers it lists, since LOAD DATA would read it as missing.
 
 Any of these settings can go beside a preset.
 
@@ -154,7 +150,7 @@ Any of these settings can go beside a preset.
 | `backslash` | `literal`, or the escapes of `mysql` or `postgres` | above |
 | `null_markers`, `true_as`, `false_as` | Lists of spellings. Each is read, and the first is written. | above |
 | `binary` | `raw`, `hex`, `zero_x_hex`, `postgres_hex`, `postgres_escape` or `base64` | above |
-| `null_after_unescaping` | A marker is missing even if it's quoted or escaped. | false |
+| `null_after_unescaping` | A field is also missing if it spells a marker once its quotes and escapes are read. A quoted `\N` is a [known limit](#known-limits). | false |
 | `empty_is_null` | An empty string is a missing value, as in Oracle. | false |
 | `line_end` | `lf`, `crlf`, or `either`, which writes LF | `either` in csv and tsv, or else `lf` |
 | `last_line_end_optional` | A last row with no line end wasn't cut short. | false |
@@ -169,12 +165,10 @@ Any of these settings can go beside a preset.
 | `stores_nul` | A destination stores NUL in text. | true in MySQL's |
 | `stores_non_finite` | A destination stores NaN and infinities in floats. | true in PostgreSQL's |
 
-With MySQL's presets only, `windows1252` also has the bytes 81, 8D, 8F, 90 and 9D, which are read and written as the characters of those numbers. With any other preset, a value that has one is held. UTF-8 that was stored in a latin1 column isn't mended, so E2 80 9D arrives as three characters.
+With MySQL's presets only, `windows1252` also has the bytes 81, 8D, 8F, 90 and 9D, which are read and written as the characters of those numbers. With any other preset, a value that has one is held.
 
 #### Byte-order marks
-With PostgreSQL's and MySQL's presets, a dump that starts with UTF-8's byte-order mark fails the run, unless the plan gives the source `skips_bom`. A held file or a chunk whose first value starts with U+FEFF needs `false` to be run as a dump.
-
-A mark later in a dump is always data. So if two dumps were joined, the second's mark becomes part of a value, and turns a missing one into text or holds it.
+With PostgreSQL's and MySQL's presets, a dump that starts with UTF-8's byte-order mark fails the run, unless the plan gives the source `skips_bom`. A held file or a chunk whose first value starts with U+FEFF needs `false` to be run as a dump. A mark later in a dump is always data.
 
 #### MySQL's line ends
 MySQL doesn't escape a CR, so a dump can't show whether a CR before an LF is data or half of the line end. For a source with MySQL's escapes, whatever its preset, the plan has to say.
@@ -186,7 +180,7 @@ MySQL doesn't escape a CR, so a dump can't show whether a CR before an LF is dat
 | `crlf` | The CR is part of the line end. An LF with no CR before it is data, and ends no record. |
 | `either`, even from `csv` or `tsv` | It's a bad plan. |
 
-An escaped CR, or one anywhere else, is data. The program takes the plan's word, so a wrong `lf` still adds a CR to each last value, and turns a missing one into text or holds it.
+An escaped CR, or one anywhere else, is data.
 
 ## How far to trust it
 The checks and the proofs go by the program's own reading of the plan, the dump and the chunks. It's only tested that it reads the plan rightly, and that it reads and spells dates, times, booleans, binary data and encodings other than UTF-8 as the dialect says.
@@ -267,4 +261,26 @@ Besides what's named above: reading the plan and the options, and refusing a boo
 
 test/dialects.py converts between all 81 pairs of nine dialects. It predicts the chunks' values, the held rows, the problems and the counts, stand-ins included, with readers, writers and limits that share no code with the program. test/zones.py predicts the times and the problems between four zones, near their clocks' changes, from rules of its own. test/floats.py predicts the floats that each preset holds or rounds, in exact fractions.
 
-"Reads back" means by the destination as the plan declares it. The program contacts no database, and the presets haven't been tried against a live one.
+## Known limits
+The program takes the plan's word, and knows only so much about a database.
+- It contacts no database, and its presets haven't been tried against a live one. "Reads back" means by the destination as the plan declares it.
+- A plan's `null_markers` are taken on trust. A missing value is written as the first of them, even if MySQL would load that as text, and a source's bare `NULL` is text unless it's listed.
+- A float goes by its shortest spelling, even if the destination shows fewer digits. MySQL shows only six of a `real`, but stores the whole float. PostgreSQL shows fewer before version 12, or with `extra_float_digits` below 1.
+- A wrong `latin1` isn't noticed, so UTF-8's é arrives as Ã©. Nor is UTF-8 mended if it was stored in a latin1 column.
+- With MySQL's escapes, a wrong `"line_end": "lf"` adds a CR to each row's last value, and turns a missing one into text or holds it. A wrong `crlf` joins rows.
+- The presets know only [some of a database's limits](#the-databases-limits), and not PostgreSQL's 1 GB for a value, for example. A value past such a limit is called loadable, since the load refuses it openly and doesn't change it.
+
+Some damage to a dump goes unnoticed.
+- Only `--expect-rows` notices a dump that was cut between two records, rows that stray quotes join, or a second header in a table of text.
+- If two dumps were joined, the second's byte-order mark becomes part of a value, and turns a missing one into text or holds it.
+- `base64` takes a value with no padding or with stray bits, so one that was cut short can pass.
+- Rows that were held as `after_end_marker` are loadable when held.rows is run again, since that file lacks the marker. They may be another table's.
+
+Some good input is refused.
+- A header is refused if a column's name spells a missing-value marker, unless the dump quotes or escapes the name.
+- With MySQL's or PostgreSQL's escapes, `null_after_unescaping` holds a quoted `\N` as `bad_escape`.
+- `NaN` in a `decimal`, and a MySQL `time` outside one day, such as 25:00:00, are always held.
+
+The output folder can surprise you in two ways.
+- If the last `fsync` fails, the run exits with 2 but leaves its whole folder.
+- An empty `--out` folder is replaced, and loses its group.
