@@ -1,41 +1,15 @@
 # dumpbridge
 
-Streams a table's text dump from one escaping dialect to another, and finds each value that the destination would lose or silently change. It decodes each row, encodes it for the destination and reads it back. A row that doesn't come back the same is held.
+dumpbridge is for support staff who help customers move to a managed database. A customer brings a text dump of a table, but the old and the new database disagree about backslashes, missing values, binary data and dates. If you load the dump as it is, some values may change without a warning.
 
-    stet build -o tmp/dumpbridge
-    tmp/dumpbridge example/plan.json example/orders.dump --out tmp/orders
+You describe the two *dialects* and the table's columns in a *plan*. The program converts each row, and reads it back as the destination would. A row that comes back the same is *loadable*, and goes into a *chunk*, which is a file that's ready to load. Any other row is *held*, and you're told which value is at fault, and why. No value is rounded or shortened unless you give its column a rule for that.
 
-That prints:
+A dump is one table's delimited rows, such as a CSV file, or the output of PostgreSQL's COPY or MySQL's SELECT INTO OUTFILE. The program doesn't read SQL statements.
 
-    6 rows: 4 loadable, 2 held
+## Converting a dump
+The example moves six orders from MySQL to PostgreSQL. Its plan names a preset for each dialect, and lists the columns with the destination's types. Only the price has a rule.
 
-    column   count  action   first row  problem
-    note         1  held             6  too_long: the value is too long for the column
-    price        1  changed          3  rounded: the column's rule rounded the value
-    shipped      1  held             5  zero_date: the destination can't store a zero month or day
-    shipped      1  held             6  impossible_date: there's no such date or time
-
-Leave out the dump to read standard input. `--chunk-bytes` (64M by default) and `--chunk-rows` limit each chunk. No chunk is ever over them, so a row that wouldn't fit in one with the destination's header is held as `too_large`.
-
-`--expect-rows N` gives the table's count of rows. The run fails unless the loadable and held rows add up to it.
-
-`--record-bytes SIZE` (64M by default) limits each record of the dump, header included, counting its line end. A longer one fails the run at once, with the line on which it starts. The usual cause is an unclosed quote or a wrong `line_end`.
-
-The exit code is 0 if every row is loadable, 1 if some are held, and 2 if the run failed.
-
-The `--out` folder has to be new or empty, and its parent has to exist. It gets:
-
-| File | What it holds |
-|-|-|
-| `chunk-000001.dump`, … | The loadable rows, in the destination's dialect. Each chunk loads by itself. |
-| `held.rows` | The held rows, byte for byte, under the source's header if it has one. Mend them or the plan, and run this file as a dump. |
-| `problems.jsonl` | A line for each value that was held, and for each change to one, with its row, line, column and field. |
-| `summary.json` | The counts for each column and problem, and the list of chunks. |
-
-Memory use follows the longest record, so `--record-bytes` bounds it, apart from any stand-ins that the plan adds to a row. A record of 64M took 260 MB as one value, and 1.1 GB as nothing but commas. Held rows and problems wait in `$TMPDIR` until the chunks are written.
-
-## The plan
-
+    $ cat example/plan.json
     {
       "source": {"preset": "mysql"},
       "destination": {"preset": "postgres_csv", "header": true},
@@ -46,6 +20,140 @@ Memory use follows the longest record, so `--record-bytes` bounds it, apart from
         {"name": "shipped", "type": "date"}
       ]
     }
+
+Build the program with `stet build -o tmp/dumpbridge`. Then give it the plan, the dump and a new folder for the results.
+
+    $ tmp/dumpbridge example/plan.json example/orders.dump --out tmp/orders
+    6 rows: 4 loadable, 2 held
+
+    column   count  action   first row  problem
+    note         1  held             6  too_long: the value is too long for the column
+    price        1  changed          3  rounded: the column's rule rounded the value
+    shipped      1  held             5  zero_date: the destination can't store a zero month or day
+    shipped      1  held             6  impossible_date: there's no such date or time
+
+Four rows are ready for PostgreSQL. The first three notes are a missing value, an empty string and the text `\N`, and they're still distinct.
+
+    $ cat tmp/orders/chunk-000001.dump
+    id,note,price,shipped
+    1,,9.99,2026-01-05
+    2,"",12.50,
+    3,\N,0.12,2026-01-06
+    4,"two
+    lines",3.00,2026-01-07
+
+## Mending the held rows
+The other two rows are in held.rows, just as the dump had them, and problems.jsonl names each value at fault.
+
+    $ cat tmp/orders/held.rows
+    5	not sent yet	7.25	0000-00-00
+    6	leave it with the neighbor	4.00	2026-02-30
+    $ grep held tmp/orders/problems.jsonl
+    {"row":5,"line":6,"column":"shipped","action":"held","problem":"zero_date","source":"0000-00-00"}
+    {"row":6,"line":7,"column":"note","action":"held","problem":"too_long","source":"leave it with the neighbor"}
+    {"row":6,"line":7,"column":"shipped","action":"held","problem":"impossible_date","source":"2026-02-30"}
+
+You can mend the plan, the rows or both. Suppose the customer says that a long note may be cut, and that a zero date means no date. Those are rules, so they go in a second plan.
+
+    $ grep -e note -e shipped example/mended-plan.json
+        {"name": "note", "type": "varchar(20)", "truncate": true},
+        {"name": "shipped", "type": "date", "zero_date": "missing"}
+
+They also say that February 30 is a slip for February 28, so correct that in the row. The held file is itself a dump, and you run it in the same way. `--expect-rows` makes sure that your edit lost no row.
+
+    $ sed s/2026-02-30/2026-02-28/ tmp/orders/held.rows > tmp/mended.dump
+    $ tmp/dumpbridge example/mended-plan.json tmp/mended.dump --out tmp/mended --expect-rows 2
+    2 rows: 2 loadable, 0 held
+
+    column   count  action   first row  problem
+    note         1  changed          2  truncated: the column's rule shortened the value
+    shipped      1  changed          1  zero_replaced: the column's rule replaced a zero date
+    $ cat tmp/mended/chunk-000001.dump
+    id,note,price,shipped
+    5,not sent yet,7.25,
+    6,leave it with the ne,4.00,2026-02-28
+
+Load the chunks of both folders, and the table is complete.
+
+## What's proved, and what's only tested
+The program is written in Stet, whose compiler proves claims about code for every input. `stet prove` proves them, `stet prove --list-claims` gives their exact words, and `stet test --scripts` runs the tests. The proofs go by the program's own reading of the plan, the dump and the chunks. They don't rule out a crash or a run that never ends, and they [leave out a few cases](#what-the-proofs-leave-out).
+
+### Checked on every run
+It's proved that no row is called loadable, and no run succeeds, without these checks.
+- A converted row is one whole record, and each value reads back as the source had it, or as its column's rules and zones made it.
+- The reader has no more rows, and the chunks took as many as were loadable. With `--expect-rows`, that many rows were read.
+- Each chunk has room for its header and its first record.
+
+### Proved
+- **Missing values stay distinct.** A value arrives as missing only if it was missing, or was a zero date whose column says so. Empty text arrives as itself, and nothing else becomes it. A missing value stays missing or becomes its column's stand-in, which never spells either dialect's marker, and no other value is filled in. With one of MySQL's presets and a quote, only a missing value is written as a bare `NULL`.
+- **Nothing changes without a rule.** Apart from time zones, a value is changed only if its column can't store it and has a rule for that. A shortened value is the longest prefix that fits. A rounded integer, decimal or time is the neighbor that its mode names. Reading and writing a number keep its value.
+- **Loadable values fit** their columns, and the database's limits that are listed below. For a rounded float, that's only tested. No plan is accepted with a type beyond those limits, or with a stand-in or a `zero_date` that its column can't store.
+- **A time keeps its instant** when it's given a zone or moved, apart from its column's rounding. No instant is guessed without a rule, and no `timestamp` is moved to a time that the clocks show twice.
+- **Good rows aren't held.** A readable value that fits is refused only if it can't be written and read back, has the end marker as one of its lines, or ends in [a CR that's in doubt](#mysqls-line-ends). In every preset but `tsv`, any UTF-8 text reads back, and so does a missing value. There, a whole record of good values is loadable, unless it comes after the end marker, would have that as a line, would start with a byte-order mark that's skipped, or wouldn't fit in a chunk.
+- **Doubtful rows aren't loaded.** That covers a row with no line end, unless the plan allows that, a row over `--record-bytes`, and one whose last CR is found to be in doubt.
+- **Each row that's read goes to one place.** Its own bytes are held, or its converted record is passed to the chunks. Those take each record once, whole and in order, and none is empty or over its limits.
+- **Every hold and every change is reported.** Each reason to hold a row, and each change in a loadable one, gets a line with its row and column, and is counted in the summary. The loadable and held rows add up to the rows that were read.
+- **Files are written** only by saving a whole folder, or as temporary files.
+
+### Only tested
+- The plan and the options are read rightly, and the exit code is the right one.
+- Dates, times, booleans, binary data, encodings other than UTF-8 and the rarer escapes, such as octal ones, are read and spelled as the dialect says. Good values of those kinds, and numbers, succeed in reading back.
+- The program works out rightly how the destination would print a float. Which floats fit, and what a rounded one becomes, both depend on that.
+- The dump is cut into rows with no byte lost, and its lines are counted rightly. The program notices its header, its byte-order mark, its end marker, a CR that's in doubt, its end, and a change to its file.
+- A held value gets the right problem, such as `too_long` and not `out_of_range`. The reports' other details, and a chunk's header, are right too.
+- The stages, which are proved one at a time, are connected rightly, and the bytes reach the right files.
+- The folder overwrites no file, and appears whole or not at all, despite a kill, a power cut or a second run.
+
+Three of the scripts in test/ predict the output with models that share no code with the program. They cover all 81 pairs of nine dialects, times near the clock changes of four zones, and the floats that each preset holds or rounds.
+
+## Known limits
+The program takes the plan's word, and knows only so much about a database.
+- It contacts no database, and its presets haven't been tried against a live one. "Reads back" means by the destination as the plan declares it.
+- A plan's `null_markers` are taken on trust. A missing value is written as the first of them, even if MySQL would load that as text, and a source's bare `NULL` is text unless it's listed.
+- A float goes by its shortest spelling, even if the destination shows fewer digits. MySQL shows only six of a `real`, but stores the whole float. PostgreSQL shows fewer before version 12, or with `extra_float_digits` below 1.
+- A wrong `latin1` isn't noticed, so UTF-8's é arrives as Ã©. Nor is UTF-8 mended if it was stored in a latin1 column.
+- With MySQL's escapes, a wrong `"line_end": "lf"` adds a CR to each row's last value, and turns a missing one into text or holds it. A wrong `crlf` joins rows.
+- The presets know only [some of a database's limits](#the-databases-limits), and not PostgreSQL's 1 GB for a value, for example. A value past such a limit is called loadable, since the load refuses it openly and doesn't change it.
+
+Some damage to a dump goes unnoticed.
+- Only `--expect-rows` notices a dump that was cut between two records, rows that stray quotes join, or a second header in a table of text.
+- If two dumps were joined, the second's byte-order mark becomes part of a value, and turns a missing one into text or holds it.
+- `base64` takes a value with no padding or with stray bits, so one that was cut short can pass.
+- Rows that were held as `after_end_marker` are loadable when held.rows is run again, since that file lacks the marker. They may be another table's.
+
+Some good input is refused.
+- A header is refused if a column's name spells a missing-value marker, unless the dump quotes or escapes the name.
+- With MySQL's or PostgreSQL's escapes, `null_after_unescaping` holds a quoted `\N` as `bad_escape`.
+- `NaN` in a `decimal`, and a MySQL `time` outside one day, such as 25:00:00, are always held.
+
+The output folder can surprise you in two ways.
+- If the last `fsync` fails, the run exits with 2 but leaves its whole folder.
+- An empty `--out` folder is replaced, and loses its group.
+
+## Reference
+
+### The command
+
+    dumpbridge PLAN [DUMP] --out FOLDER
+
+Leave out the dump to read standard input. The exit code is 0 if every row is loadable, 1 if some are held, and 2 if the run failed.
+
+| Option | What it does |
+|-|-|
+| `--chunk-bytes SIZE` (64M by default), `--chunk-rows N` | Limit each chunk. A row that's otherwise loadable, but wouldn't fit in a chunk with the destination's header, is held as `too_large`. |
+| `--expect-rows N` | Fails the run unless the loadable and held rows add up to N. |
+| `--record-bytes SIZE` (64M by default) | Limits each record of the dump with its line end, even a header or an end marker. A longer one fails the run at once, with the line on which it starts. The usual cause is an unclosed quote or a wrong `line_end`. |
+
+The `--out` folder has to be new or empty, and its parent has to exist. It gets:
+
+| File | What it holds |
+|-|-|
+| `chunk-000001.dump`, … | The loadable rows, in the destination's dialect. Each chunk loads by itself. With no loadable rows, there are no chunks. |
+| `held.rows` | The held rows, byte for byte, under the source's header if it has one. |
+| `problems.jsonl` | A line for each reason to hold a row, and for each change to a value in a loadable row, with its row, line, column and field. |
+| `summary.json` | The counts for each column and problem, and the list of chunks. |
+
+Memory use follows the longest record, so `--record-bytes` bounds it, apart from any stand-ins that the plan adds to a row. A record of 64M took 260 MB as one value, and 1.1 GB as nothing but commas. Held rows and problems wait in `$TMPDIR` until the chunks are written.
 
 ### Columns
 List them in the dump's order, with the destination's types. A column may have missing values unless it says `"nullable": false`.
@@ -182,105 +290,10 @@ MySQL doesn't escape a CR, so a dump can't show whether a CR before an LF is dat
 
 An escaped CR, or one anywhere else, is data.
 
-## How far to trust it
-The checks and the proofs go by the program's own reading of the plan, the dump and the chunks. It's only tested that it reads the plan rightly, and that it reads and spells dates, times, booleans, binary data and encodings other than UTF-8 as the dialect says.
-
-### Checked as it runs
-There's a proof that no row is called loadable, and no run succeeds, without these checks.
-- The converted row is one whole record, with a field for each column.
-- Each value reads back as the source had it, or as its column's rules and zones made it.
-- A value arrives as missing only if it was missing, or was a zero date whose column says so, and as empty text only if it was empty text. Empty text arrives as itself. So does a missing value, unless its column has a stand-in, and it never arrives as text that spells either dialect's marker.
-- Each chunk has room for its header and its first record.
-- With `--expect-rows`, no folder is saved unless that many rows were read.
-- The reader has no more rows, and the chunks took as many as were loadable. Noticing where the input ends, and that a file has changed, is only tested.
-
-### Proved
-The proofs don't rule out a crash or a run that never ends.
-
-**Columns and rules** (defined in src/fitting.stet and src/rounding.stet)
-
-A value *fits* if the destination stores such values, and it's within its column's length, scale, range and places, and its database's limits.
-- A value is left alone just when it fits and no zone applies to it.
-- No plan has a type that its database lacks by the limits above, and no value in a loadable row is past those limits. No setting changes which database a preset stands for.
-- Apart from zones, a value is changed only if it doesn't fit and its column has that rule. With or without them, the result fits.
-- `zero_date` replaces only a date that's all zeros and that its column can't store, and always as a reported change. No plan has a replacement that its column can't store.
-- In a loadable row, a missing value whose column has a stand-in arrives as just that, and no other value is filled in. No plan has a stand-in that its column can't store, that's empty text or spells either dialect's marker, or that's on a column that may have missing values. That the stand-in is the one in the plan's file is only tested.
-- A shortened value is the longest prefix that fits, in whole characters if it's text.
-- A rounded integer, decimal or time is the neighbor that its mode names, however many digits it has.
-- Reading a number and writing it each keep its value.
-- A field that's exactly one of the dialect's `null_markers` is read as missing, whatever its column's type.
-- With one of MySQL's presets and a quote, only a missing value is written as a bare `NULL`.
-
-A float is left alone just if the program expects its destination to print the same number. Otherwise it's held, or its rule writes the expected number and that's reported. **Working out that number (src/floats.stet) is only tested,** and so is that a rounded float fits. The proofs also assume that `latin1`, `windows1252` and `ascii` have one byte for each character.
-
-**Zones** (src/zoning.stet)
-- A time that's given a zone or moved arrives as the same instant, or as the neighbor that its column's mode names if it has too many places. It's written as the destination's zone shows it, or with no such zone, at the offset that it had or was given.
-- A time with no offset is loadable only if the source's zone showed it once, or `ambiguous` picks one of two instants. No `timestamp` is moved to a time that the destination's zone shows twice.
-- Its changes are `time_chosen` if there was a choice, then `rounded` if it was rounded, and nothing else.
-
-These take the zone library's word for a zone's offsets, and for which instants show a time. The library claims the second for the years 1 to 9998, and 9999 is only tested. So is finding the zone that a plan names.
-
-**Good rows aren't held** (src/spelling.stet)
-- A readable value that fits, after its column's rules and zones, is refused for only three reasons: it can't be written and read back, one of its lines is the end marker, or it ends in a CR that a MySQL dump's plan leaves in doubt.
-- In every preset but `tsv`, any value is quoted and escaped by the format's rules. A field that's spelled that way, and isn't a marker, is read with just that content, and never as missing.
-- In those presets, any text reads back from UTF-8, even if it's empty or spells a marker, and a missing value reads back as missing.
-- With one of those as the destination, a whole record with no refused value and no CR in doubt is loadable, unless it would have the end marker as a line, start with a byte-order mark that's skipped, or not fit in a chunk.
-
-The last three hold with any delimiter or line end, but these dialects are left out, and at most tested:
-- One with `null_after_unescaping` or `empty_is_null`, or a marker that starts with its quote.
-- One with neither a quote nor escapes, such as `tsv`.
-- One with no quote that has `skips_bom`, or markers other than `\N` and `\.`.
-
-It's only tested that values other than UTF-8 text and missing ones succeed in reading back. So are escapes that the presets read but don't write, such as octal ones, and finding the end marker.
-
-**Rows and chunks**
-- Each row that's read is judged once, in order. Then its own bytes are held, or its converted record is passed to the chunks, and never both.
-- The chunks take each record that they're passed once, whole and in order, after the header.
-- No chunk is empty or over `--chunk-rows` or `--chunk-bytes`, given the check above of its first record.
-- A row that's otherwise loadable is held, as `too_large`, if its record is over the room in a chunk, and only then.
-- No row over `--record-bytes` is loaded or held, and the reader asks for at most one byte more than that of a record.
-- A record ends at the same byte whatever follows it.
-- A row with no line end is never loadable, unless the source has `last_line_end_optional`.
-- No plan's source has MySQL's escapes and `either`. With those escapes and no `line_end`, a record that's found to end in an unescaped CR and LF is never loadable. Finding that CR is only tested.
-- The program writes files only by saving a whole folder, or as temporary files.
-
-**Reports**
-- Each held row has a reason. If its record is whole, has the right number of fields and comes before the end marker, the reasons name just the columns whose values were refused, and the last if its CR is in doubt.
-- Each reason, and each changed value of a loadable row, gets one line of JSON with its row, line, column, action and problem. It adds one to the summary's count for that column and problem.
-- If the dump had a missing value where a loadable row has a value, that's one of those changes, as `filled`.
-- The summary's loadable and held rows add up to the rows that were read.
-
-The last two groups are proved a stage at a time, and stop where bytes are handed to a file. It's only tested that:
-- The dump is cut into rows with no byte lost, and its lines are counted rightly.
-- A held value's problem is the right one, such as `too_long` and not `out_of_range`.
-- A chunk's header names the columns, and is taken off the room for a row.
-- The stages are connected, and the bytes reach the right files.
-
-### Only tested
-Besides what's named above: reading the plan and the options, and refusing a boolean that's spelled like a missing value; that a run isn't failed for a right count of rows, or for a record within the limit; the limit on a header or an end marker, and the line that's named for a record that's too long; the exit code; checking the source's header and byte-order mark; that reading a date or a time keeps all its digits; a problem's `source` and `written`, the summary's `first_row` and the printed table; and that the folder replaces nothing and appears whole or not at all, despite a kill, a power cut or a second run.
-
-test/dialects.py converts between all 81 pairs of nine dialects. It predicts the chunks' values, the held rows, the problems and the counts, stand-ins included, with readers, writers and limits that share no code with the program. test/zones.py predicts the times and the problems between four zones, near their clocks' changes, from rules of its own. test/floats.py predicts the floats that each preset holds or rounds, in exact fractions.
-
-## Known limits
-The program takes the plan's word, and knows only so much about a database.
-- It contacts no database, and its presets haven't been tried against a live one. "Reads back" means by the destination as the plan declares it.
-- A plan's `null_markers` are taken on trust. A missing value is written as the first of them, even if MySQL would load that as text, and a source's bare `NULL` is text unless it's listed.
-- A float goes by its shortest spelling, even if the destination shows fewer digits. MySQL shows only six of a `real`, but stores the whole float. PostgreSQL shows fewer before version 12, or with `extra_float_digits` below 1.
-- A wrong `latin1` isn't noticed, so UTF-8's é arrives as Ã©. Nor is UTF-8 mended if it was stored in a latin1 column.
-- With MySQL's escapes, a wrong `"line_end": "lf"` adds a CR to each row's last value, and turns a missing one into text or holds it. A wrong `crlf` joins rows.
-- The presets know only [some of a database's limits](#the-databases-limits), and not PostgreSQL's 1 GB for a value, for example. A value past such a limit is called loadable, since the load refuses it openly and doesn't change it.
-
-Some damage to a dump goes unnoticed.
-- Only `--expect-rows` notices a dump that was cut between two records, rows that stray quotes join, or a second header in a table of text.
-- If two dumps were joined, the second's byte-order mark becomes part of a value, and turns a missing one into text or holds it.
-- `base64` takes a value with no padding or with stray bits, so one that was cut short can pass.
-- Rows that were held as `after_end_marker` are loadable when held.rows is run again, since that file lacks the marker. They may be another table's.
-
-Some good input is refused.
-- A header is refused if a column's name spells a missing-value marker, unless the dump quotes or escapes the name.
-- With MySQL's or PostgreSQL's escapes, `null_after_unescaping` holds a quoted `\N` as `bad_escape`.
-- `NaN` in a `decimal`, and a MySQL `time` outside one day, such as 25:00:00, are always held.
-
-The output folder can surprise you in two ways.
-- If the last `fsync` fails, the run exits with 2 but leaves its whole folder.
-- An empty `--out` folder is replaced, and loses its group.
+### What the proofs leave out
+- They assume that `latin1`, `windows1252` and `ascii` have one byte for each character.
+- They take the zone library's word for a zone's offsets, and for which instants show a time. The library claims the second for the years 1 to 9998, and 9999 is only tested.
+- That text reads back, and that a record of good values is loadable, are proved for every preset but `tsv`, with any delimiter or line end. These dialects are at most tested:
+  - one with `null_after_unescaping` or `empty_is_null`, or a marker that starts with its quote
+  - one with neither a quote nor escapes, such as `tsv`
+  - one with no quote that has `skips_bom`, or markers other than `\N` and `\.`
