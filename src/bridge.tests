@@ -1,18 +1,14 @@
 import json
+import ./helpers { column_name, plan_json, plan_of, verdict_on, with_stand_in }
 import ./plan { BadPlan }
-import ./plans { plan_json, with_stand_in }
 import ./preset { Preset }
 
 // Returns the converted record, or the reasons to hold it.
 fn bridged(source: Str, destination: Str, columns: [Str], input: [u8]) -> Text {
-  plan = Plan.parse(plan_json(source, destination, columns))
-  match convert(plan, framing.first_record(plan.source.syntax, input)) {
+  match verdict_on(plan_of(source, destination, columns), input) {
     :loadable(record, _) => record.utf8_lossy()
     :held(findings) => findings
-      .map(finding => {
-        place: Str = if finding.column is some(index) { plan.columns[index].name } else { "row" }
-        "{place}: {finding.problem.name}"
-      })
+      .map(finding => "{finding.column.map(column_name) else "row"}: {finding.problem.name}")
       .join(", ")
   }
 }
@@ -166,8 +162,8 @@ test "text changes encoding, or is held" {
 
 test "a header is written only for a destination that has one" {
   with_header = `csv; "header": true, "null_markers": ["b"]`
-  expect header(Plan.parse(plan_json("csv", with_header, ["date", "text"]))) == "a,\"b\"\n".bytes
-  expect header(Plan.parse(plan_json(with_header, "csv", ["date", "text"]))).is_empty()
+  expect header(plan_of("csv", with_header, ["date", "text"])) == "a,\"b\"\n".bytes
+  expect header(plan_of(with_header, "csv", ["date", "text"])).is_empty()
 }
 
 test "NULL stays bare where it's no marker and the destination isn't MySQL with a quote" {
@@ -198,18 +194,17 @@ fn row_near_limits(destination: Preset) -> Text {
 test "a damaged row is held, or becomes one that the destination takes as it is" {
   preset = each(Preset.all)
   (destination, row) = (preset.name, row_near_limits(preset))
-  outward = Plan.parse(plan_json("postgres", destination, columns_with_rules))
-  again = Plan.parse(plan_json(destination, destination, columns_with_rules))
+  outward = plan_of("postgres", destination, columns_with_rules)
+  again = plan_of(destination, destination, columns_with_rules)
   var loadable_count = 0
   for position in 0..row.size {
     for byte in concat(["019-+.:eNx \\\"\t\r\n", [0, 0xff]]) {
       var input = copy row.bytes
       input[position] = byte
-      verdict = convert(outward, framing.first_record(outward.source.syntax, input))
+      verdict = verdict_on(outward, input)
       :loadable(written, _) = verdict else continue
       loadable_count += 1
-      expect convert(again, framing.first_record(again.source.syntax, written))
-          is :loadable(same, values)
+      expect verdict_on(again, written) is :loadable(same, values)
         and same == written
         and values.all(converted => converted.changes.is_empty())
     }
@@ -224,8 +219,7 @@ test "a value that's too long for MySQL's TEXT or BLOB is held" {
 }
 
 fn is_too_long(destination: Str, column: Str, field: Str) -> Bool {
-  plan = Plan.parse(plan_json("mysql", destination, [column]))
-  verdict = convert(plan, framing.first_record(plan.source.syntax, field + "\n"))
+  verdict = verdict_on(plan_of("mysql", destination, [column]), field + "\n")
   expect verdict is :loadable(..) | :held([Finding { column: some(0), problem: :too_long }])
   verdict is :held(_)
 }
@@ -368,7 +362,7 @@ test "with MySQL's escapes, a CR before the LF is kept or dropped only as the pl
 ) {
   source = "{each(Preset.all)}; \"backslash\": \"mysql\", \"binary\": \"raw\", \"delimiter\": \",\""
   with_lf = "{source}, \"line_end\": \"lf\""
-  lf = Plan.parse(plan_json(with_lf, "csv", ["text"])).source.syntax
+  lf = plan_of(with_lf, "csv", ["text"]).source.syntax
   dump = pieces.map(piece => piece.text).join("") + each("\n", "\r\n", "\\\r\n", "\\\\\r\n")
   record = framing.first_record(lf, dump)
   if not record.has_line_end or record.fields.size > 20 { return }
@@ -386,7 +380,7 @@ test "with MySQL's escapes, a CR before the LF is kept or dropped only as the pl
   }
 
   if is_in_doubt {
-    expect untold.ends_with("{Char('a' + u8(columns.size - 1))}: stray_line_break")
+    expect untold.ends_with("{column_name(columns.size - 1)}: stray_line_break")
   } else {
     expect untold == told_lf
   }

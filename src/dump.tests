@@ -1,6 +1,6 @@
 import system { FakeDisk, FakeStdin }
 import tasks
-import ./plans { plan_json }
+import ./helpers { plan_of }
 import ./preset { Preset }
 
 with Fs, Disk, FileInfo, FileControl = FakeDisk.new(), Stdin = FakeStdin.new("")
@@ -10,7 +10,7 @@ const with_header = `csv; "header": true`
 
 fn open(source: Str, contents: Str, max_record_bytes: Int = no_limit) -> Dump {
   io.save("dump", contents)
-  Dump.open("dump", Plan.parse(plan_json(source, "csv", ["text", "text"])), max_record_bytes)
+  Dump.open("dump", plan_of(source, "csv", ["text", "text"]), max_record_bytes)
 }
 
 // Shows a row as its number, its line and its bytes. One past the end marker has a "!".
@@ -40,7 +40,7 @@ test "whatever the markers, a missing value is a row, or the plan is refused" {
   (first, second) = (each("", "END", `\N`, `\.`), each("", "END", `\N`, `\.`))
   markers = "\"null_markers\": [{json.quote(first)}, {json.quote(second)}]"
   source = "{each(Preset.all)}; {markers}{each("", `, "end_marker": "END"`)}"
-  plan = Plan.parse(plan_json(source, "csv", ["text"])) catch _ {
+  plan = plan_of(source, "csv", ["text"]) catch _ {
     expect [first, second].any(marker => marker == "END" or marker == `\.`)
     return
   }
@@ -181,7 +181,7 @@ fn open_redirected(plan: Plan) -> Dump {
 
 test "nor does one that grows behind standard input" {
   io.save("dump", "a\n")
-  var dump = open_redirected(Plan.parse(plan_json("postgres", "csv", ["text"])))
+  var dump = open_redirected(plan_of("postgres", "csv", ["text"]))
   expect dump.read_row(show) == "1@1 a\n"
   io.append_lines("dump", "b\n")
   expect dump.read_row(show) fails io.Error { reason: :changed, .. }
@@ -198,7 +198,7 @@ test "however a dump's file is given and changed, the rows are all that it has, 
   line = "x".repeat(99) + "\n"
   size = (Int(row_count) + 1) * line.size
   io.save("dump", line.repeat(Int(row_count) + 1))
-  plan = Plan.parse(plan_json("postgres", "csv", ["text"]))
+  plan = plan_of("postgres", "csv", ["text"])
   var dump = if is_redirected { open_redirected(plan) } else { Dump.open("dump", plan, no_limit) }
   var joined = List<u8>()
   for _ in 0..min(rows_before_edit, row_count) {

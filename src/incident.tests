@@ -1,8 +1,8 @@
 import ./framing
-import ./plans { plan_json }
+import ./helpers { plan_of }
 
 fn lines(input: [u8]) -> List<Text> {
-  plan = Plan.parse(plan_json("csv", "postgres", [`integer; "round": "up"`, "text"]))
+  plan = plan_of("csv", "postgres", [`integer; "round": "up"`, "text"])
   record = framing.first_record(plan.source.syntax, input)
   row = Row { number: 3, line: 5, record, is_past_end: false }
   incidents_of(bridge.convert(plan, record))

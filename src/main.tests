@@ -5,7 +5,7 @@ import server/scenarios {
   run_command, write_file,
 }
 import ./encoding { Encoding }
-import ./plans { plan_json, with_stand_in }
+import ./helpers { plan_json, with_stand_in }
 
 const sample_plan = plan_json("mysql", `postgres_csv; "header": true`, [
   `decimal(3,1); "round": "half_up"`,

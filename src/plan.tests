@@ -1,4 +1,4 @@
-import ./plans { plan_json, with_stand_in }
+import ./helpers { plan_json, plan_of, with_settings, with_stand_in }
 
 fn refusal(text: Str) -> Text {
   _ = Plan.parse(text) catch e { return e.message }
@@ -11,7 +11,7 @@ fn column_refusal(column: Str) -> Text { refusal(plan_json("csv", "csv", [column
 
 test "a preset needs no settings, and a column has no rules unless they're given" {
   preset = each(Preset.all)
-  plan = Plan.parse(plan_json(preset.name, "csv", ["text"]))
+  plan = plan_of(preset.name, "csv", ["text"])
   expect plan.source == preset.dialect()
   expect plan.columns is [
     Column {
@@ -29,7 +29,7 @@ test "a preset needs no settings, and a column has no rules unless they're given
 
 test "settings replace the preset's" {
   settings = `"delimiter": "|", "quote": null, "end_marker": null, "encoding": "latin1"`
-  plan = Plan.parse(plan_json("csv", "postgres_csv; {settings}", [`integer; "round": "floor"`]))
+  plan = plan_of("csv", "postgres_csv; {settings}", [`integer; "round": "floor"`])
   expect plan.destination.syntax == Syntax { delimiter: '|', null_markers: [""] }
   expect plan.destination.encoding == :latin1 and plan.destination.binary == :postgres_hex
   expect plan.columns[0].rounding == :floor
@@ -54,7 +54,7 @@ test "each setting changes its own part of the dialect, and no other" {
     (`"line_end": "crlf"`, Dialect { ..base, syntax: Syntax { ..syntax, line_end: :crlf } }),
     (`"skips_bom": false`, Dialect { ..base, syntax: Syntax { ..syntax, skips_bom: false } }),
   )
-  plan = Plan.parse(plan_json("csv", "csv; {setting}", ["text"]))
+  plan = plan_of("csv", "csv; {setting}", ["text"])
   expect plan.source == base and plan.destination == expected
 }
 
@@ -74,7 +74,7 @@ test "a dialect that contradicts itself is refused" {
 
 test "markers that a plan lists replace MySQL's, whatever its quotes and escapes" {
   settings = `mysql; "backslash": "literal", "null_markers": `
-  plan = Plan.parse(plan_json(settings + `["NULL"]`, settings + "[]", ["text"]))
+  plan = plan_of(settings + `["NULL"]`, settings + "[]", ["text"])
   expect plan.source.syntax.null_markers == ["NULL"]
   expect plan.destination.syntax.null_markers.is_empty()
 }
@@ -156,8 +156,7 @@ test "zero_date needs a type with a date, and a value that the column stores as 
     (`timestamptz(0); "source_zone": "UTC"`, "2000-01-01 00:00:00", "guess the offset from UTC"),
     ("timestamptz(0)", "1970-01-01 00:00:00+00", "outside the column's range"),
   )
-  separator = if column.has(';') { "," } else { ";" }
-  message = type_refusal("mysql", "{column}{separator} \"zero_date\": \"{replacement}\"")
+  message = type_refusal("mysql", with_settings(column, "\"zero_date\": \"{replacement}\""))
   expect message.starts_with(`column "a": `) and message.ends_with(reason)
 }
 
@@ -187,7 +186,7 @@ test "if_missing has to be a string, on a column that needs a value and isn't bi
 }
 
 test "null leaves if_missing out, as it does the other rules" {
-  plan = Plan.parse(plan_json("csv", "csv", [`date; "if_missing": null, "zero_date": null`]))
+  plan = plan_of("csv", "csv", [`date; "if_missing": null, "zero_date": null`])
   expect plan.columns is [Column { if_missing: none, zero_date: none, .. }]
 }
 
@@ -248,7 +247,7 @@ test "a plan with a boolean column is refused just if its source would read one 
 
   // The spellings matter only to a source that has a boolean column.
   expect refusal(plan_json("csv", source, ["boolean"])) == "accepted"
-  loaded = Plan.parse(plan_json(source, "csv", ["text"])).source.read(:boolean, word)
+  loaded = plan_of(source, "csv", ["text"]).source.read(:boolean, word)
 
   message = refusal(plan_json(source, "csv", ["text", "boolean"]))
   if loaded is :missing {

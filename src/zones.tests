@@ -1,12 +1,8 @@
-import ./bridge
-import ./framing
-import ./plan { Plan }
-import ./plans { plan_json }
+import ./helpers { plan_of, verdict_on }
 
 // Returns the problem's name, or else the field that's written and the changes that are reported.
 fn outcome(column: Str, field: Str, into: Str = "postgres") -> Text {
-  plan = Plan.parse(plan_json("mysql", into, [column]))
-  match bridge.convert(plan, framing.first_record(plan.source.syntax, field + "\n")) {
+  match verdict_on(plan_of("mysql", into, [column]), field + "\n") {
     :held(findings) => findings[0].problem.name
     :loadable(_, values) =>
       values[0].field.utf8_lossy() + values[0].changes.map(change => " {change.name}").join("")
