@@ -36,6 +36,23 @@ fn expect_no_folder() {
   })
 }
 
+// Runs a dump that makes one chunk.
+fn expect_run(plan: Str, input: Str, exit_code: Int, stdout: Str, chunk: Str) {
+  with_tool(() => {
+    write_file("plan", plan)
+    expect run_command("plan --out o", input: input) == CommandResult { exit_code, stdout }
+    expect output("chunk-000001.dump") == chunk
+  })
+}
+
+fn expect_bad_plan(plan: Str, input: Str, message: Str) {
+  with_tool(() => {
+    write_file("plan", plan)
+    expect run_command("plan --out o", input: input) == failure("bad plan: {message}")
+    expect_no_folder()
+  })
+}
+
 test "a run writes chunks, held rows, problems and a summary" with scenarios {
   with_tool(() => {
     result = run_command("plan dump --out o --chunk-rows 2")
@@ -83,13 +100,10 @@ test "a held value that starts like a byte-order mark keeps it when it's run aga
 
 test "a byte-order mark isn't dropped from a dump that's declared as another encoding"
     with scenarios {
-  with_tool(() => {
-    write_file("plan", plan_json(`csv; "encoding": "windows1252"`, "postgres", ["text"]))
-    expect run_command("plan --out o", input: "\u{feff}é\n") == failure(
-      "bad plan: the source is windows1252, but the dump starts with UTF-8's byte-order mark. "
-        + "Change the encoding, or set skips_bom to false if that's data"
-    )
-  })
+  plan = plan_json(`csv; "encoding": "windows1252"`, "postgres", ["text"])
+  message = "the source is windows1252, but the dump starts with UTF-8's byte-order mark. "
+    + "Change the encoding, or set skips_bom to false if that's data"
+  expect_bad_plan(plan, "\u{feff}é\n", message)
 }
 
 test "a dump's first bytes are data, or else a mark that has the rest read as UTF-8"
@@ -265,18 +279,17 @@ test "every row is in a chunk or the held file, as a simple model says" (
 }
 
 test "a plan is refused if the destination's database would round its values" with scenarios {
-  (destination, column, input) = each(
-    ("mysql", "decimal", "1.5\n"),
-    ("postgres", "timestamp(9)", "2024-01-01 10:00:00.123456789\n"),
-    ("postgres_csv", "timestamp(7)", "2024-01-01 10:00:00.1234567\n"),
+  needs_sizes = "MySQL takes a bare decimal for decimal(10,0), and would round it, "
+    + "so write decimal(PRECISION,SCALE) with the column's sizes"
+  too_many_places = "PostgreSQL keeps at most 6 places of a second, "
+    + `so write timestamp(6), and add "round" if longer values may be rounded`
+  (destination, column, input, reason) = each(
+    ("mysql", "decimal", "1.5\n", needs_sizes),
+    ("postgres", "timestamp(9)", "2024-01-01 10:00:00.123456789\n", too_many_places),
+    ("postgres_csv", "timestamp(7)", "2024-01-01 10:00:00.1234567\n", too_many_places),
   )
-  with_tool(() => {
-    write_file("plan", plan_json("postgres", destination, ["integer", column]))
-    result = run_command("plan --out o", input: "1\t{input}")
-    expect result.exit_code == 2 and result.stdout == ""
-    expect result.stderr.starts_with(`dumpbridge: bad plan: column "b": `)
-    expect_no_folder()
-  })
+  plan = plan_json("postgres", destination, ["integer", column])
+  expect_bad_plan(plan, "1\t{input}", "column \"b\": {reason}")
 }
 
 test "a source's preset adds no limits, and nor do csv and tsv" with scenarios {
@@ -383,15 +396,6 @@ test "a record that's too long fails the run, and leaves no folder" with scenari
   })
 }
 
-// Runs a dump that makes one chunk.
-fn expect_run(plan: Str, input: Str, exit_code: Int, stdout: Str, chunk: Str) {
-  with_tool(() => {
-    write_file("plan", plan)
-    expect run_command("plan --out o", input: input) == CommandResult { exit_code, stdout }
-    expect output("chunk-000001.dump") == chunk
-  })
-}
-
 test "MySQL keeps a zero date in a DATE, and needs the rule for a TIMESTAMP" with scenarios {
   plan = plan_json("mysql", "mysql", [
     `date; "zero_date": "missing"`,
@@ -409,14 +413,9 @@ test "MySQL keeps a zero date in a DATE, and needs the rule for a TIMESTAMP" wit
 
 test "a column that needs a value can't make its zero dates missing" with scenarios {
   column = `date; "nullable": false, "zero_date": "missing"`
-  with_tool(() => {
-    write_file("plan", plan_json("mysql", "postgres", [column]))
-    expect run_command("plan --out o", input: "2024-01-01\n") == failure(
-      `bad plan: column "a": zero_date can't be stored as it stands: `
-        + "the value is missing, and the column needs one"
-    )
-    expect_no_folder()
-  })
+  message = `column "a": zero_date can't be stored as it stands: `
+    + "the value is missing, and the column needs one"
+  expect_bad_plan(plan_json("mysql", "postgres", [column]), "2024-01-01\n", message)
 }
 
 test "a source's zone gives an offset to each time that its clocks showed once" with scenarios {
@@ -445,14 +444,9 @@ test "a source's zone gives an offset to each time that its clocks showed once" 
 
 test "an unknown zone fails the run" with scenarios {
   column = `timestamptz(0); "source_zone": "Europe/Berlim"`
-  with_tool(() => {
-    write_file("plan", plan_json("mysql", "postgres", [column]))
-    expect run_command("plan --out o", input: "2024-01-01 00:00:00\n") == failure(
-      `bad plan: column "a": source_zone "Europe/Berlim" isn't an IANA name such as Europe/Berlin, `
-        + "or an offset from -12:00 to +14:00"
-    )
-    expect_no_folder()
-  })
+  message = `column "a": source_zone "Europe/Berlim" isn't an IANA name such as Europe/Berlin, `
+    + "or an offset from -12:00 to +14:00"
+  expect_bad_plan(plan_json("mysql", "postgres", [column]), "2024-01-01 00:00:00\n", message)
 }
 
 test "a time that's chosen and rounded is reported for both, in that order" with scenarios {
@@ -684,11 +678,8 @@ test "a plan with a bad stand-in fails the run, and names the column" with scena
       "zero_date can't be stored as it stands: the value is missing, and the column needs one",
     ),
   )
-  with_tool(() => {
-    write_file("plan", plan_json("mysql", "postgres", ["integer", column]))
-    expect run_command("plan --out o", input: input) == failure("bad plan: column \"b\": {reason}")
-    expect_no_folder()
-  })
+  plan = plan_json("mysql", "postgres", ["integer", column])
+  expect_bad_plan(plan, input, "column \"b\": {reason}")
 }
 
 test "a float is loadable just if PostgreSQL would give it back" with scenarios {
@@ -746,14 +737,9 @@ test "a MySQL dump's CR LF holds its row if the plan gives no line_end" with sce
 
 test "a source with MySQL's escapes can't take either line end" with scenarios {
   source = each(`mysql; "line_end": "either"`, `csv; "backslash": "mysql", "binary": "raw"`)
-  with_tool(() => {
-    write_file("plan", plan_json(source, "postgres", ["binary"]))
-    expect run_command("plan --out o", input: "blob\r\n") == failure(
-      `bad plan: source: with MySQL's escapes a value may end in a bare CR, `
-        + `so line_end has to be "lf" or "crlf", and not "either"`
-    )
-    expect_no_folder()
-  })
+  message = "source: with MySQL's escapes a value may end in a bare CR, "
+    + `so line_end has to be "lf" or "crlf", and not "either"`
+  expect_bad_plan(plan_json(source, "postgres", ["binary"]), "blob\r\n", message)
 }
 
 test "MySQL gets the text NULL in quotes, though the plan lists only the other marker"
@@ -778,26 +764,15 @@ test "MySQL gets the text NULL in quotes, though the plan lists only the other m
 test "a source can't spell false as it does a missing value" with scenarios {
   column = each("boolean", with_stand_in("boolean", "true"))
   plan = plan_json(`csv; "true_as": ["X"], "false_as": [""]`, "postgres", ["integer", column])
-  with_tool(() => {
-    write_file("plan", plan)
-    expect run_command("plan --out o", input: "1,X\n2,\n")
-      == failure(`bad plan: source: false_as has "", which would be read as a missing value`)
-    expect_no_folder()
-  })
+  message = `source: false_as has "", which would be read as a missing value`
+  expect_bad_plan(plan, "1,X\n2,\n", message)
 }
 
 test "a byte-order mark that the plan says nothing of fails the run" with scenarios {
-  with_tool(() => {
-    write_file("plan", plan_json("postgres_csv", "postgres", [
-      `text; "nullable": false`,
-      "integer",
-    ]))
-    expect run_command("plan --out o", input: "\u{feff},1\nb,2\n") == failure(
-      "bad plan: the dump starts with UTF-8's byte-order mark. "
-        + "Set the source's skips_bom to true to skip it, or to false if it's data"
-    )
-    expect_no_folder()
-  })
+  plan = plan_json("postgres_csv", "postgres", [`text; "nullable": false`, "integer"])
+  message = "the dump starts with UTF-8's byte-order mark. "
+    + "Set the source's skips_bom to true to skip it, or to false if it's data"
+  expect_bad_plan(plan, "\u{feff},1\nb,2\n", message)
 }
 
 test "a held file that starts with a value's U+FEFF needs the plan to say that it's data"
@@ -819,12 +794,8 @@ test "MySQL's latin1 has the bytes that Windows-1252 leaves out" with scenarios 
 }
 
 test "an empty stand-in fails the run, and the message says why" with scenarios {
-  with_tool(() => {
-    write_file("plan", plan_json("postgres", "tsv", ["integer", with_stand_in("text", "")]))
-    expect run_command("plan --out o", input: "1\t\\N\n") == failure(
-      `bad plan: column "b": if_missing can't be empty, `
-        + "since a missing value has to stay distinct from an empty string"
-    )
-    expect_no_folder()
-  })
+  plan = plan_json("postgres", "tsv", ["integer", with_stand_in("text", "")])
+  message = `column "b": if_missing can't be empty, `
+    + "since a missing value has to stay distinct from an empty string"
+  expect_bad_plan(plan, "1\t\\N\n", message)
 }
