@@ -1,10 +1,10 @@
-// These tests run the real main on a simulated machine.
+// These tests run the real main on a simulated machine. This file has the scenes, and the tests of
+// the command and its folder. Those in runs/ use the same scenes, and have a subject each.
 import json
 import server/scenarios {
-  CommandResult, check_all_or_nothing, check_concurrent, main_host, read_file, read_file_bytes,
-  run_command, write_file,
+  CommandResult, check_all_or_nothing, check_concurrent, main_host, read_file, run_command,
+  write_file,
 }
-import ./encoding { Encoding }
 import ./helpers { plan_json, with_stand_in }
 
 const sample_plan = plan_json("mysql", `postgres_csv; "header": true`, [
@@ -14,7 +14,7 @@ const sample_plan = plan_json("mysql", `postgres_csv; "header": true`, [
 
 const sample_dump = "1\ta\\\nb\n2\ttoo long\n3.25\t\\N\n4\t\n"
 
-fn with_tool(scene: fn()) {
+pub fn with_tool(scene: fn()) {
   scenarios.run(
     main,
     autostart: false,
@@ -23,21 +23,21 @@ fn with_tool(scene: fn()) {
   )
 }
 
-fn output(name: Str) -> Text { read_file("o/{name}") else panic("the run wrote this file") }
+pub fn output(name: Str) -> Text { read_file("o/{name}") else panic("the run wrote this file") }
 
-fn failure(message: Str) -> CommandResult {
+pub fn failure(message: Str) -> CommandResult {
   CommandResult { exit_code: 2, stderr: "dumpbridge: {message}\n" }
 }
 
 // Neither the folder nor a hidden part of it is left. Every simulated machine has data/.
-fn expect_no_folder() {
+pub fn expect_no_folder() {
   main_host().edit_disk(disk => {
     expect (disk.files.keys() + disk.folders.keys()).sorted() == ["data", "dump", "plan"]
   })
 }
 
 // Runs a dump that makes one chunk.
-fn expect_run(plan: Str, input: Str, exit_code: Int, stdout: Str, chunk: Str) {
+pub fn expect_run(plan: Str, input: Str, exit_code: Int, stdout: Str, chunk: Str) {
   with_tool(() => {
     write_file("plan", plan)
     expect run_command("plan --out o", input: input) == CommandResult { exit_code, stdout }
@@ -45,7 +45,7 @@ fn expect_run(plan: Str, input: Str, exit_code: Int, stdout: Str, chunk: Str) {
   })
 }
 
-fn expect_bad_plan(plan: Str, input: Str, message: Str) {
+pub fn expect_bad_plan(plan: Str, input: Str, message: Str) {
   with_tool(() => {
     write_file("plan", plan)
     expect run_command("plan --out o", input: input) == failure("bad plan: {message}")
@@ -88,53 +88,6 @@ test "the held file is a dump that can be run again" with scenarios {
   })
 }
 
-test "a held value that starts like a byte-order mark keeps it when it's run again" with scenarios {
-  with_tool(() => {
-    write_file("narrow", plan_json("csv", "postgres", ["varchar(1)"]))
-    write_file("wide", plan_json("csv", "postgres", ["text"]))
-    expect run_command("narrow --out first", input: "x\n\u{feff}y\n\u{feff}z\n").exit_code == 1
-    expect run_command("wide first/held.rows --out second").exit_code == 0
-    expect read_file_bytes("second/chunk-000001.dump") == "\u{feff}y\n\u{feff}z\n".bytes
-  })
-}
-
-test "a byte-order mark isn't dropped from a dump that's declared as another encoding"
-    with scenarios {
-  plan = plan_json(`csv; "encoding": "windows1252"`, "postgres", ["text"])
-  message = "the source is windows1252, but the dump starts with UTF-8's byte-order mark. "
-    + "Change the encoding, or set skips_bom to false if that's data"
-  expect_bad_plan(plan, "\u{feff}é\n", message)
-}
-
-test "a dump's first bytes are data, or else a mark that has the rest read as UTF-8"
-    with scenarios {
-  (encoding, skips_bom) = (each(Encoding.all), each(false, true))
-  text = each("é", "\u{feff}é", "\u{feff}\u{feff}é")
-  source = "csv; \"encoding\": \"{encoding}\", \"skips_bom\": {skips_bom}"
-  is_single_byte = encoding is :latin1 | :windows1252
-  is_marked = skips_bom and text.starts_with("\u{feff}")
-  with_tool(() => {
-    write_file("plan", plan_json(source, "postgres", ["text"]))
-    result = run_command("plan --out o", input: "{text}\n")
-    if is_single_byte and is_marked {
-      expect result.exit_code == 2
-    } else if encoding is :ascii {
-      expect result.exit_code == 1 and output("held.rows") == "{text}\n"
-    } else {
-      value: Text = if is_single_byte { Text.from_latin1(text) } else { text[3 * Int(is_marked)..] }
-      expect read_file_bytes("o/chunk-000001.dump") == "{value}\n".bytes
-    }
-  })
-}
-
-test "a Latin-1 dump's held file gains no byte-order mark" with scenarios {
-  with_tool(() => {
-    write_file("plan", plan_json(`csv; "encoding": "latin1"`, "postgres", ["varchar(1)"]))
-    expect run_command("plan --out o", input: "x\n\u{feff}y\n").exit_code == 1
-    expect read_file_bytes("o/held.rows") == "\u{feff}y\n".bytes
-  })
-}
-
 test "a run that can't start says why, and writes nothing" with scenarios {
   with_tool(() => {
     write_file("empty", plan_json("csv", "csv", []))
@@ -159,48 +112,6 @@ test "a run that can't start says why, and writes nothing" with scenarios {
   })
 }
 
-test "a dump that ends inside its header or an end marker doesn't pass for whole" with scenarios {
-  with_tool(() => {
-    write_file("plan", plan_json(`postgres_csv; "header": true`, "csv", ["text"]))
-    expect run_command("plan --out o", input: "a")
-      == failure("the dump ends inside its header, so it may be cut short")
-
-    // This row would have been \.hidden.
-    expect run_command("plan --out o", input: "a\nx\n\\.").exit_code == 1
-    expect output("held.rows") == "a\n\\."
-  })
-}
-
-table Line  | text: Str {
-  plain     | "x,y"
-  missing   | ","
-  two_lines | "x,\"y\nz\""
-  dotted    | `\.x,y`
-}
-
-test "wherever a dump is cut, it passes for whole only between records" (
-  lines: [Line; 2],
-  has_header: Bool,
-  is_crlf: Bool,
-) with scenarios {
-  (line_end, name) = if is_crlf { ("\r\n", "crlf") } else { ("\n", "lf") }
-  var whole: Text = if has_header { "a,b{line_end}" } else { "" }
-  var ends: List<Int> = [whole.size]
-  for text in [lines[0].text, lines[1].text, `\.`] {
-    whole += text + line_end
-    ends.push(whole.size)
-  }
-
-  source = "postgres_csv; \"header\": {has_header}, \"line_end\": \"{name}\""
-  with_tool(() => {
-    write_file("plan", plan_json(source, "postgres", ["text", "text"]))
-    for size in 0..=whole.size {
-      result = run_command("plan --out o{size}", input: whole[..size])
-      expect result.exit_code == if ends.has(size) { 0 } else if size < ends[0] { 2 } else { 1 }
-    }
-  })
-}
-
 test "no file is overwritten" with scenarios {
   with_tool(() => {
     write_file("o/held.rows", "mine")
@@ -218,64 +129,6 @@ test "two runs into one folder don't mix their files" with scenarios {
   with_tool(() => check_concurrent("plan dump --out o", "plan dump --out o --chunk-rows 1", busy: [
     "busy",
   ]))
-}
-
-// The model is this table, written by hand from each format's rules. The plain dialect has no
-// quotes or escapes, and its marker is NULL. Where it has none, the row has to be held.
-table Sample  | postgres: Str | csv: Str   | plain: Str? {
-  missing     | `\N`          | ""         | "NULL"
-  empty       | ""            | `""`       | ""
-  backslash_n | `\\N`         | `\N`       | `\N`
-  null_word   | "NULL"        | "NULL"     | none
-  comma       | "a,b"         | `"a,b"`    | "a,b"
-  quote       | `"`           | `""""`     | `"`
-  tab         | `\t`          | "\t"       | none
-  line_break  | `a\nb`        | "\"a\nb\"" | none
-}
-
-fn model_record(left: Sample, right: Sample, is_csv: Bool) -> Text? {
-  if is_csv { "{left.csv},{right.csv}\n" } else { "{try left.plain}\t{try right.plain}\n" }
-}
-
-test "every row is in a chunk or the held file, as a simple model says" (
-  rows: List<(Sample, Sample)>,
-  is_csv: Bool,
-  spare_bytes: u8,
-) with scenarios {
-  max_bytes = Int(spare_bytes) + 1
-  var input = "", held = "", too_large_count = 0, expected_chunks = List<Text>()
-  for (left, right) in rows {
-    line = "{left.postgres}\t{right.postgres}\n"
-    input += line
-    record = model_record(left, right, is_csv) else {
-      held += line
-      continue
-    }
-
-    if record.size > max_bytes {
-      held += line
-      too_large_count += 1
-    } else if edit expected_chunks.last() is some(chunk) and chunk.size + record.size <= max_bytes {
-      chunk += record
-    } else {
-      expected_chunks.push(record)
-    }
-  }
-
-  destination = if is_csv { "postgres_csv" } else { `tsv; "null_markers": ["NULL"]` }
-  with_tool(() => {
-    write_file("plan", plan_json("postgres", destination, ["text", "text"]))
-    result = run_command("plan --out o --chunk-bytes {max_bytes}", input: input)
-    expect result.exit_code == if held.is_empty() { 0 } else { 1 }
-    expect output("held.rows") == held
-    for index in 0..=expected_chunks.size {
-      expect read_file("o/chunk-{(index + 1).zero_pad(6)}.dump") == expected_chunks.get(index)
-    }
-
-    lost_count = rows.sum(row => Int(row.0.plain is none) + Int(row.1.plain is none))
-    expect output("problems.jsonl").count("\n")
-      == too_large_count + if is_csv { 0 } else { lost_count }
-  })
 }
 
 test "a plan is refused if the destination's database would round its values" with scenarios {
@@ -323,76 +176,6 @@ test "an instant that MySQL's TIMESTAMP lacks is held" with scenarios {
   with_tool(() => {
     write_file("plan", plan_json("postgres", "mysql_csv", [`timestamptz(0); "round": "half_up"`]))
     expect run_command("plan --out o", input: input) == CommandResult { exit_code: 1, stdout }
-  })
-}
-
-test "a row is held if it wouldn't fit in a chunk with the header" with scenarios {
-  plan = plan_json("tsv", `csv; "header": true`, ["text"]).replace(`"a"`, `"note"`)
-  input = "abcdefghij\nabcdefghijk\nabcd,efghi\nok\n"
-  stdout = """
-    4 rows: 2 loadable, 2 held
-
-    column    count  action  first row  problem
-    (record)      2  held            2  too_large: the converted row wouldn't fit in a chunk
-
-    """
-  with_tool(() => {
-    write_file("plan", plan)
-    expect run_command("plan --out o --chunk-bytes 16", input: input)
-      == CommandResult { exit_code: 1, stdout }
-    expect output("chunk-000001.dump") == "note\nabcdefghij\n"
-    expect output("chunk-000002.dump") == "note\nok\n"
-    expect output("held.rows") == "abcdefghijk\nabcd,efghi\n"
-  })
-}
-
-test "only an otherwise loadable row is too large, and its changes aren't reported" with scenarios {
-  with_tool(() => {
-    input = "3.25\tx\n2\ttoo long\n"
-    expect run_command("plan --out o --chunk-bytes {each(1, 4, 9)}", input: input).exit_code == 1
-    expect output("held.rows") == input and read_file("o/chunk-000001.dump") is none
-    expect output("problems.jsonl").lines() == [
-      `{"row":1,"line":1,"action":"held","problem":"too_large"}`,
-      `{"row":2,"line":2,"column":"b","action":"held","problem":"too_long","source":"too long"}`,
-    ]
-  })
-}
-
-const counted_plan = plan_json(`postgres_csv; "header": true`, "mysql", ["integer", "text"])
-const counted_dump = "a,b\n1,\"two\nlines\"\nx,bad\n3,\n\\.\n"
-
-test "a run fails unless the loadable and held rows add up to the expected count" with scenarios {
-  expected = each(0, 2, 3, 4, 41, 1000)
-  with_tool(() => {
-    write_file("plan", counted_plan)
-    result =
-      run_command("plan --out o --expect-rows {expected} --record-bytes 14", input: counted_dump)
-    if expected == 3 {
-      expect result.exit_code == 1 and result.stdout.starts_with("3 rows: 2 loadable, 1 held\n")
-    } else {
-      expect result == failure("--expect-rows is {expected}, but the dump's count of rows is 3")
-      expect_no_folder()
-    }
-  })
-}
-
-test "an empty table has no rows" with scenarios {
-  with_tool(() => {
-    expect run_command("plan --out o --expect-rows 1").exit_code == 2
-    expect run_command("plan --out o --expect-rows 0")
-      == CommandResult { stdout: "0 rows: 0 loadable, 0 held\n" }
-  })
-}
-
-test "a record that's too long fails the run, and leaves no folder" with scenarios {
-  with_tool(() => {
-    write_file("plan", plan_json("csv", "postgres", ["integer", "text"]))
-    input = "1,\"a\nb\"\n2,\"never closed\n3,c\n4,d\n5,e\n"
-    expect run_command("plan --out o --record-bytes 20", input: input) == failure(
-      "the record that starts on line 3 is over 20 bytes. "
-        + "Look for an unclosed quote or a wrong line_end, or raise --record-bytes"
-    )
-    expect_no_folder()
   })
 }
 
@@ -720,77 +503,6 @@ test "another destination may print a float as a number that's halfway to the ne
 
     """
   expect_run(plan, input, 1, stdout, chunk)
-}
-
-test "a MySQL dump's CR LF holds its row if the plan gives no line_end" with scenarios {
-  plan = plan_json("mysql_csv", "postgres", ["integer", "text"])
-  input = "1,abc\r\n2,NULL\r\n3,a\rb\n4,abc\\r\n5,abc\\\r\n"
-  stdout = """
-    5 rows: 3 loadable, 2 held
-
-    column  count  action  first row  problem
-    b           2  held            1  stray_line_break: a line break is neither quoted nor escaped
-
-    """
-  expect_run(plan, input, 1, stdout, "3\ta\\rb\n4\tabc\\r\n5\tabc\\r\n")
-}
-
-test "a source with MySQL's escapes can't take either line end" with scenarios {
-  source = each(`mysql; "line_end": "either"`, `csv; "backslash": "mysql", "binary": "raw"`)
-  message = "source: with MySQL's escapes a value may end in a bare CR, "
-    + `so line_end has to be "lf" or "crlf", and not "either"`
-  expect_bad_plan(plan_json(source, "postgres", ["binary"]), "blob\r\n", message)
-}
-
-test "MySQL gets the text NULL in quotes, though the plan lists only the other marker"
-    with scenarios {
-  plan = plan_json("csv", `mysql_csv; "null_markers": ["\\N"]`, ["integer", "text"])
-  stdout = """
-    3 rows: 2 loadable, 1 held
-
-    column    count  action  first row  problem
-    (record)      1  held            3  too_large: the converted row wouldn't fit in a chunk
-
-    """
-  with_tool(() => {
-    write_file("plan", plan)
-    expect run_command("plan --out o --chunk-bytes 9", input: "1,NULL\n2,\n33,NULL\n")
-      == CommandResult { exit_code: 1, stdout }
-    expect output("chunk-000001.dump") == "1,\"NULL\"\n"
-      and output("chunk-000002.dump") == "2,\\N\n"
-  })
-}
-
-test "a source can't spell false as it does a missing value" with scenarios {
-  column = each("boolean", with_stand_in("boolean", "true"))
-  plan = plan_json(`csv; "true_as": ["X"], "false_as": [""]`, "postgres", ["integer", column])
-  message = `source: false_as has "", which would be read as a missing value`
-  expect_bad_plan(plan, "1,X\n2,\n", message)
-}
-
-test "a byte-order mark that the plan says nothing of fails the run" with scenarios {
-  plan = plan_json("postgres_csv", "postgres", [`text; "nullable": false`, "integer"])
-  message = "the dump starts with UTF-8's byte-order mark. "
-    + "Set the source's skips_bom to true to skip it, or to false if it's data"
-  expect_bad_plan(plan, "\u{feff},1\nb,2\n", message)
-}
-
-test "a held file that starts with a value's U+FEFF needs the plan to say that it's data"
-    with scenarios {
-  with_tool(() => {
-    write_file("plan", plan_json("postgres", "postgres", ["varchar(1)"]))
-    write_file("wide", plan_json(`postgres; "skips_bom": false`, "postgres", ["text"]))
-    expect run_command("plan --out o", input: "x\n\u{feff}y\n").exit_code == 1
-    expect run_command("plan o/held.rows --out second").stderr.contains("skips_bom")
-    expect run_command("wide o/held.rows --out second").exit_code == 0
-    expect read_file_bytes("second/chunk-000001.dump") == "\u{feff}y\n".bytes
-  })
-}
-
-test "MySQL's latin1 has the bytes that Windows-1252 leaves out" with scenarios {
-  source = `mysql; "encoding": "windows1252", "line_end": "lf", "skips_bom": false`
-  plan = plan_json(source, "postgres", ["text", "text"])
-  expect_run(plan, "\u{feff}a\t”\r\n", 0, "1 row: 1 loadable, 0 held\n", "ï»¿a\tâ€\u{9d}\\r\n")
 }
 
 test "an empty stand-in fails the run, and the message says why" with scenarios {
