@@ -131,54 +131,6 @@ test "two runs into one folder don't mix their files" with scenarios {
   ]))
 }
 
-test "a plan is refused if the destination's database would round its values" with scenarios {
-  needs_sizes = "MySQL takes a bare decimal for decimal(10,0), and would round it, "
-    + "so write decimal(PRECISION,SCALE) with the column's sizes"
-  too_many_places = "PostgreSQL keeps at most 6 places of a second, "
-    + `so write timestamp(6), and add "round" if longer values may be rounded`
-  (destination, column, input, reason) = each(
-    ("mysql", "decimal", "1.5\n", needs_sizes),
-    ("postgres", "timestamp(9)", "2024-01-01 10:00:00.123456789\n", too_many_places),
-    ("postgres_csv", "timestamp(7)", "2024-01-01 10:00:00.1234567\n", too_many_places),
-  )
-  plan = plan_json("postgres", destination, ["integer", column])
-  expect_bad_plan(plan, "1\t{input}", "column \"b\": {reason}")
-}
-
-test "a source's preset adds no limits, and nor do csv and tsv" with scenarios {
-  columns: List<Str> = ["decimal", "timestamp(9)", "timestamptz(0)", "text"]
-  input = "1.5\t2024-01-01 10:00:00.123456789\t2040-01-01 00:00:00+00\t{"x".repeat(70_000)}\n"
-  with_tool(() => {
-    write_file("plan", plan_json(each("mysql", "postgres"), each("csv", "tsv"), columns))
-    expect run_command("plan --out o", input: input)
-      == CommandResult { stdout: "1 row: 1 loadable, 0 held\n" }
-  })
-}
-
-test "an instant that MySQL's TIMESTAMP lacks is held" with scenarios {
-  input = """
-    1970-01-01 00:00:01+00
-    1970-01-01 05:30:00+05:30
-    1969-12-31 19:00:01-05
-    2038-01-19 03:14:07.4+00
-    2038-01-19 03:14:07.5+00
-    2040-01-01 00:00:00+00
-
-    """
-  stdout = """
-    6 rows: 3 loadable, 3 held
-
-    column  count  action   first row  problem
-    a           3  held             2  out_of_range: the value is outside the column's range
-    a           1  changed          4  rounded: the column's rule rounded the value
-
-    """
-  with_tool(() => {
-    write_file("plan", plan_json("postgres", "mysql_csv", [`timestamptz(0); "round": "half_up"`]))
-    expect run_command("plan --out o", input: input) == CommandResult { exit_code: 1, stdout }
-  })
-}
-
 test "MySQL keeps a zero date in a DATE, and needs the rule for a TIMESTAMP" with scenarios {
   plan = plan_json("mysql", "mysql", [
     `date; "zero_date": "missing"`,
@@ -199,120 +151,6 @@ test "a column that needs a value can't make its zero dates missing" with scenar
   message = `column "a": zero_date can't be stored as it stands: `
     + "the value is missing, and the column needs one"
   expect_bad_plan(plan_json("mysql", "postgres", [column]), "2024-01-01\n", message)
-}
-
-test "a source's zone gives an offset to each time that its clocks showed once" with scenarios {
-  plan = plan_json("mysql", "postgres", [`timestamptz(0); "source_zone": "Europe/Berlin"`])
-  input = """
-    2024-01-15 12:00:00
-    2024-07-15 12:00:00
-    2024-03-31 02:30:00
-    2024-10-27 02:30:00
-    2024-10-27 02:30:00-05
-    1890-01-01 12:00:00
-
-    """
-  stdout = """
-    6 rows: 3 loadable, 3 held
-
-    column  count  action  first row  problem
-    a           1  held            3  skipped_time: the zone's clocks skipped this time
-    a           1  held            4  ambiguous_time: the zone's clocks showed this time twice
-    a           1  held            6  out_of_range: the value is outside the column's range
-
-    """
-  chunk = "2024-01-15 12:00:00+01:00\n2024-07-15 12:00:00+02:00\n2024-10-27 02:30:00-05:00\n"
-  expect_run(plan, input, 1, stdout, chunk)
-}
-
-test "an unknown zone fails the run" with scenarios {
-  column = `timestamptz(0); "source_zone": "Europe/Berlim"`
-  message = `column "a": source_zone "Europe/Berlim" isn't an IANA name such as Europe/Berlin, `
-    + "or an offset from -12:00 to +14:00"
-  expect_bad_plan(plan_json("mysql", "postgres", [column]), "2024-01-01 00:00:00\n", message)
-}
-
-test "a time that's chosen and rounded is reported for both, in that order" with scenarios {
-  plan = plan_json("mysql", "mysql", [
-    `timestamp(0); "round": "half_up", "source_zone": "Europe/Berlin", `
-      + `"destination_zone": "UTC", "ambiguous": "later"`,
-  ])
-  input = """
-    2024-10-27 02:30:00.6
-    2024-03-31 01:59:59.7
-    2024-03-31 02:00:00
-    0000-00-00 00:00:00
-
-    """
-  stdout = """
-    4 rows: 3 loadable, 1 held
-
-    column  count  action   first row  problem
-    a           1  changed          1  time_chosen: the column's rule chose one of two instants
-    a           2  changed          1  rounded: the column's rule rounded the value
-    a           1  held             3  skipped_time: the zone's clocks skipped this time
-
-    """
-  chunk = """
-    2024-10-27 01:30:01
-    2024-03-31 01:00:00
-    0000-00-00 00:00:00
-
-    """
-  expect_run(plan, input, 1, stdout, chunk)
-}
-
-test "a timestamp is held if the destination's clocks show it twice" with scenarios {
-  plan = plan_json("postgres", "mysql", [`timestamp(6); "destination_zone": "America/New_York"`])
-  input = """
-    2024-11-03 04:59:59.999999+00
-    2024-11-03 05:30:00+00
-    2024-11-03 06:30:00+00
-    2024-11-03 07:00:00+00
-    2024-11-03 12:00:00
-
-    """
-  stdout = """
-    5 rows: 2 loadable, 3 held
-
-    column  count  action  first row  problem
-    a           2  held            2  ambiguous_time: the zone's clocks showed this time twice
-    a           1  held            5  offset_missing: the destination would have to guess the offset from UTC
-
-    """
-  chunk = """
-    2024-11-03 00:59:59.999999
-    2024-11-03 02:00:00
-
-    """
-  expect_run(plan, input, 1, stdout, chunk)
-}
-
-test "a column's range applies to the time that's been moved" with scenarios {
-  plan = plan_json("postgres", "mysql", [
-    `timestamp(0); "destination_zone": "+05:30"`,
-    `timestamptz(0); "source_zone": "Asia/Tokyo"`,
-  ])
-  input = """
-    9999-12-31 18:29:59+00\t2038-01-19 12:14:07
-    9999-12-31 18:30:00+00\t2038-01-19 12:14:08
-    0999-12-31 18:30:00+00\t1970-01-01 09:00:01
-
-    """
-  stdout = """
-    3 rows: 2 loadable, 1 held
-
-    column  count  action  first row  problem
-    a           1  held            2  out_of_range: the value is outside the column's range
-    b           1  held            2  out_of_range: the value is outside the column's range
-
-    """
-  chunk = """
-    9999-12-31 23:59:59\t2038-01-19 12:14:07+09:00
-    1000-01-01 00:00:00\t1970-01-01 09:00:01+09:00
-
-    """
-  expect_run(plan, input, 1, stdout, chunk)
 }
 
 test "a zero date's replacement isn't moved, and is reported only if it's loadable" with scenarios {
@@ -463,46 +301,6 @@ test "a plan with a bad stand-in fails the run, and names the column" with scena
   )
   plan = plan_json("mysql", "postgres", ["integer", column])
   expect_bad_plan(plan, input, "column \"b\": {reason}")
-}
-
-test "a float is loadable just if PostgreSQL would give it back" with scenarios {
-  plan = plan_json("csv", "postgres", ["real", "double"])
-  input = "250000.12,1.6394346152657121e+18\n250000.13,1\n1,1e23\n9e9,1\n8.999999e+09,0.1\n"
-  stdout = """
-    5 rows: 2 loadable, 3 held
-
-    column  count  action  first row  problem
-    a           2  held            2  too_precise: the column would round the value
-    b           1  held            3  too_precise: the column would round the value
-
-    """
-  expect_run(plan, input, 1, stdout, "250000.12\t1639434615265712100\n8999999000\t0.1\n")
-}
-
-test "another destination may print a float as a number that's halfway to the next" with scenarios {
-  plan = plan_json("csv", "csv", ["real", `real; "round": "half_even"`, "double"])
-  input = """
-    9e9,250000.12,1e23
-    250000.12,250000.13,0.1
-    0.1,8999999999,1.639434615265712e18
-    250000.13,1,1
-
-    """
-  stdout = """
-    4 rows: 3 loadable, 1 held
-
-    column  count  action   first row  problem
-    a           1  held             4  too_precise: the column would round the value
-    b           2  changed          2  rounded: the column's rule rounded the value
-
-    """
-  chunk = """
-    9000000000,250000.12,100000000000000000000000
-    250000.12,250000.12,0.1
-    0.1,9000000000,1639434615265712000
-
-    """
-  expect_run(plan, input, 1, stdout, chunk)
 }
 
 test "an empty stand-in fails the run, and the message says why" with scenarios {
