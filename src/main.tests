@@ -2,8 +2,8 @@
 // the command and its folder. Those in runs/ use the same scenes, and have a subject each.
 import json
 import server/scenarios {
-  CommandResult, check_all_or_nothing, check_concurrent, main_host, read_file, run_command,
-  write_file,
+  CommandResult, check_all_or_nothing, check_concurrent, main_host, read_file, read_file_bytes,
+  run_command, write_file,
 }
 import ./helpers { plan_json }
 
@@ -37,11 +37,11 @@ pub fn expect_no_folder() {
 }
 
 // Runs a dump that makes one chunk.
-pub fn expect_run(plan: Str, input: Str, exit_code: Int, stdout: Str, chunk: Str) {
+pub fn expect_run(plan: Str, input: Str, exit_code: Int, stdout: Str, chunk: [u8]) {
   with_tool(() => {
     write_file("plan", plan)
     expect run_command("plan --out o", input: input) == CommandResult { exit_code, stdout }
-    expect output("chunk-000001.dump") == chunk
+    expect read_file_bytes("o/chunk-000001.dump") == chunk
   })
 }
 
@@ -85,6 +85,39 @@ test "the held file is a dump that can be run again" with scenarios {
     expect run_command("wide first/held.rows --out second")
       == CommandResult { stdout: "1 row: 1 loadable, 0 held\n" }
     expect read_file("second/chunk-000001.dump") == "y\\nz\n"
+  })
+}
+
+test "the held file keeps its mark and header, and none of the rules' changes" with scenarios {
+  source = `csv; "header": true, "binary": "base64"`
+  destination = `postgres_csv; "header": true`
+  narrow = plan_json(source, destination, [
+    "varchar(2)",
+    `varchar(3 bytes); "truncate": true`,
+    `varbinary(2); "truncate": true`,
+  ])
+  input = "\u{feff}a,b,c\r\nab,éé,YWJj\r\nabc,xyzw,YQ==\r\néé,x,\r\n"
+  stdout = """
+    3 rows: 2 loadable, 1 held
+
+    column  count  action   first row  problem
+    a           1  held             2  too_long: the value is too long for the column
+    b           1  changed          1  truncated: the column's rule shortened the value
+    c           1  changed          1  truncated: the column's rule shortened the value
+
+    """
+  with_tool(() => {
+    write_file("narrow", narrow)
+    expect run_command("narrow --out o --chunk-rows 1", input: input)
+      == CommandResult { exit_code: 1, stdout }
+    expect output("chunk-000001.dump") == "a,b,c\nab,é,\\x6162\n"
+    expect output("chunk-000002.dump") == "a,b,c\néé,x,\n"
+    expect read_file_bytes("o/held.rows") == "\u{feff}a,b,c\r\nabc,xyzw,YQ==\r\n".bytes
+
+    write_file("wide", plan_json(source, destination, ["text", "text", "binary"]))
+    expect run_command("wide o/held.rows --out again --expect-rows 1")
+      == CommandResult { stdout: "1 row: 1 loadable, 0 held\n" }
+    expect read_file("again/chunk-000001.dump") == "a,b,c\nabc,xyzw,\\x61\n"
   })
 }
 

@@ -121,3 +121,90 @@ test "a source can't spell false as it does a missing value" with scenarios {
   message = `source: false_as has "", which would be read as a missing value`
   expect_bad_plan(plan, "1,X\n2,\n", message)
 }
+
+test "a destination with no quotes or escapes gets only what it can spell" with scenarios {
+  plan = plan_json("mysql", `tsv; "null_markers": ["NULL"]`, ["integer", "text"])
+  input = "1\t\\N\n2\t\n3\tNULL\n4\ta\\tb\n5\tC:\\dir\n6\ta\\0b\n7\t\\\\N\n8\tcut"
+  stdout = """
+    8 rows: 3 loadable, 5 held
+
+    column    count  action  first row  problem
+    (record)      1  held            8  no_line_end: the dump ends inside this record, so it may be cut short
+    b             1  held            3  becomes_missing: the destination would read the value as missing
+    b             1  held            4  unwritable: the destination can't quote or escape the value
+    b             1  held            5  bad_escape: a backslash starts no escape that the source has
+    b             1  held            6  nul_character: the destination's text can't have a NUL character
+
+    """
+  expect_run(plan, input, 1, stdout, "1\tNULL\n2\t\n7\t\\N\n")
+}
+
+test "a source may have its own delimiter, quote and dates, and no empty strings" with scenarios {
+  source = `csv; "delimiter": "|", "quote": "'", "empty_is_null": true, `
+    + `"last_line_end_optional": true, "date_pattern": "DD-MON-YY", "century_start": 1950`
+  plan = plan_json(source, "mysql", [`text; "nullable": false`, "date", "double", "timestamp(0)"])
+  input = """
+    'a|b'|04-MAR-50|0.5|
+    ''|01-JAN-00|1|
+    c|29-FEB-01|NaN|2024-01-01 10:00:00+02
+    'd''e'|31-DEC-49|''|2024-01-01 10:00:00
+    """
+  stdout = """
+    4 rows: 2 loadable, 2 held
+
+    column  count  action  first row  problem
+    a           1  held            2  not_nullable: the value is missing, and the column needs one
+    b           1  held            3  impossible_date: there's no such date or time
+    c           1  held            3  not_finite: the column can't store NaN or an infinity
+    d           1  held            3  offset_lost: the column would drop the offset from UTC
+
+    """
+  chunk = "a|b\t1950-03-04\t0.5\t\\N\nd'e\t2049-12-31\t\\N\t2024-01-01 10:00:00\n"
+  expect_run(plan, input, 1, stdout, chunk)
+}
+
+test "MySQL's escapes bring neither its latin1 nor its NULL to another preset" with scenarios {
+  source = `tsv; "backslash": "mysql", "line_end": "lf", "encoding": "windows1252"`
+  plan = plan_json(source, `csv; "backslash": "mysql"`, ["integer", "text"])
+  stdout = """
+    3 rows: 2 loadable, 1 held
+
+    column  count  action  first row  problem
+    b           1  held            1  bad_encoding: the text isn't valid in the source's encoding
+
+    """
+  expect_run(plan, "1\t”\n2\tNULL\n3\té\r\n", 1, stdout, "2,NULL\n3,Ã©\\r\n")
+}
+
+test "MySQL's escapes put a CR in doubt in any preset, and null gives no line_end" with scenarios {
+  source = `postgres; "backslash": "mysql", "line_end": null`
+  destination = `postgres_csv; "null_markers": [], "encoding": "windows1252"`
+  plan = plan_json(source, destination, ["integer", "text"])
+  input = "1\ta\r\n2\ta\\r\n3\t\\N\n4\ta\\n\\\\.\\nb\n5\t\u{9d}\n"
+  stdout = """
+    5 rows: 1 loadable, 4 held
+
+    column  count  action  first row  problem
+    b           1  held            1  stray_line_break: a line break is neither quoted nor escaped
+    b           1  held            3  no_null_marker: the destination has no way to write a missing value
+    b           1  held            4  ends_the_data: the destination would take a line for the end of the data
+    b           1  held            5  unencodable: the destination's encoding lacks one of the characters
+
+    """
+  expect_run(plan, input, 1, stdout, "2,\"a\r\"\n")
+}
+
+test "MySQL's presets keep its latin1 and its NULL beside other settings" with scenarios {
+  destination =
+    `mysql_csv; "line_end": "either", "encoding": "windows1252", ` + `"null_markers": ["\\N"]`
+  plan = plan_json(`mysql; "skips_bom": true`, destination, ["text", "integer"])
+  stdout = """
+    4 rows: 3 loadable, 1 held
+
+    column  count  action  first row  problem
+    a           1  held            4  unencodable: the destination's encoding lacks one of the characters
+
+    """
+  chunk = concat(["\\N,1\n\"NULL\",2\n", [0x9d], ",3\n"])
+  expect_run(plan, "\u{feff}\\N\t1\nNULL\t2\n\u{9d}\t3\n\u{feff}a\t4\n", 1, stdout, chunk)
+}

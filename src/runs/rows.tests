@@ -1,7 +1,7 @@
 // Whole runs that account for every row, when a dump is cut short or a row is over a limit.
 import server/scenarios { CommandResult, read_file, run_command, write_file }
 import /src/helpers { plan_json }
-import /src/main { expect_no_folder, failure, output, with_tool }
+import /src/main { expect_no_folder, expect_run, failure, output, with_tool }
 
 // The model is this table, written by hand from each format's rules. The plain dialect has no
 // quotes or escapes, and its marker is NULL. Where it has none, the row has to be held.
@@ -59,6 +59,20 @@ test "every row is in a chunk or the held file, as a simple model says" (
     expect output("problems.jsonl").count("\n")
       == too_large_count + if is_csv { 0 } else { lost_count }
   })
+}
+
+test "a damaged record is held, and so is one after the end marker" with scenarios {
+  plan = plan_json("postgres_csv", "mysql", ["integer", "text"])
+  stdout = """
+    5 rows: 2 loadable, 3 held
+
+    column    count  action  first row  problem
+    (record)      1  held            2  wrong_field_count: the record doesn't have one field for each column
+    (record)      1  held            5  after_end_marker: the record comes after the line that ends the data
+    b             1  held            3  bad_quoting: a quote is misplaced or never closed
+
+    """
+  expect_run(plan, "1,a\n2\n3,b\"c\n4,\"d\ne\"\n\\.\n\n5,f\n", 1, stdout, "1\ta\n4\td\\ne\n")
 }
 
 test "a row is held if it wouldn't fit in a chunk with the header" with scenarios {
