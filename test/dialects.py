@@ -9,16 +9,14 @@ import csv
 import decimal
 import io
 import itertools
-import json
-import os
 import random
 import re
-import subprocess
 from collections import Counter
 from dataclasses import dataclass
 from datetime import datetime, timedelta
 from decimal import Decimal
-from pathlib import Path
+
+import program
 
 ROW_COUNT = 500
 CHUNK_BYTES = 900
@@ -256,9 +254,9 @@ def source_value(column, source, rng):
             return value
 
 
-def check_chunks(out, destination, names, loadable):
+def check_chunks(run, destination, names, loadable):
     arrived, listing = [], []
-    for chunk in sorted(out.glob("*.dump")):
+    for chunk in run.chunks():
         data = chunk.read_bytes()
         records = destination.load(data.decode("latin1"))
         if "header" in destination.plan:
@@ -267,15 +265,14 @@ def check_chunks(out, destination, names, loadable):
         listing.append({"file": chunk.name, "rows": len(records), "bytes": len(data)})
         arrived += records
     assert_same(arrived, loadable)
-    assert_same(json.loads((out / "summary.json").read_bytes())["chunks"], listing)
+    assert_same(run.summary()["chunks"], listing)
 
 
-def check_reports(out, problems, loadable_count):
-    lines = map(json.loads, (out / "problems.jsonl").read_bytes().splitlines())
+def check_reports(run, problems, loadable_count):
     keys = ["row", "line", "column", "action", "problem"]
-    assert_same([tuple(line[key] for key in keys) for line in lines], problems)
+    assert_same([tuple(line[key] for key in keys) for line in run.problems()], problems)
 
-    summary = json.loads((out / "summary.json").read_bytes())
+    summary = run.summary()
     assert summary["loadable_rows"] == loadable_count == ROW_COUNT - summary["held_rows"]
     counts = Counter(problem[2:] for problem in problems)
     first_rows = {problem[2:]: problem[0] for problem in reversed(problems)}
@@ -292,20 +289,18 @@ def assert_same(found, expected):
 
 
 def bridge(source, destination, columns, dump, out):
-    plan = {"source": source.plan, "destination": destination.plan}
-    Path("plan.json").write_text(json.dumps({**plan, "columns": [each.plan for each in columns]}))
-    command = [os.environ["PROGRAM"], "plan.json", "--out", out]
-    command += ["--chunk-bytes", str(CHUNK_BYTES), "--chunk-rows", str(CHUNK_ROWS)]
-    return subprocess.run(command, input=dump.encode("latin1"), capture_output=True)
+    plans = [column.plan for column in columns]
+    options = ["--chunk-bytes", str(CHUNK_BYTES), "--chunk-rows", str(CHUNK_ROWS)]
+    return program.run(source.plan, destination.plan, plans, dump.encode("latin1"), out, options)
 
 
 def check_pair(source, destination, seed):
     rng = random.Random(seed)
-    mode, out = MODES[seed % len(MODES)], Path(f"out-{seed}")
+    mode, out = MODES[seed % len(MODES)], f"out-{seed}"
     refused = {"", *source.markers, *destination.markers}
     for stand_in in refused:
         run = bridge(source, destination, columns_for(mode, stand_in), "", out)
-        assert run.returncode == 2 and b'column "state": if_missing' in run.stderr
+        assert run.exit_code == 2 and 'column "state": if_missing' in run.stderr
 
     columns = columns_for(mode, rng.choice([each for each in STAND_INS if each not in refused]))
     names = [column.plan["name"] for column in columns]
@@ -329,10 +324,11 @@ def check_pair(source, destination, seed):
             loadable.append(list(contents))
     assert CHUNK_ROWS < len(loadable) < ROW_COUNT
 
-    assert bridge(source, destination, columns, dump, out).returncode == 1
-    check_reports(out, problems, len(loadable))
-    check_chunks(out, destination, names, loadable)
-    assert (out / "held.rows").read_bytes() == held.encode("latin1")
+    run = bridge(source, destination, columns, dump, out)
+    assert run.exit_code == 1, run
+    check_reports(run, problems, len(loadable))
+    check_chunks(run, destination, names, loadable)
+    assert run.held() == held.encode("latin1")
 
 
 for seed, (source, destination) in enumerate(itertools.product(DIALECTS, DIALECTS)):

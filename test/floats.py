@@ -6,15 +6,13 @@ parser or printer. So it shares no belief with the program or its library.
 """
 import functools
 import itertools
-import json
 import math
-import os
 import random
-import subprocess
 from dataclasses import dataclass
 from decimal import Context, Inexact
 from fractions import Fraction
-from pathlib import Path
+
+import program
 
 DRAW_COUNT = 500
 PRESETS = ["postgres", "postgres_csv", "mysql", "mysql_csv", "csv", "tsv"]
@@ -104,16 +102,13 @@ def outcome(form, number, is_postgres):
 
 
 def check(form, preset, rule, dump, cases):
-    out = Path(f"{form.name}-{preset}-{len(rule)}")
+    out = f"{form.name}-{preset}-{len(rule)}"
     columns = [{"name": "x", "type": form.name, **rule}]
-    plan = {"source": {"preset": "csv"}, "destination": {"preset": preset}, "columns": columns}
-    Path("plan.json").write_text(json.dumps(plan))
-    command = [os.environ["PROGRAM"], "plan.json", "--out", out]
-    assert subprocess.run(command, input=dump.encode(), stdout=subprocess.PIPE).returncode < 2
+    run = program.run({"preset": "csv"}, {"preset": preset}, columns, dump.encode(), out)
+    assert run.exit_code < 2, run
 
-    arrived = iter((out / "chunk-000001.dump").read_text().split())
-    reports = map(json.loads, (out / "problems.jsonl").read_text().splitlines())
-    problems = {report["row"]: report["problem"] for report in reports}
+    arrived = iter(run.first_chunk().split())
+    problems = {report["row"]: report["problem"] for report in run.problems()}
     for row, (text, printed) in enumerate(cases, 1):
         if printed is None:
             expected = None, "out_of_range"

@@ -4,15 +4,15 @@ import base64
 import csv
 import decimal
 import glob
-import json
 import math
 import os
 import random
 import struct
-import subprocess
 from datetime import datetime, timedelta
 from fractions import Fraction
-from unittest import mock
+from pathlib import Path
+
+import program
 
 ROW_COUNT = 100_000
 COLUMNS = [
@@ -28,17 +28,14 @@ LETTERS = bytes(range(1, 256)).decode("cp1252", "ignore") + '\\N",\t\r\n' * 20
 decimal.getcontext().prec = 50
 
 
-def bridge(source, destination, dump, out):
-    """Returns the exit code and the paths of the chunks."""
-    with open("plan.json", "w") as file:
-        json.dump({"source": source, "destination": destination, "columns": COLUMNS}, file)
-    command = [os.environ["PROGRAM"], "plan.json", "--out", out, "--chunk-bytes", "1M"]
-    return subprocess.run(command, input=dump).returncode, sorted(glob.glob(f"{out}/*.dump"))
+def bridge(source, destination, dump, out, env=None):
+    return program.run(source, destination, COLUMNS, dump, out, ["--chunk-bytes", "1M"], env)
 
 
-def read(path):
-    with open(path, "rb") as file:
-        return file.read()
+def expect_no_chunks(exit_code, dump, out, env=None):
+    run = bridge(CSV, CSV, dump, out, env)
+    assert (run.exit_code, run.chunks()) == (exit_code, []), run
+    return run
 
 
 def random_row(rng):
@@ -78,14 +75,15 @@ def test_values_survive_a_tour_of_the_dialects():
 
     presets = [{"preset": name} for name in ["mysql", "postgres", "mysql_csv", "postgres_csv"]]
     tour = [{**CSV, "encoding": "windows1252"}, *presets, CSV]
-    chunks = ["start.csv"]
+    chunks, runs = [Path("start.csv")], {}
     for source, destination in zip(tour, tour[1:]):
-        dump = b"".join(map(read, chunks))
-        code, chunks = bridge(source, destination, dump, destination["preset"])
-        assert code == (1 if destination["preset"] == "postgres" else 0), destination
+        name = destination["preset"]
+        run = bridge(source, destination, b"".join(map(Path.read_bytes, chunks)), name)
+        assert run.exit_code == (1 if name == "postgres" else 0), run
+        chunks, runs[name] = run.chunks(), run
 
     halfway = {number for number, row in enumerate(rows, 1) if is_spelled_halfway(row[3])}
-    problems = map(json.loads, read("postgres/problems.jsonl").splitlines())
+    problems = runs["postgres"].problems()
     assert [(each["row"], each["column"], each["problem"]) for each in problems] == [
         (number, "ratio", "too_precise") for number in sorted(halfway)
     ]
@@ -101,22 +99,22 @@ def test_values_survive_a_tour_of_the_dialects():
 
 def test_held_rows_are_kept_byte_for_byte():
     dump = b"too,few\n" * ROW_COUNT + b'"never closed' + b"a,b\n" * 10_000_000
-    assert bridge(CSV, CSV, dump, "damaged") == (1, [])
-    assert read("damaged/held.rows") == dump
-    assert read("damaged/problems.jsonl").count(b"\n") == ROW_COUNT + 1
+    run = expect_no_chunks(1, dump, "damaged")
+    assert run.held() == dump
+    assert len(run.problems()) == ROW_COUNT + 1
 
 
 def test_a_record_may_have_64m_and_no_more():
     record = b"x" * ((64 << 20) - 1) + b"\n"
-    assert bridge(CSV, CSV, record, "longest") == (1, [])
-    assert bridge(CSV, CSV, b"x" + record, "too-long") == (2, [])
+    expect_no_chunks(1, record, "longest")
+    expect_no_chunks(2, b"x" + record, "too-long")
     assert not glob.glob("too-long") + glob.glob(".*too-long")
 
 
 def test_a_run_fails_if_held_rows_cannot_be_spooled():
-    with mock.patch.dict(os.environ, TMPDIR=os.path.abspath("missing/folder")):
-        assert bridge(CSV, CSV, b"too,few\n", "small") == (1, [])
-        assert bridge(CSV, CSV, b"too,few\n" * ROW_COUNT, "unspooled") == (2, [])
+    env = {"TMPDIR": os.path.abspath("missing/folder")}
+    expect_no_chunks(1, b"too,few\n", "small", env)
+    expect_no_chunks(2, b"too,few\n" * ROW_COUNT, "unspooled", env)
     assert not os.path.exists("unspooled")
 
 

@@ -5,12 +5,10 @@ The model has the zones' rules as their laws give them, so it shares no code and
 the program or the machine. A time is a count of tenths of a second since the year 1 began.
 """
 import itertools
-import json
-import os
 import random
-import subprocess
 from datetime import date, datetime, timedelta
-from pathlib import Path
+
+import program
 
 ROW_COUNT = 400
 SECOND, MINUTE, DAY = 10, 600, 864_000
@@ -110,18 +108,14 @@ def check(column, seed):
             problems += [(row, change) for change in changes]
 
     settings = {key: value for key, value in column.items() if value}
-    plan = {"source": {"preset": "mysql"}, "destination": {"preset": "postgres"}}
-    Path("plan.json").write_text(json.dumps({**plan, "columns": [settings]}))
-    out = Path(f"out-{seed}")
-    subprocess.run(
-        [os.environ["PROGRAM"], "plan.json", "--out", out],
-        input="".join(spelled(*value) + "\n" for value in values).encode(),
-        env={**os.environ, "TZ": "JST-9", "TZDIR": "missing"},  # These have to make no difference.
-        stdout=subprocess.PIPE,
+    dump = "".join(spelled(*value) + "\n" for value in values).encode()
+    run = program.run(
+        {"preset": "mysql"}, {"preset": "postgres"}, [settings], dump, f"out-{seed}",
+        env={"TZ": "JST-9", "TZDIR": "missing"},  # These have to make no difference.
     )
-    lines = map(json.loads, (out / "problems.jsonl").read_text().splitlines())
-    assert [(line["row"], line["problem"]) for line in lines] == problems, settings
-    assert (out / "chunk-000001.dump").read_text().splitlines() == loadable, settings
+    assert run.exit_code < 2, run
+    assert [(line["row"], line["problem"]) for line in run.problems()] == problems, settings
+    assert run.first_chunk().splitlines() == loadable, settings
     return {name for _, name in problems}
 
 
