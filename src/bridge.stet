@@ -50,7 +50,8 @@ spec fn is_empty_or_marker_text(plan: Plan, value: Value) -> Bool {
 
 // A loader would take part of this record for the end marker, or for a byte-order mark.
 spec fn misleads_loader(syntax: Syntax, bytes: [u8]) -> Bool {
-  syntax.has_end_marker_line(bytes) or (syntax.skips_bom and bytes.starts_with(byte_order_mark))
+  syntax.has_end_marker_line(bytes)
+    or (syntax.skips_bom == true and bytes.starts_with(byte_order_mark))
 }
 
 pub fn convert(plan: Plan, record: Record) -> Verdict {
@@ -348,7 +349,10 @@ fn assemble(syntax: Syntax, values: [Converted]) -> List<u8> {
   if syntax.has_end_marker_line(bytes) { fail Problem.ends_the_data }
 
   // Any record may come first in a chunk.
-  if syntax.skips_bom and bytes.starts_with(byte_order_mark) { fail Problem.reads_back_changed }
+  if syntax.skips_bom == true and bytes.starts_with(byte_order_mark) {
+    fail Problem.reads_back_changed
+  }
+
   bytes
 }
 

@@ -58,29 +58,37 @@ fn open_input(path: Path?) -> (io.Reader, DumpFile?) {
 pub fn Dump.open(path: Path?, plan: Plan, max_record_bytes: Int) -> Dump {
   (reader, file) = open_input(path)
   var dump = Dump { reader, file, syntax: plan.source.syntax, max_record_bytes }
-  bom_is_data = plan.gives_skips_bom and not dump.syntax.skips_bom
-  if not bom_is_data { dump.skip_bom(plan.source.encoding) }
+  dump.read_bom(plan.source.encoding)
   if dump.syntax.has_header { dump.read_header(plan) }
   dump
 }
 
-fn Dump.skip_bom(edit self, encoding: Encoding) {
+fn Dump.read_bom(edit self, encoding: Encoding) {
+  match @syntax.skips_bom {
+    some(false) => {}  // A mark is part of the first value.
+    some(true) if encoding.is_subset_of_utf8() => @skip_bom()
+    some(true) => @refuse_bom(
+      "the source is {encoding}, but the dump starts with UTF-8's byte-order mark. "
+        + "Change the encoding, or set skips_bom to false if that's data"
+    )
+    none => @refuse_bom(
+      "the dump starts with UTF-8's byte-order mark. "
+        + "Set the source's skips_bom to true to skip it, or to false if it's data"
+    )
+  }
+}
+
+fn Dump.starts_with_bom(edit self) -> Bool {
   _ = @reader.fill(byte_order_mark.size)
-  if not @reader.buffered().starts_with(byte_order_mark) { return }
-  if not @syntax.skips_bom {
-    fail BadPlan {
-      message: "the dump starts with UTF-8's byte-order mark. "
-        + "Set the source's skips_bom to true to skip it, or to false if it's data",
-    }
-  }
+  @reader.buffered().starts_with(byte_order_mark)
+}
 
-  if not encoding.is_subset_of_utf8() {
-    fail BadPlan {
-      message: "the source is {encoding}, but the dump starts with UTF-8's byte-order mark. "
-        + "Change the encoding, or set skips_bom to false if that's data",
-    }
-  }
+fn Dump.refuse_bom(edit self, message: Str) {
+  if @starts_with_bom() { fail BadPlan { message } }
+}
 
+fn Dump.skip_bom(edit self) {
+  if not @starts_with_bom() { return }
   @reader.skip(byte_order_mark.size)
   @preamble.extend(byte_order_mark)
 }

@@ -143,5 +143,5 @@ fn needs_quotes(syntax: Syntax, field: [u8]) -> Bool {
 fn is_reserved(syntax: Syntax, field: [u8]) -> Bool {
   syntax.is_null_marker(field)
     or syntax.is_end_marker(field)
-    or (syntax.skips_bom and field.starts_with(byte_order_mark))
+    or (syntax.skips_bom == true and field.starts_with(byte_order_mark))
 }

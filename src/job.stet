@@ -160,7 +160,7 @@ fn sort_row(
     return record
   }
 
-  if plan.source.syntax.skips_bom and plan.source.encoding.is_subset_of_utf8() {
+  if plan.source.syntax.skips_bom == true and plan.source.encoding.is_subset_of_utf8() {
     protect_leading_bom(row, edit held)
   }
 

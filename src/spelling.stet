@@ -12,7 +12,7 @@ pub spec fn can_spell_anything(syntax: Syntax) -> Bool {
         and quote != syntax.delimiter
         and every marker in syntax.null_markers { marker.bytes.first() != quote }
       none => syntax.backslash is not :literal
-        and not syntax.skips_bom
+        and syntax.skips_bom != true
         and (syntax.end_marker is none or syntax.end_marker == `\.`)
         and every marker in syntax.null_markers { marker == `\N` }
     }

@@ -20,7 +20,7 @@ pub data Syntax {
   null_after_unescaping: Bool = false,  // Quotes and escapes don't hide a marker.
   empty_is_null: Bool = false,
   end_marker: Text? = none,  // A line that ends the data.
-  skips_bom: Bool = false,
+  skips_bom: Bool? = none,   // If it's left out, a dump that starts with the mark is refused.
 }
 
 pub const byte_order_mark: [u8] = [0xef, 0xbb, 0xbf]
