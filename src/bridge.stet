@@ -70,7 +70,8 @@ pub fn convert(plan: Plan, record: Record) -> Verdict {
   }
 
   // A CR that may be part of the line end is neither kept nor dropped, but holds its value.
-  claim if ends_in_doubtful_cr(plan, record) and record.fields.size == plan.columns.size {
+  claim if record.ends_in_doubtful_cr(plan.source.syntax)
+      and record.fields.size == plan.columns.size {
     result is :held(findings)
       and findings.any(
         finding => finding.column == plan.columns.size - 1 and finding.problem is :stray_line_break
@@ -96,7 +97,7 @@ pub fn convert(plan: Plan, record: Record) -> Verdict {
         at < plan.columns.size
           and at < record.fields.size
           and (convert_value(plan, plan.columns[at], record.fields[at]) fails
-            or (at == plan.columns.size - 1 and ends_in_doubtful_cr(plan, record)))
+            or (at == plan.columns.size - 1 and record.ends_in_doubtful_cr(plan.source.syntax)))
       }
     }
   }
@@ -105,7 +106,7 @@ pub fn convert(plan: Plan, record: Record) -> Verdict {
   claim if record.has_line_end
       and record.fields.size == plan.columns.size
       and plan.columns.size > 0
-      and not ends_in_doubtful_cr(plan, record)
+      and not record.ends_in_doubtful_cr(plan.source.syntax)
       and can_spell_anything(plan.destination.syntax)
       and every at in 0..plan.columns.size {
         convert_value(plan, plan.columns[at], record.fields[at]) succeeds
@@ -128,7 +129,7 @@ pub fn convert(plan: Plan, record: Record) -> Verdict {
 
     invariant every value in values { is_whole_field(plan.destination.syntax, value.field) }
 
-    if index == plan.columns.size - 1 and ends_in_doubtful_cr(plan, record) {
+    if index == plan.columns.size - 1 and record.ends_in_doubtful_cr(plan.source.syntax) {
       findings.push(Finding { column: index, problem: :stray_line_break })
       continue
     }
@@ -144,16 +145,6 @@ pub fn convert(plan: Plan, record: Record) -> Verdict {
   if not findings.is_empty() { return :held(findings) }
   bytes = assemble(plan.destination.syntax, values) catch problem { return hold_for(problem) }
   :loadable(bytes, values)
-}
-
-// MySQL doesn't escape a CR, so only the plan can say whether one before the LF is data.
-fn ends_in_doubtful_cr(plan: Plan, record: Record) -> Bool {
-  plan.source.syntax.backslash is :mysql
-    and not plan.gives_line_end
-    and record.has_line_end
-    and record.fields.last() is some(field)
-    and field.strip_suffix("\r") is some(rest)
-    and framing.is_one_field(plan.source.syntax, rest)  // Or else a backslash escapes the CR.
 }
 
 pub fn hold_for(problem: Problem) -> Verdict { :held([Finding { column: none, problem }]) }

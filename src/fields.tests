@@ -96,7 +96,7 @@ table Piece | text: Str {
 test "with quotes or escapes, any content reads back" (
   has_quotes: Bool,
   backslash: Backslash,
-  line_end: LineEnd,
+  line_end: LineEnd?,
   pieces: List<Piece>,
   any_bytes: List<u8>,
 ) {

@@ -25,8 +25,11 @@ fn step(syntax: Syntax, state: State, byte: u8) -> State {
     :field_start | :after_quote if syntax.is_quote(byte) => :quoted
     :field_start | :after_quote | :bare | :after_cr => {
       if byte == syntax.delimiter { return :field_start }
-      if byte == '\n' and (state is :after_cr or syntax.line_end is not :crlf) { return :ended }
-      if byte == '\r' and syntax.line_end is not :lf { return :after_cr }
+      if byte == '\n' and (state is :after_cr or syntax.line_end is not some(:crlf)) {
+        return :ended
+      }
+
+      if byte == '\r' and syntax.line_end is some(:crlf | :either) { return :after_cr }
       if syntax.is_escape(byte) { :bare_escape } else { :bare }
     }
   }
@@ -66,6 +69,16 @@ pub data Record {
 
 pub fn Record.may_be_cut_short(self, syntax: Syntax) -> Bool {
   not @has_line_end and not syntax.last_line_end_optional
+}
+
+// MySQL doesn't escape a CR, so only the plan can say whether one before the LF is data.
+pub fn Record.ends_in_doubtful_cr(self, syntax: Syntax) -> Bool {
+  syntax.backslash is :mysql
+    and syntax.line_end is none
+    and @has_line_end
+    and @fields.last() is some(field)
+    and field.strip_suffix("\r") is some(rest)
+    and is_one_field(syntax, rest)  // Or else a backslash escapes the CR.
 }
 
 // Returns the record that `input` starts with. If it has no line end, it's all of the input.
@@ -129,7 +142,7 @@ pub spec fn delimited(syntax: Syntax, fields: [[u8]]) -> [u8] {
 
 // Makes a record of fields that are already quoted and escaped.
 pub fn join(syntax: Syntax, fields: [[u8]]) -> List<u8> {
-  claim result == delimited(syntax, fields) + syntax.line_end.written.bytes
+  claim result == delimited(syntax, fields) + syntax.written_line_end().bytes
 
   var bytes = List<u8>()
   for index, field in fields {
@@ -137,7 +150,7 @@ pub fn join(syntax: Syntax, fields: [[u8]]) -> List<u8> {
     bytes.extend(field)
   }
 
-  bytes.extend(syntax.line_end.written)
+  bytes.extend(syntax.written_line_end())
   bytes
 }
 

@@ -23,9 +23,6 @@ pub type Plan {
   pub readonly source: Dialect,
   pub readonly destination: Dialect,
   pub readonly columns: List<Column>,
-
-  // Whether the plan itself gives the source this setting, which no dump can settle.
-  pub readonly gives_line_end: Bool,
 }
   // No column promises more digits than the destination's database keeps.
   claim every column in @columns { has_type(@destination.database, column.column_type) }
@@ -119,7 +116,7 @@ pub fn Plan.parse(text: [u8]) -> Plan {
   }
 
   check_source(source, columns) catch e { fail e.inside("source") }
-  Plan { source, destination, columns, gives_line_end: entry.source.line_end is not none }
+  Plan { source, destination, columns }
 }
 
 // The values in the column's rules are of its type, and it has a stand-in only if it needs a value.

@@ -1,10 +1,6 @@
 // How a dialect lays out records and fields, whatever their values mean.
 
-pub table LineEnd | written: Str {
-  lf              | "\n"
-  crlf            | "\r\n"
-  either          | "\n"
-}
+pub type LineEnd = lf | crlf | either
 
 // What a backslash means. In a `literal` dialect it's an ordinary character.
 pub type Backslash = literal | mysql | postgres
@@ -13,7 +9,7 @@ pub data Syntax {
   delimiter: u8 = ',',
   quote: u8? = none,
   backslash: Backslash = :literal,
-  line_end: LineEnd = :lf,
+  line_end: LineEnd? = none,  // If it's left out, it's LF, but a CR before that may be in doubt.
   last_line_end_optional: Bool = false,
   has_header: Bool = false,
   null_markers: List<Text> = [],  // Each is read as a missing value, and the first is written.
@@ -24,6 +20,10 @@ pub data Syntax {
 }
 
 pub const byte_order_mark: [u8] = [0xef, 0xbb, 0xbf]
+
+pub fn Syntax.written_line_end(self) -> Str {
+  if @line_end == :crlf { "\r\n" } else { "\n" }
+}
 
 pub fn Syntax.is_quote(self, byte: u8) -> Bool { @quote is some(quote) and byte == quote }
 

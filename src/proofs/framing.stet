@@ -13,7 +13,7 @@ pub proof fn spelling_is_whole_field(syntax: Syntax, field: [u8], content: [u8])
 pub proof fn joined_fields_split(syntax: Syntax, fields: [[u8]], bytes: [u8]) {
   require can_spell_anything(syntax), fields.size > 0
   require every field in fields { is_whole_field(syntax, field) }
-  require bytes == delimited(syntax, fields) + syntax.line_end.written.bytes
+  require bytes == delimited(syntax, fields) + syntax.written_line_end().bytes
   claim if first_record(syntax, bytes) returns record {
     record.has_line_end and record.bytes.size == bytes.size and record.fields == fields
   }
