@@ -84,7 +84,7 @@ pub fn convert(plan: Plan, record: Record) -> Verdict {
   // Every value that can't cross is named, and not just the first.
   claim if record.has_line_end and record.fields.size == plan.columns.size {
     every at in 0..plan.columns.size {
-      if convert_value(plan, plan.columns[at], record.fields[at]) fails {
+      if convert_field(plan, record, at) fails {
         result is :held(findings) and findings.any(finding => finding.column == at)
       }
     }
@@ -94,10 +94,7 @@ pub fn convert(plan: Plan, record: Record) -> Verdict {
   claim if result is :held(findings) {
     every finding in findings {
       if finding.column is some(at) {
-        at < plan.columns.size
-          and at < record.fields.size
-          and (convert_value(plan, plan.columns[at], record.fields[at]) fails
-            or (at == plan.columns.size - 1 and record.ends_in_doubtful_cr(plan.source.syntax)))
+        at < plan.columns.size and at < record.fields.size and convert_field(plan, record, at) fails
       }
     }
   }
@@ -106,11 +103,8 @@ pub fn convert(plan: Plan, record: Record) -> Verdict {
   claim if record.has_line_end
       and record.fields.size == plan.columns.size
       and plan.columns.size > 0
-      and not record.ends_in_doubtful_cr(plan.source.syntax)
       and can_spell_anything(plan.destination.syntax)
-      and every at in 0..plan.columns.size {
-        convert_value(plan, plan.columns[at], record.fields[at]) succeeds
-      } {
+      and every at in 0..plan.columns.size { convert_field(plan, record, at) succeeds } {
     result is :loadable(..)
       or any framing.join(_, _) returned bytes { misleads_loader(plan.destination.syntax, bytes) }
   }
@@ -120,7 +114,7 @@ pub fn convert(plan: Plan, record: Record) -> Verdict {
 
   var values = List<Converted>(), findings = List<Finding>()
   values.reserve(plan.columns.size)
-  for index, column in plan.columns {
+  for index in 0..plan.columns.size {
     invariant if findings.is_empty() {
       values.size == index and every at in 0..index {
         is_faithful(plan, plan.columns[at], record.fields[at], values[at])
@@ -129,12 +123,7 @@ pub fn convert(plan: Plan, record: Record) -> Verdict {
 
     invariant every value in values { is_whole_field(plan.destination.syntax, value.field) }
 
-    if index == plan.columns.size - 1 and record.ends_in_doubtful_cr(plan.source.syntax) {
-      findings.push(Finding { column: index, problem: :stray_line_break })
-      continue
-    }
-
-    converted = convert_value(plan, column, record.fields[index]) catch problem {
+    converted = convert_field(plan, record, index) catch problem {
       findings.push(Finding { column: index, problem })
       continue
     }
@@ -157,6 +146,20 @@ pub fn header(plan: Plan) -> List<u8> {
   })
 
   assemble(plan.destination.syntax, names)
+}
+
+// Converts a value where it stands, since the last one may run into the line end.
+fn convert_field(plan: Plan, record: Record, at: Size) -> Converted {
+  require at < plan.columns.size, at < record.fields.size
+
+  // A field is refused just if its value is, or it ends in a CR that's in doubt.
+  claim fails
+    == ((convert_value(plan, plan.columns[at], record.fields[at]) fails)
+      or (at == plan.columns.size - 1 and record.ends_in_doubtful_cr(plan.source.syntax)))
+
+  is_last = at == plan.columns.size - 1
+  if is_last and record.ends_in_doubtful_cr(plan.source.syntax) { fail Problem.stray_line_break }
+  convert_value(plan, plan.columns[at], record.fields[at])
 }
 
 fn convert_value(plan: Plan, column: Column, field: [u8]) -> Converted {
