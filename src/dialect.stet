@@ -71,7 +71,7 @@ pub fn Dialect.read_content(self, column_type: ColumnType, take content: List<u8
   claim if succeeds { result.is_read_as(column_type) and result is not :missing }
 
   match column_type {
-    :text(_) => :text(@encoding.decode(content, @is_mysql()) else fail Problem.bad_encoding)
+    :text(_) => :text(@encoding.decode(content) else fail Problem.bad_encoding)
     :binary(_) => :binary(@binary.decode(content) else fail Problem.unreadable)
     :integer(_, _) =>
       read_numeric(content, number => number.without_spare_zeros(0).without_negative_zero())
@@ -105,7 +105,7 @@ pub fn Dialect.write(self, value: Value) -> List<u8> {
 
   content: List<u8> = match value {
     :missing => return fields.encode_missing(@syntax)
-    :text(text) => @encoding.encode(text, @is_mysql()) else fail Problem.unencodable
+    :text(text) => @encoding.encode(text) else fail Problem.unencodable
     :binary(bytes) => @binary.encode(bytes)
     :number(number) => number.text().into_bytes()
     :non_finite(special) => special.spelling.bytes

@@ -43,7 +43,7 @@ test "a value that isn't of its column's type is refused" {
 
 test "in windows1252, MySQL has a character for every byte, and the other presets lack five" {
   preset = each(Preset.all)
-  dialect = Dialect { ..preset.dialect(), encoding: :windows1252 }
+  dialect = Dialect { ..preset.dialect(), encoding: preset.encoding(:windows1252) }
   for code in 0x80..=0xff {
     field: List<u8> = [u8(code)]
     own_number = Value.text(Text.from_latin1(field))

@@ -68,7 +68,7 @@ fn Dump.read_bom(edit self, encoding: Encoding) {
     some(false) => {}  // A mark is part of the first value.
     some(true) if encoding.is_subset_of_utf8() => @skip_bom()
     some(true) => @refuse_bom(
-      "the source is {encoding}, but the dump starts with UTF-8's byte-order mark. "
+      "the source is {encoding.name_in_plan}, but the dump starts with UTF-8's byte-order mark. "
         + "Change the encoding, or set skips_bom to false if that's data"
     )
     none => @refuse_bom(

@@ -6,7 +6,7 @@ import ./binary { BinaryFormat }
 import ./column { Column }
 import ./column_type { ColumnType }
 import ./dialect { Database, Dialect, Spellings }
-import ./encoding { Encoding }
+import ./encoding { EncodingName }
 import ./fitting { can_store_its_stand_in, can_store_its_zero_date, has_type }
 import ./framing
 import ./pattern { Pattern, Shape }
@@ -63,7 +63,7 @@ data DialectEntry {
   empty_is_null: Bool?,
   end_marker: Text??,
   skips_bom: Bool?,
-  encoding: Encoding?,
+  encoding: EncodingName?,
   binary: BinaryFormat?,
   true_as: Spellings?,
   false_as: Spellings?,
@@ -307,7 +307,7 @@ fn DialectEntry.resolve(self) -> Dialect {
   dialect = Dialect {
     syntax: @syntax(base.syntax),
     database: base.database,
-    encoding: @encoding else base.encoding,
+    encoding: @encoding.map(name => @preset.encoding(name)) else base.encoding,
     binary: @binary else base.binary,
     true_as: @true_as else base.true_as,
     false_as: @false_as else base.false_as,

@@ -79,6 +79,14 @@ test "markers that a plan lists replace MySQL's, whatever its quotes and escapes
   expect plan.destination.syntax.null_markers.is_empty()
 }
 
+test "a plan gets the encoding that it names, and can't name MySQL's latin1 in any other way" {
+  name = each(EncodingName.all)
+  plan = plan_of("{each(Preset.all)}; \"encoding\": \"{name}\"", "csv", ["text"])
+  expect plan.source.encoding.name_in_plan == name
+  expect source_refusal(`"encoding": "mysql_latin1"`)
+    .ends_with("must be utf8, utf8mb3, latin1, windows1252 or ascii")
+}
+
 test "a misspelled setting is refused" {
   expect source_refusal(`"delimeter": ";"`).contains("delimeter")
   expect column_refusal(`text; "trunkate": true`).contains("trunkate")

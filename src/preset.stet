@@ -1,5 +1,6 @@
 // The dialects that a plan can start from.
 import ./dialect { Dialect }
+import ./encoding { Encoding, EncodingName }
 import ./spelling { can_spell_anything }
 import ./syntax { Backslash, Syntax }
 
@@ -18,6 +19,15 @@ pub fn Preset.dialect(self) -> Dialect {
     :csv => plain(Syntax { quote: '"' })
     :tsv => plain(Syntax { delimiter: '\t' })
   }
+}
+
+pub table Preset.encoding(self, name: EncodingName) -> Encoding {
+  :mysql or :mysql_csv | :windows1252 => :mysql_latin1
+  _                    | :windows1252 => :windows1252
+  _                    | :utf8        => :utf8
+  _                    | :utf8mb3     => :utf8mb3
+  _                    | :latin1      => :latin1
+  _                    | :ascii       => :ascii
 }
 
 // The preset's markers, once a plan has chosen the quote and the escapes.

@@ -1,7 +1,7 @@
 // Whole runs that turn on a dialect's byte-order mark, encoding, line end or markers.
 import server/scenarios { CommandResult, read_file_bytes, run_command, write_file }
-import /src/encoding { Encoding }
-import /src/helpers { plan_json, with_stand_in }
+import /src/encoding { EncodingName }
+import /src/helpers { plan_json, with_settings, with_stand_in }
 import /src/main { expect_bad_plan, expect_run, output, with_tool }
 
 test "a byte-order mark that the plan says nothing of fails the run" with scenarios {
@@ -13,7 +13,8 @@ test "a byte-order mark that the plan says nothing of fails the run" with scenar
 
 test "a byte-order mark isn't dropped from a dump that's declared as another encoding"
     with scenarios {
-  plan = plan_json(`csv; "encoding": "windows1252"`, "postgres", ["text"])
+  source = with_settings(each("csv", `mysql; "skips_bom": true`), `"encoding": "windows1252"`)
+  plan = plan_json(source, "postgres", ["text"])
   message = "the source is windows1252, but the dump starts with UTF-8's byte-order mark. "
     + "Change the encoding, or set skips_bom to false if that's data"
   expect_bad_plan(plan, "\u{feff}é\n", message)
@@ -21,7 +22,7 @@ test "a byte-order mark isn't dropped from a dump that's declared as another enc
 
 test "a dump's first bytes are data, or else a mark that has the rest read as UTF-8"
     with scenarios {
-  (encoding, skips_bom) = (each(Encoding.all), each(false, true))
+  (encoding, skips_bom) = (each(EncodingName.all), each(false, true))
   text = each("é", "\u{feff}é", "\u{feff}\u{feff}é")
   source = "csv; \"encoding\": \"{encoding}\", \"skips_bom\": {skips_bom}"
   is_single_byte = encoding is :latin1 | :windows1252
