@@ -295,6 +295,14 @@ pub proof fn any_text_reads_back(destination: Dialect, length: Length, text: Tex
   framing.spelling_is_whole_field(destination.syntax, field, text)
 }
 
+// With a quote, LOAD DATA reads a bare NULL as missing, whatever markers the plan lists.
+pub proof fn no_value_reaches_mysql_as_null(plan: Plan, value: Value) {
+  require plan.destination.database == :mysql, plan.destination.syntax.quote is not none
+  require value is not :missing
+
+  claim if plan.destination.write(value) returns field { field != "NULL".bytes }
+}
+
 pub proof fn missing_reads_back(destination: Dialect, column_type: ColumnType) {
   require destination.syntax.null_markers.size > 0
 

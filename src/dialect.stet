@@ -43,8 +43,6 @@ fn standard_pattern(text: Str, shape: Shape) -> Pattern {
   Pattern.parse(text, shape, 0) catch _ { panic("the standard patterns are valid") }
 }
 
-fn Dialect.is_mysql(self) -> Bool { @database == :mysql }
-
 // Returns the value that a field spells, whether or not a column of this type has room for it.
 pub fn Dialect.read(self, column_type: ColumnType, field: [u8]) -> Value {
   claim if succeeds { result.is_read_as(column_type) }
@@ -95,29 +93,18 @@ fn read_numeric(content: [u8], normalize: fn(take Number) -> Number) -> Value {
 
 // Returns the dialect's best field for a value. It may still read back as another.
 pub fn Dialect.write(self, value: Value) -> List<u8> {
-  // With a quote, LOAD DATA reads a bare NULL as missing, whatever markers the plan lists.
-  claim if succeeds
-      and @database == :mysql
-      and @syntax.quote is not none
-      and value is not :missing {
-    result != "NULL".bytes
-  }
-
   content: List<u8> = match value {
     :missing => return fields.encode_missing(@syntax)
     :text(text) => @encoding.encode(text) else fail Problem.unencodable
     :binary(bytes) => @binary.encode(bytes)
     :number(number) => number.text().into_bytes()
     :non_finite(special) => special.spelling.bytes
-    :boolean(is_true) => return @write_content(if is_true { @true_as[0] } else { @false_as[0] })
+    :boolean(is_true) =>
+      return fields.encode(@syntax, if is_true { @true_as[0] } else { @false_as[0] })
     :stamp(shape, stamp) => @pattern(shape).write(stamp).into_bytes()
   }
 
-  @write_content(content)
-}
-
-fn Dialect.write_content(self, content: [u8]) -> List<u8> {
-  fields.encode(@syntax, content, quotes_null: @is_mysql())
+  fields.encode(@syntax, content)
 }
 
 pub fn Dialect.pattern(self, shape: Shape) -> read Pattern {

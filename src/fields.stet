@@ -97,10 +97,9 @@ spec fn is_body(syntax: Syntax, body: [u8], is_quoted: Bool, content: [u8]) -> B
 }
 
 // Writes the content as well as the syntax allows. One with neither quotes nor escapes can't write
-// everything, so the caller has to read the field back. With `quotes_null`, the word NULL gets
-// quotes even if it's no marker.
-pub fn encode(syntax: Syntax, content: [u8], quotes_null: Bool = false) -> List<u8> {
-  claim if quotes_null and syntax.quote is not none { result != "NULL".bytes }
+// everything, so the caller has to read the field back.
+pub fn encode(syntax: Syntax, content: [u8]) -> List<u8> {
+  claim if syntax.null_word == "NULL" and syntax.quote is not none { result != "NULL".bytes }
   claim if can_spell_anything(syntax) {
     is_spelling(syntax, result, content) and not syntax.is_null_marker(result)
   }
@@ -110,8 +109,7 @@ pub fn encode(syntax: Syntax, content: [u8], quotes_null: Bool = false) -> List<
   }
 
   field = escapes.escape(syntax, content)
-  if syntax.quote is some(quote)
-      and (needs_quotes(syntax, field) or (quotes_null and field == "NULL".bytes)) {
+  if syntax.quote is some(quote) and needs_quotes(syntax, field) {
     proof if syntax.backslash is :literal {
       spelling.literal_body_doubles_quotes(syntax, quote, content)
     }
@@ -142,6 +140,7 @@ fn needs_quotes(syntax: Syntax, field: [u8]) -> Bool {
 // Whether a loader could take this field for something other than its content.
 fn is_reserved(syntax: Syntax, field: [u8]) -> Bool {
   syntax.is_null_marker(field)
+    or syntax.is_null_word(field)
     or syntax.is_end_marker(field)
     or (syntax.skips_bom == true and field.starts_with(byte_order_mark))
 }

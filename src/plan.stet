@@ -31,7 +31,10 @@ pub type Plan {
   claim every column in @columns { keeps_missing_distinct(@source, @destination, column) }
 
   // No CR is dropped on a guess from a dump whose values may end in a bare one.
-  claim not (@source.syntax.backslash is :mysql and @source.syntax.line_end is :either)
+  claim not (@source.syntax.backslash is :mysql and @source.syntax.line_end is some(:either))
+
+  // No setting changes what LOAD DATA makes of a bare NULL.
+  claim if @destination.database == :mysql { @destination.syntax.null_word == "NULL" }
 
 pub spec fn Plan.has_column(self, column: Column) -> Bool {
   any listed in @columns { identical(listed, column) }
@@ -347,6 +350,7 @@ fn DialectEntry.syntax(self, base: Syntax) -> Syntax {
     last_line_end_optional: @last_line_end_optional else base.last_line_end_optional,
     has_header: @header else base.has_header,
     null_markers,
+    null_word: base.null_word,
     null_after_unescaping: @null_after_unescaping else base.null_after_unescaping,
     empty_is_null: @empty_is_null else base.empty_is_null,
     end_marker: @end_marker else base.end_marker,

@@ -61,6 +61,7 @@ fn mysql(syntax: Syntax) -> Dialect {
       ..syntax,
       backslash: :mysql,
       null_markers: mysql_null_markers(syntax.quote, :mysql),
+      null_word: "NULL",
     },
     database: :mysql,
     binary: :raw,

@@ -13,6 +13,7 @@ pub data Syntax {
   last_line_end_optional: Bool = false,
   has_header: Bool = false,
   null_markers: List<Text> = [],  // Each is read as a missing value, and the first is written.
+  null_word: Text? = none,  // If there's a quote, the loader takes this for missing when it's bare.
   null_after_unescaping: Bool = false,  // Quotes and escapes don't hide a marker.
   empty_is_null: Bool = false,
   end_marker: Text? = none,  // A line that ends the data.
@@ -31,6 +32,10 @@ pub fn Syntax.is_escape(self, byte: u8) -> Bool { byte == '\\' and @backslash is
 
 pub fn Syntax.is_null_marker(self, bytes: [u8]) -> Bool {
   @null_markers.any(marker => marker.bytes == bytes)
+}
+
+pub fn Syntax.is_null_word(self, bytes: [u8]) -> Bool {
+  @quote is not none and @null_word is some(word) and word.bytes == bytes
 }
 
 pub fn Syntax.is_end_marker(self, line: [u8]) -> Bool {
