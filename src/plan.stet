@@ -210,12 +210,9 @@ fn ColumnEntry.parse_zero_date(self, column_type: ColumnType, text: Str) -> Valu
   }
 
   if text == "missing" { return :missing }
-  presets = Preset.csv.dialect()  // They all have the same patterns.
-  stamp = presets.pattern(shape).read(text) else fail BadPlan {
+  read_value(column_type, text) else fail BadPlan {
     message: "zero_date has to be \"missing\", or a {shape.name} as the presets spell it",
   }
-
-  :stamp(shape, stamp)
 }
 
 fn ColumnEntry.stand_in(self, column_type: ColumnType) -> Value? {
@@ -228,11 +225,13 @@ fn ColumnEntry.stand_in(self, column_type: ColumnType) -> Value? {
   ensure(not @nullable, `if_missing needs "nullable": false`)
   ensure(column_type is not :binary(_), "{@type_name} can't have if_missing")
   :text(text) = @if_missing else fail BadPlan { message: "if_missing has to be a JSON string" }
+  read_value(column_type, text)
+    else fail BadPlan { message: "if_missing {json.quote(text)} isn't of the type {@type_name}" }
+}
 
-  // Whatever the plan's dialects, it has csv's words for booleans and the presets' patterns.
-  Preset.csv.dialect().read_content(column_type, text.bytes) catch _ {
-    fail BadPlan { message: "if_missing {json.quote(text)} isn't of the type {@type_name}" }
-  }
+// Whatever its dialects, a plan's values have csv's words for booleans and the presets' patterns.
+fn read_value(column_type: ColumnType, text: Str) -> Value? {
+  Preset.csv.dialect().read_content(column_type, text.bytes) catch _ { none }
 }
 
 fn can_round(column_type: ColumnType, mode: Round) -> Bool {
