@@ -1,6 +1,6 @@
 import json
+import ./bad_plan { BadPlan }
 import ./helpers { column_name, plan_json, plan_of, verdict_on, with_stand_in }
-import ./plan { BadPlan }
 import ./preset { Preset }
 
 // Returns the converted record, or the reasons to hold it.

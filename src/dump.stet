@@ -1,9 +1,10 @@
 // Reads a dump one row at a time, and keeps little more than that row in memory.
 import io
 import json
+import ./bad_plan { BadPlan }
 import ./encoding { Encoding }
 import ./framing { Record }
-import ./plan { BadPlan, Plan }
+import ./plan { Plan }
 import ./syntax { Syntax, byte_order_mark }
 
 // Rows and lines are counted from 1. A header has a line, but isn't a row.

@@ -46,6 +46,24 @@ pub spec fn can_store_its_stand_in(column: Column, destination: Dialect) -> Bool
   }
 }
 
+// The values in the column's rules are of its type, and it has a stand-in only if it needs a value.
+pub spec fn has_well_formed_rules(column: Column) -> Bool {
+  (if column.zero_date is some(value) { value.is_read_as(column.column_type) } else { true })
+    and if column.if_missing is some(value) {
+      value.is_read_as(column.column_type) and not column.is_nullable
+    } else {
+      true
+    }
+}
+
+// No stand-in would make a missing value the same as an empty string or a marker's text.
+pub spec fn keeps_missing_distinct(source: Dialect, destination: Dialect, column: Column) -> Bool {
+  some(:text(text)) = column.if_missing else return true
+  text.size > 0
+    and not source.syntax.null_markers.has(text)
+    and not destination.syntax.null_markers.has(text)
+}
+
 // 0000-00-00, with no offset and any time all zeros.
 pub spec fn is_the_zero_date(value: Value) -> Bool {
   value is :stamp(_, stamp)

@@ -48,3 +48,18 @@ pub fn plan_of(source: Str, destination: Str, columns: [Str]) -> Plan {
 pub fn verdict_on(plan: Plan, input: [u8]) -> Verdict {
   bridge.convert(plan, framing.first_record(plan.source.syntax, input))
 }
+
+pub fn refusal(text: Str) -> Text {
+  _ = Plan.parse(text) catch e { return e.message }
+  "accepted"
+}
+
+pub fn source_refusal(settings: Str) -> Text {
+  refusal(plan_json("csv; {settings}", "csv", ["text"]))
+}
+
+pub fn column_refusal(column: Str) -> Text { refusal(plan_json("csv", "csv", [column])) }
+
+pub fn type_refusal(destination: Str, column: Str) -> Text {
+  refusal(plan_json("csv", destination, [column]))
+}

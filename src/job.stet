@@ -4,11 +4,12 @@ import file_trees { TreeWriter }
 import io
 import json
 import system { TreeOptions }
+import ./bad_plan { BadPlan }
 import ./bridge { Verdict }
 import ./chunks { Chunk, Limits }
 import ./dump { Dump, Row }
 import ./incident { Incident, due_incidents, incidents_of }
-import ./plan { BadPlan, Plan }
+import ./plan { Plan }
 import ./summary { Summary }
 import ./syntax { byte_order_mark }
 

@@ -6,10 +6,11 @@ import file_trees
 import io
 import settings
 import system
+import ./bad_plan { BadPlan }
 import ./chunks { Limit, Limits }
 import ./dump { Dump, RecordTooLong, WrongHeader }
 import ./job { WrongRowCount }
-import ./plan { BadPlan, Plan }
+import ./plan { Plan }
 import ./summary { Summary }
 
 const program = "dumpbridge"

@@ -2,22 +2,22 @@
 import json { Json }
 import time
 import zone { Zone }
+import ./bad_plan { BadPlan, ensure }
 import ./binary { BinaryFormat }
 import ./column { Column }
 import ./column_type { ColumnType }
-import ./dialect { Database, Dialect, Spellings }
+import ./dialect { Dialect, Spellings }
 import ./encoding { EncodingName }
-import ./fitting { can_store_its_stand_in, can_store_its_zero_date, has_type }
-import ./framing
+import ./fitting {
+  can_store_its_stand_in, can_store_its_zero_date, has_type, has_well_formed_rules,
+  keeps_missing_distinct,
+}
 import ./pattern { Pattern, Shape }
+import ./plan_checks { check_column, check_distinct, check_source, check_spellings }
 import ./preset { Preset }
 import ./syntax { Backslash, LineEnd, Syntax }
 import ./value { Value }
 import ./zones { Choice, Zones, parse_zone }
-
-const max_places = 6  // PostgreSQL and MySQL both keep microseconds.
-const mysql_max_precision = 65
-const mysql_max_scale = 30
 
 pub type Plan {
   pub readonly source: Dialect,
@@ -39,16 +39,6 @@ pub type Plan {
 pub spec fn Plan.has_column(self, column: Column) -> Bool {
   any listed in @columns { identical(listed, column) }
 }
-
-// No stand-in would make a missing value the same as an empty string or a marker's text.
-spec fn keeps_missing_distinct(source: Dialect, destination: Dialect, column: Column) -> Bool {
-  some(:text(text)) = column.if_missing else return true
-  text.size > 0
-    and not source.syntax.null_markers.has(text)
-    and not destination.syntax.null_markers.has(text)
-}
-
-pub data BadPlan { message: Text }
 
 data PlanEntry { source: DialectEntry, destination: DialectEntry, columns: List<ColumnEntry> }
 
@@ -102,7 +92,7 @@ pub fn Plan.parse(text: [u8]) -> Plan {
 
   var columns = List<Column>(), names = Set<Text>()
   for column in entry.columns {
-    invariant every earlier in columns { is_well_formed(earlier) }
+    invariant every earlier in columns { has_well_formed_rules(earlier) }
 
     place = column_place(column.name)
     if names.has(column.name) { fail BadPlan { message: "{place} is listed twice" } }
@@ -110,8 +100,8 @@ pub fn Plan.parse(text: [u8]) -> Plan {
     columns.push(column.resolve() catch e { fail e.inside(place) })
   }
 
-  source = entry.source.resolve() catch e { fail e.inside("source") }
-  destination = entry.destination.resolve() catch e { fail e.inside("destination") }
+  source = checked_dialect(entry.source) catch e { fail e.inside("source") }
+  destination = checked_dialect(entry.destination) catch e { fail e.inside("destination") }
   for column in columns {
     place = column_place(column.name)
     check_column(destination, column) catch e { fail e.inside(place) }
@@ -122,23 +112,13 @@ pub fn Plan.parse(text: [u8]) -> Plan {
   Plan { source, destination, columns }
 }
 
-// The values in the column's rules are of its type, and it has a stand-in only if it needs a value.
-spec fn is_well_formed(column: Column) -> Bool {
-  (if column.zero_date is some(value) { value.is_read_as(column.column_type) } else { true })
-    and if column.if_missing is some(value) {
-      value.is_read_as(column.column_type) and not column.is_nullable
-    } else {
-      true
-    }
+fn checked_dialect(entry: DialectEntry) -> Dialect {
+  dialect = entry.resolve()
+  check_spellings(dialect)
+  dialect
 }
 
 fn column_place(name: Str) -> Text { "column {json.quote(name)}" }
-
-fn BadPlan.inside(self, place: Str) -> BadPlan { BadPlan { message: "{place}: {@message}" } }
-
-fn ensure(is_valid: Bool, message: Str) {
-  if not is_valid { fail BadPlan { message } }
-}
 
 fn ColumnEntry.resolve(self) -> Column {
   // A column has only the rules that its entry gives it.
@@ -154,7 +134,7 @@ fn ColumnEntry.resolve(self) -> Column {
       and (result.zones.ambiguous == :later) == (@ambiguous == "later")
   }
 
-  claim if succeeds { is_well_formed(result) }
+  claim if succeeds { has_well_formed_rules(result) }
 
   column_type = ColumnType.parse(@type_name)
     else fail BadPlan { message: "{json.quote(@type_name)} isn't a type, or needs a size" }
@@ -243,70 +223,12 @@ fn can_round(column_type: ColumnType, mode: Round) -> Bool {
   }
 }
 
-fn check_column(destination: Dialect, column: Column) {
-  proved require is_well_formed(column)
-  claim succeeds
-    == (has_type(destination.database, column.column_type)
-      and can_store_its_zero_date(column, destination)
-      and can_store_its_stand_in(column, destination))
-
-  if destination.database is some(database) { check_type(database, column.column_type) }
-  if column.zero_date is some(value) { check_stored(destination, column, "zero_date", value) }
-  if column.if_missing is some(value) { check_stored(destination, column, "if_missing", value) }
-}
-
-fn check_stored(destination: Dialect, column: Column, setting: Str, value: Value) {
-  proved require value.is_read_as(column.column_type)
-
-  if column.refusal(destination, value) is some(problem) {
-    fail BadPlan { message: "{setting} can't be stored as it stands: {problem.explanation}" }
-  }
-}
-
-fn check_distinct(source: Dialect, destination: Dialect, column: Column) {
-  claim succeeds == keeps_missing_distinct(source, destination, column)
-
-  some(:text(text)) = column.if_missing else return
-  reason = "since a missing value has to stay distinct from"
-  ensure(not text.is_empty(), "if_missing can't be empty, {reason} an empty string")
-  ensure(
-    not source.syntax.is_null_marker(text) and not destination.syntax.is_null_marker(text),
-    "if_missing can't be {json.quote(text)}, {reason} text that spells either dialect's marker",
-  )
-}
-
-fn check_type(database: Database, column_type: ColumnType) {
-  claim succeeds == has_type(database, column_type)
-
-  match (database, column_type) {
-    (_, :stamp(shape, places, has_offset)) => {
-      name = if has_offset { "timestamptz" } else { shape.name }
-      ensure(
-        places <= max_places,
-        "{database.title} keeps at most {max_places} places of a second, "
-          + "so write {name}({max_places}), and add \"round\" if longer values may be rounded",
-      )
-    }
-    (:mysql, :any_decimal) => fail BadPlan {
-      message: "MySQL takes a bare decimal for decimal(10,0), and would round it, "
-        + "so write decimal(PRECISION,SCALE) with the column's sizes",
-    }
-    (:mysql, :decimal(precision, scale)) => ensure(
-      precision <= mysql_max_precision and scale <= mysql_max_scale,
-      "MySQL's decimal has a precision of at most {mysql_max_precision} "
-        + "and a scale of at most {mysql_max_scale}, so write sizes within those, such as "
-        + "decimal({min(precision, mysql_max_precision)},{min(scale, mysql_max_scale)})",
-    )
-    else => {}
-  }
-}
-
 fn DialectEntry.resolve(self) -> Dialect {
   // No setting lifts a database's limits.
   claim if succeeds { result.database == @preset.dialect().database }
 
   base = @preset.dialect()
-  dialect = Dialect {
+  Dialect {
     syntax: @syntax(base.syntax),
     database: base.database,
     encoding: @encoding.map(name => @preset.encoding(name)) else base.encoding,
@@ -321,9 +243,6 @@ fn DialectEntry.resolve(self) -> Dialect {
     stores_non_finite: @stores_non_finite else base.stores_non_finite,
     stores_nul: @stores_nul else base.stores_nul,
   }
-
-  check_spellings(dialect)
-  dialect
 }
 
 fn DialectEntry.syntax(self, base: Syntax) -> Syntax {
@@ -371,53 +290,4 @@ fn DialectEntry.pattern(self, text: Text?, shape: Shape) -> Pattern? {
   Pattern.parse(try text, shape, @century_start) catch e {
     fail BadPlan { message: "{shape.name}_pattern {e.message}" }
   }
-}
-
-// A destination may have these settings, since what's written is read back.
-fn check_source(source: Dialect, columns: [Column]) {
-  ensure(
-    source.syntax.backslash is not :mysql or source.syntax.line_end is not :either,
-    `with MySQL's escapes a value may end in a bare CR, `
-      + `so line_end has to be "lf" or "crlf", and not "either"`,
-  )
-  if columns.any(column => column.column_type is :boolean) {
-    check_booleans(source.syntax, "true_as", source.true_as)
-    check_booleans(source.syntax, "false_as", source.false_as)
-  }
-}
-
-fn check_booleans(source: Syntax, setting: Str, words: [Text]) {
-  for word in words {
-    ensure(
-      not source.is_null_marker(word) and not (source.empty_is_null and word.is_empty()),
-      "{setting} has {json.quote(word)}, which would be read as a missing value",
-    )
-  }
-}
-
-fn check_spellings(dialect: Dialect) {
-  for marker in dialect.syntax.null_markers { check_marker(dialect.syntax, marker) }
-  if dialect.syntax.end_marker is some(marker) {
-    ensure(not marker.is_empty(), "end_marker can't be empty, but it can be null")
-    ensure(
-      not dialect.syntax.is_null_marker(marker),
-      "{json.quote(marker)} can't both be a missing value and end the data",
-    )
-    check_marker(dialect.syntax, marker)
-  }
-
-  for word in dialect.true_as + dialect.false_as {
-    ensure(word.bytes.is_ascii(), "{json.quote(word)} isn't ASCII")
-    ensure(
-      dialect.true_as.has(word) != dialect.false_as.has(word),
-      "{json.quote(word)} can't be both true and false",
-    )
-  }
-}
-
-fn check_marker(syntax: Syntax, marker: Str) {
-  ensure(
-    marker.bytes.is_ascii() and framing.is_one_field(syntax, marker),
-    "the marker {json.quote(marker)} has to be one whole field, in ASCII",
-  )
 }
