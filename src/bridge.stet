@@ -43,13 +43,6 @@ spec fn is_writable(destination: Dialect, column_type: ColumnType, value: Value)
     and loaded == value
 }
 
-spec fn is_empty_or_marker_text(plan: Plan, value: Value) -> Bool {
-  value is :text(text)
-    and (text.size == 0
-      or plan.source.syntax.null_markers.has(text)
-      or plan.destination.syntax.null_markers.has(text))
-}
-
 // A loader would take part of this record for the end marker, or for a byte-order mark.
 spec fn misleads_loader(syntax: Syntax, bytes: [u8]) -> Bool {
   syntax.has_end_marker_line(bytes)
@@ -169,13 +162,6 @@ fn convert_value(plan: Plan, column: Column, field: [u8]) -> Converted {
 
   claim if succeeds { is_faithful(plan, column, field, result) }
   claim if succeeds { is_whole_field(plan.destination.syntax, result.field) }
-
-  // No stand-in turns a missing value into an empty string or a marker's text.
-  claim if succeeds
-      and plan.source.read(column.column_type, field) returns :missing
-      and plan.destination.read(column.column_type, result.field) returns loaded {
-    not is_empty_or_marker_text(plan, loaded)
-  }
 
   // No value is refused that the destination can store and spell, unless a zone applies.
   claim if plan.source.read(column.column_type, field) returns original

@@ -20,6 +20,13 @@ pub proof fn missing_and_empty_stay_distinct(plan: Plan, column: Column, field: 
   }
 }
 
+spec fn is_empty_or_marker_text(plan: Plan, value: Value) -> Bool {
+  value is :text(text)
+    and (text.size == 0
+      or plan.source.syntax.null_markers.has(text)
+      or plan.destination.syntax.null_markers.has(text))
+}
+
 pub proof fn nothing_changes_without_a_rule(plan: Plan, column: Column, field: [u8]) {
   require plan.has_column(column)
   require column.rounding is none, not column.may_truncate, column.zero_date is none
