@@ -3,7 +3,7 @@
 import ./column { Change, Column }
 import ./column_type { ColumnType, Length }
 import ./dialect { Dialect }
-import ./fitting { can_store, is_fair_change, is_the_zero_date, is_within_limits }
+import ./fitting { can_store, is_fair_change, is_all_zero_date, is_within_limits }
 import ./framing { Record, is_whole_field }
 import ./plan { Plan }
 import ./problem { Problem }

@@ -242,7 +242,7 @@ fn Column.fit_float(self, destination: Dialect, number: Number, size: FloatSize)
 fn check_stamp(destination: Dialect, shape: Shape, stamp: Stamp) {
   if not stamp.has_real_time() { fail Problem.impossible_date }
   if shape is :time { return }
-  if stamp.is_zero_date() {
+  if stamp.has_zero_month_or_day() {
     if not destination.stores_zero_dates { fail Problem.zero_date }
     if stamp.year == 0 { return }
   } else if stamp.date() is none {

@@ -65,7 +65,7 @@ pub spec fn keeps_missing_distinct(source: Dialect, destination: Dialect, column
 }
 
 // 0000-00-00, with no offset and any time all zeros.
-pub spec fn is_the_zero_date(value: Value) -> Bool {
+pub spec fn is_all_zero_date(value: Value) -> Bool {
   value is :stamp(_, stamp)
     and (stamp.year, stamp.month, stamp.day) == (0, 0, 0)
     and (stamp.hour, stamp.minute, stamp.second) == (0, 0, 0)
@@ -158,7 +158,7 @@ spec fn rule_makes(
     :rounded => column.rounding is some(mode)
       and is_rounded(column.column_type, destination, mode, original, changed)
     :time_chosen => false  // Only a zone gives a choice.
-    :zero_replaced => is_the_zero_date(original) and column.zero_date == changed
+    :zero_replaced => is_all_zero_date(original) and column.zero_date == changed
     :filled => original is :missing and column.if_missing == changed
   }
 }

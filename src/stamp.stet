@@ -1,7 +1,8 @@
 // A date, a time of day or both, as a dump spells it. It may not exist, as 0000-00-00 doesn't.
 import time
 import ./digits {
-  are_digits, fraction_is_below_one, trailing_zeros_multiply, value_bounds, value_of, value_of_join,
+  are_digits, fraction_is_below_one, is_fraction, trailing_zeros_multiply, value_bounds, value_of,
+  value_of_join,
 }
 import ./number { Number }
 import ./rounding { is_neighbor, stays_between }
@@ -28,8 +29,7 @@ pub spec fn Stamp.is_well_formed(self) -> Bool {
     and @hour >= 0
     and @minute >= 0
     and @second >= 0
-    and are_digits(@fraction)
-    and not @fraction.ends_with("0")
+    and is_fraction(@fraction)
 }
 
 // The time from a midnight that was `days` earlier than its own, in units of the last of `places`.
@@ -72,7 +72,7 @@ pub fn Stamp.unix_seconds(self) -> Int? {
 }
 
 // MySQL writes zero for a month or a day that's unknown.
-pub fn Stamp.is_zero_date(self) -> Bool {
+pub fn Stamp.has_zero_month_or_day(self) -> Bool {
   (@month == 0 or @day == 0) and @month <= 12 and @day <= 31
 }
 

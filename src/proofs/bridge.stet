@@ -12,7 +12,7 @@ pub proof fn missing_and_empty_stay_distinct(plan: Plan, column: Column, field: 
       and plan.destination.read(column.column_type, converted.field) returns loaded
       and (loaded is :missing)
         == ((original is :missing and column.if_missing is none)
-          or (is_the_zero_date(original)
+          or (is_all_zero_date(original)
             and column.zero_date is some(:missing)
             and converted.changes is [:zero_replaced]))
       and loaded.is_empty_text() == original.is_empty_text()
