@@ -3,14 +3,14 @@
 import ./column { Change, Column }
 import ./column_type { ColumnType, Length }
 import ./dialect { Dialect }
-import ./fitting { can_store, is_fair_change, is_all_zero_date, is_within_limits }
 import ./framing { Record, is_whole_field }
 import ./plan { Plan }
 import ./problem { Problem }
-import ./spelling { can_spell_anything }
+import ./spec/fitting { can_store, is_fair_change, is_all_zero_date, is_within_limits }
+import ./spec/spelling { can_spell_anything }
+import ./spec/zoning { is_same_instant, is_zoned }
 import ./syntax { Syntax, byte_order_mark }
 import ./value { Value }
-import ./zoning { is_same_instant, is_zoned }
 
 part proofs/bridge
 

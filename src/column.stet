@@ -4,18 +4,18 @@ import time
 import ./column_type { ColumnType, FloatSize, Length }
 import ./dialect { Dialect }
 import ./encoding { Encoding }
-import ./fitting {
-  can_store, can_store_its_stand_in, can_store_its_zero_date, is_fair_change, is_longest_prefix,
-  is_within_limits, stores_text,
-}
 import ./floats { as_printed }
 import ./number { Number }
 import ./pattern { Shape }
 import ./problem { Problem }
+import ./spec/fitting {
+  can_store, can_store_its_stand_in, can_store_its_zero_date, is_fair_change, is_longest_prefix,
+  is_within_limits, stores_text,
+}
+import ./spec/zoning { is_zoned }
 import ./stamp { Stamp }
 import ./value { Value }
 import ./zones { Zones }
-import ./zoning { is_zoned }
 
 const max_integer_digits = 20          // The largest u64 has this many.
 const mysql_max_bytes = 65_535         // in a TEXT or a BLOB

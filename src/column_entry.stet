@@ -4,9 +4,9 @@ import zone { Zone }
 import ./bad_plan { BadPlan, ensure }
 import ./column { Column }
 import ./column_type { ColumnType }
-import ./fitting { has_well_formed_rules }
 import ./pattern { Shape }
 import ./preset { Preset }
+import ./spec/fitting { has_well_formed_rules }
 import ./value { Value }
 import ./zones { Choice, Zones, parse_zone }
 

@@ -1,6 +1,6 @@
 // Backslash escapes, as MySQL's LOAD DATA and PostgreSQL's COPY have them.
 import ./problem { Problem }
-import ./spelling { body_of }
+import ./spec/spelling { body_of }
 import ./syntax { Backslash, Syntax }
 
 table byte_named(style: Backslash, letter: u8) -> u8? {

@@ -2,7 +2,7 @@
 // is none.
 import ./escapes
 import ./problem { Problem }
-import ./spelling { body_of, can_go_bare, can_spell_anything, is_spelling, spelling_of }
+import ./spec/spelling { body_of, can_go_bare, can_spell_anything, is_spelling, spelling_of }
 import ./syntax { Syntax, byte_order_mark }
 
 pub fn decode(syntax: Syntax, field: [u8]) -> List<u8>? {

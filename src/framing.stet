@@ -1,6 +1,6 @@
 // Finds where a record and each of its fields end. It accepts any bytes, and leaves it to the
 // fields module to say whether a field is well formed.
-import ./spelling { body_of, can_go_bare, can_spell_anything, is_spelling, spelling_of }
+import ./spec/spelling { body_of, can_go_bare, can_spell_anything, is_spelling, spelling_of }
 import ./syntax { Syntax }
 
 part proofs/framing

@@ -1,10 +1,10 @@
 // A point in time, to any number of places. Unlike a stamp, it may lie outside the years 0 to 9999
 // on its way from one zone to another.
 import time
-import ./digits { is_fraction }
 import ./problem { Problem }
+import ./spec/digits { is_fraction }
+import ./spec/zoning { clock_seconds, rounds_to, wall_of }
 import ./stamp { Stamp, seconds_per_day }
-import ./zoning { clock_seconds, rounds_to, wall_of }
 
 pub data Instant {
   seconds: Int,    // since 1970 began in UTC

@@ -1,9 +1,9 @@
 // Exact decimal numbers of any length.
-import ./digits {
+import ./spec/digits {
   are_digits, fraction_against_half, leading_zeros_add_nothing, trailing_zeros_multiply,
   value_bounds, value_of, value_of_join, value_of_nines, value_of_split, value_of_zeros,
 }
-import ./rounding { is_neighbor }
+import ./spec/rounding { is_neighbor }
 
 const decimal_digits = ascii_set("0123456789")
 

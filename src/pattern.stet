@@ -1,6 +1,6 @@
 // Patterns such as DD/MM/YYYY HH24:MI:SS.FF, which say how a dialect spells dates and times.
 import time
-import ./digits { are_digits }
+import ./spec/digits { are_digits }
 import ./stamp { Stamp }
 
 type Unit = year | month | day | hour | minute | second | fraction

@@ -5,11 +5,11 @@ import ./column { Column }
 import ./column_entry { ColumnEntry }
 import ./dialect { Dialect }
 import ./dialect_entry { DialectEntry }
-import ./fitting {
+import ./plan_checks { check_column, check_distinct, check_source, check_spellings }
+import ./spec/fitting {
   can_store_its_stand_in, can_store_its_zero_date, has_type, has_well_formed_rules,
   keeps_missing_distinct,
 }
-import ./plan_checks { check_column, check_distinct, check_source, check_spellings }
 
 pub type Plan {
   pub readonly source: Dialect,

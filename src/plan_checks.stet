@@ -4,11 +4,11 @@ import ./bad_plan { BadPlan, ensure }
 import ./column { Column }
 import ./column_type { ColumnType }
 import ./dialect { Database, Dialect }
-import ./fitting {
+import ./framing
+import ./spec/fitting {
   can_store_its_stand_in, can_store_its_zero_date, has_type, has_well_formed_rules,
   keeps_missing_distinct,
 }
-import ./framing
 import ./syntax { Syntax }
 import ./value { Value }
 

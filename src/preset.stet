@@ -1,7 +1,7 @@
 // The dialects that a plan can start from.
 import ./dialect { Dialect }
 import ./encoding { Encoding, EncodingName }
-import ./spelling { can_spell_anything }
+import ./spec/spelling { can_spell_anything }
 import ./syntax { Backslash, Syntax }
 
 pub type Preset = postgres | postgres_csv | mysql | mysql_csv | csv | tsv

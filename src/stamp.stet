@@ -1,11 +1,11 @@
 // A date, a time of day or both, as a dump spells it. It may not exist, as 0000-00-00 doesn't.
 import time
-import ./digits {
+import ./number { Number }
+import ./spec/digits {
   are_digits, fraction_is_below_one, is_fraction, trailing_zeros_multiply, value_bounds, value_of,
   value_of_join,
 }
-import ./number { Number }
-import ./rounding { is_neighbor, stays_between }
+import ./spec/rounding { is_neighbor, stays_between }
 
 pub const seconds_per_day = 24 * 3600
 pub const max_offset_minutes = 14 * 60

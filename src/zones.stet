@@ -4,8 +4,8 @@ import tzdata
 import zone { LocalTime, Zone }
 import ./instant { Instant }
 import ./problem { Problem }
+import ./spec/zoning { can_be_written, clock_seconds, is_shown_as, wall_of }
 import ./stamp { Stamp, max_offset_minutes }
-import ./zoning { can_be_written, clock_seconds, is_shown_as, wall_of }
 
 const min_fixed_minutes = -12 * 60
 

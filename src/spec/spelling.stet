@@ -1,6 +1,6 @@
 // Says how a field spells its content, by the rules of CSV, COPY and LOAD DATA. Only claims use
 // this. The reader and the writer are each held to it, so a slip that they share breaks a proof.
-import ./syntax { Syntax }
+import ../syntax { Syntax }
 
 // This is true of every preset but tsv, with any delimiter or line end.
 pub spec fn can_spell_anything(syntax: Syntax) -> Bool {

@@ -2,12 +2,12 @@
 // that they judge. It takes the library's word for what a zone's clocks show.
 import time
 import zone { LocalTime, Zone }
-import ./column { Change }
+import ../column { Change }
+import ../stamp { Stamp }
+import ../value { Value }
+import ../zones { Zones }
 import ./digits { fraction_is_below_one, is_fraction, value_of }
 import ./rounding { is_neighbor }
-import ./stamp { Stamp }
-import ./value { Value }
-import ./zones { Zones }
 
 pub spec fn is_zoned(zones: Zones, value: Value) -> Bool {
   (zones.source is not none or zones.destination is not none)

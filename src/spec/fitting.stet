@@ -1,16 +1,16 @@
 // Says what a column can store, and what its rule makes of a value that it can't. Only claims use
 // this. Apart from how a float prints, which is only tested, it calls none of the code they judge.
 import time
-import ./column { Change, Column }
-import ./column_type { ColumnType, Length }
-import ./dialect { Database, Dialect }
-import ./encoding { Encoding }
-import ./floats { as_printed }
-import ./number { Number }
-import ./pattern { Shape }
+import ../column { Change, Column }
+import ../column_type { ColumnType, Length }
+import ../dialect { Database, Dialect }
+import ../encoding { Encoding }
+import ../floats { as_printed }
+import ../number { Number }
+import ../pattern { Shape }
+import ../stamp { Stamp }
+import ../value { Value }
 import ./rounding { is_neighbor }
-import ./stamp { Stamp }
-import ./value { Value }
 import ./zoning { arrives_as, is_zoned }
 
 // Whether the database has a column that keeps every digit that this type allows.
