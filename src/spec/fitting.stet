@@ -11,7 +11,7 @@ import ../pattern { Shape }
 import ../stamp { Stamp }
 import ../value { Value }
 import ./rounding { is_neighbor }
-import ./zoning { arrives_as, is_zoned }
+import ./zoning { arrives_as, clock_seconds, is_zoned }
 
 // Whether the database has a column that keeps every digit that this type allows.
 pub spec fn has_type(database: Database?, column_type: ColumnType) -> Bool {
@@ -86,16 +86,12 @@ pub spec fn is_within_limits(destination: Dialect, column_type: ColumnType, valu
 
 // From 1970-01-01 00:00:01 UTC to exactly 2038-01-19 03:14:07 UTC.
 spec fn is_mysql_timestamp(stamp: Stamp) -> Bool {
-  date = time.Date.of(stamp.year, stamp.month, stamp.day) else return false
+  if time.Date.of(stamp.year, stamp.month, stamp.day) is none { return false }
   offset = stamp.offset_minutes else return false
-  seconds = utc_seconds(date, stamp.hour, stamp.minute - offset, stamp.second)
-  first = utc_seconds(time.Date { year: 1970, month: 1, day: 1 }, 0, 0, 1)
-  last = utc_seconds(time.Date { year: 2038, month: 1, day: 19 }, 3, 14, 7)
+  seconds = clock_seconds(stamp) - offset * 60
+  first = clock_seconds(Stamp { year: 1970, month: 1, day: 1, second: 1 })
+  last = clock_seconds(Stamp { year: 2038, month: 1, day: 19, hour: 3, minute: 14, second: 7 })
   first <= seconds and (seconds < last or (seconds == last and stamp.fraction.size == 0))
-}
-
-spec fn utc_seconds(date: time.Date, hour: Int, minute: Int, second: Int) -> Int {
-  ((time.epoch_day(date) * 24 + hour) * 60 + minute) * 60 + second
 }
 
 spec fn fits_as_declared(column: Column, destination: Dialect, value: Value) -> Bool {
