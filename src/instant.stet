@@ -3,7 +3,7 @@
 import time
 import ./problem { Problem }
 import ./spec/digits { is_fraction }
-import ./spec/zoning { clock_seconds, rounds_to, wall_of }
+import ./spec/zoning { clock_seconds, instant_rounds_to, wall_of }
 import ./stamp { Stamp, seconds_per_day }
 
 pub data Instant {
@@ -15,7 +15,7 @@ pub data Instant {
 pub fn Instant.rounded(self, places: Size, mode: Round) -> Instant {
   require places < @fraction.size
   proved require is_fraction(@fraction)
-  claim rounds_to(@seconds, @fraction, result.seconds, result.fraction, places, mode)
+  claim instant_rounds_to(@seconds, @fraction, result.seconds, result.fraction, places, mode)
   claim is_fraction(result.fraction)
 
   exact = Stamp { second: @seconds.floor_mod(60), fraction: @fraction }

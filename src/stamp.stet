@@ -2,10 +2,9 @@
 import time
 import ./number { Number }
 import ./spec/digits {
-  are_digits, fraction_is_below_one, is_fraction, trailing_zeros_multiply, value_bounds, value_of,
-  value_of_join,
+  are_digits, is_fraction, trailing_zeros_multiply, value_bounds, value_of, value_of_join,
 }
-import ./spec/rounding { is_neighbor, stays_between }
+import ./spec/rounding { is_neighbor, seconds_round_to, stays_between, ticks }
 
 pub const seconds_per_day = 24 * 3600
 pub const max_offset_minutes = 14 * 60
@@ -32,10 +31,9 @@ pub spec fn Stamp.is_well_formed(self) -> Bool {
     and is_fraction(@fraction)
 }
 
-// The time from a midnight that was `days` earlier than its own, in units of the last of `places`.
-spec fn Stamp.ticks(self, days: Int, places: Int) -> Int {
-  seconds = ((days * 24 + @hour) * 60 + @minute) * 60 + @second
-  seconds * pow10(places) + value_of(@fraction) * pow10(places - @fraction.size)
+// The whole seconds from a midnight that was `days` earlier than its own.
+spec fn Stamp.since_midnight(self, days: Int) -> Int {
+  ((days * 24 + @hour) * 60 + @minute) * 60 + @second
 }
 
 spec fn Stamp.has_same_day(self, other: Stamp) -> Bool {
@@ -52,13 +50,14 @@ pub spec fn Stamp.rounds_to(self, rounded: Stamp, places: Int, mode: Round) -> B
     and rounded.hour < 24
     and rounded.minute < 60
     and rounded.second < 60
-    and rounded.fraction.size <= places
     and rounded.offset_minutes == @offset_minutes
-    and is_neighbor(
+    and seconds_round_to(
+      @since_midnight(0),
+      @fraction,
+      rounded.since_midnight(if is_same_day { 0 } else { 1 }),
+      rounded.fraction,
+      places,
       mode,
-      @ticks(0, @fraction.size),
-      pow10(@fraction.size - places),
-      rounded.ticks(if is_same_day { 0 } else { 1 }, places),
     )
 }
 
@@ -98,7 +97,8 @@ pub fn Stamp.rounded(self, places: Size, mode: Round) -> Stamp? {
   exact = Number.parse("{@hour * 3600 + @minute * 60 + @second}.{@fraction}")
     else panic("a fraction has only digits")
   spec second_of_day = @hour * 3600 + @minute * 60 + @second
-  prove exact.scale == @fraction.size and exact.units() == @ticks(0, @fraction.size) by {
+  spec exact_ticks = ticks(@since_midnight(0), @fraction, @fraction.size)
+  prove exact.scale == @fraction.size and exact.units() == exact_ticks by {
     number.plain_spelling(decimal(second_of_day), @fraction, exact)
   }
 
@@ -116,7 +116,7 @@ pub fn Stamp.rounded(self, places: Size, mode: Round) -> Stamp? {
     pow10_of_sum(places, @fraction.size - places)
     units = seconds * pow10(places) + value_of(kept) * pow10(places - kept.size)
     step = pow10(@fraction.size - places)
-    prove is_neighbor(mode, @ticks(0, @fraction.size), step, units)
+    prove is_neighbor(mode, exact_ticks, step, units)
     low = second_of_day * pow10(places)
     stays_between(mode, exact.units(), step, units, low, low + pow10(places))
     prove second_of_day <= seconds <= second_of_day + 1
@@ -133,8 +133,11 @@ pub fn Stamp.rounded(self, places: Size, mode: Round) -> Stamp? {
   }
 
   prove stamp.hour * 3600 + stamp.minute * 60 + stamp.second == seconds % seconds_per_day
-  prove stamp.ticks(if seconds < seconds_per_day { 0 } else { 1 }, places)
-    == seconds * pow10(places) + value_of(kept) * pow10(places - kept.size)
+  prove ticks(
+    stamp.since_midnight(if seconds < seconds_per_day { 0 } else { 1 }),
+    stamp.fraction,
+    places,
+  ) == seconds * pow10(places) + value_of(kept) * pow10(places - kept.size)
   if seconds < seconds_per_day { return stamp }
   next = try (try @date()).plus_days(1)
   proof if @date() is some(date) {
@@ -147,44 +150,28 @@ pub fn Stamp.rounded(self, places: Size, mode: Round) -> Stamp? {
   Stamp { ..stamp, year: next.year, month: next.month, day: next.day }
 }
 
-proof fn day_follows_from_ticks(exact: Stamp, places: Int, mode: Round, ticks: Int) {
+proof fn day_follows_from_ticks(exact: Stamp, places: Int, mode: Round, units: Int) {
   require is_neighbor(
     mode,
-    exact.ticks(0, exact.fraction.size),
+    ticks(exact.since_midnight(0), exact.fraction, exact.fraction.size),
     pow10(exact.fraction.size - places),
-    ticks,
+    units,
   )
   claim every other: Stamp {
     if exact.rounds_to(other, places, mode) {
-      exact.has_same_day(other) == (ticks < seconds_per_day * pow10(places))
+      exact.has_same_day(other) == (units < seconds_per_day * pow10(places))
     }
   } by {
     ticks_fit_in_a_day(other, places)
   }
 }
 
-// Any two results of a rounding are in the same second, and both or neither are at its start.
-pub proof fn roundings_agree(exact: Stamp, first: Stamp, second: Stamp, places: Int, mode: Round) {
-  about exact.rounds_to(first, places, mode), exact.rounds_to(second, places, mode)
-  claim if exact.rounds_to(first, places, mode) and exact.rounds_to(second, places, mode) {
-    first.has_same_day(second)
-      and (first.hour, first.minute, first.second) == (second.hour, second.minute, second.second)
-      and (first.fraction.size == 0) == (second.fraction.size == 0)
-  }
-
-  if exact.rounds_to(first, places, mode) and exact.rounds_to(second, places, mode) {
-    // Both have the same count of ticks, which splits only one way into days, seconds and the rest.
-    ticks_fit_in_a_day(first, places)
-    ticks_fit_in_a_day(second, places)  // The same goes for the other.
-    fraction_is_below_one(first.fraction, places)
-    fraction_is_below_one(second.fraction, places)
-  }
-}
-
 proof fn ticks_fit_in_a_day(stamp: Stamp, places: Int) {
   require stamp.is_well_formed(), stamp.fraction.size <= places
   require stamp.hour < 24, stamp.minute < 60, stamp.second < 60
-  claim stamp.ticks(0, places) < seconds_per_day * pow10(places) <= stamp.ticks(1, places)
+  claim ticks(stamp.since_midnight(0), stamp.fraction, places)
+    < seconds_per_day * pow10(places)
+    <= ticks(stamp.since_midnight(1), stamp.fraction, places)
 
   value_bounds(stamp.fraction)
   pow10_of_sum(stamp.fraction.size, places - stamp.fraction.size)

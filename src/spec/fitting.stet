@@ -182,8 +182,9 @@ spec fn is_rounded(
   changed: Value,
 ) -> Bool {
   match (column_type, original, changed) {
-    (:integer(_, _), :number(exact), :number(rounded)) => rounds_to(exact, rounded, 0, mode)
-    (:decimal(_, scale), :number(exact), :number(rounded)) => rounds_to(exact, rounded, scale, mode)
+    (:integer(_, _), :number(exact), :number(rounded)) => number_rounds_to(exact, rounded, 0, mode)
+    (:decimal(_, scale), :number(exact), :number(rounded)) =>
+      number_rounds_to(exact, rounded, scale, mode)
     // A plan allows a float no mode but half_even.
     (:float(size), :number(exact), :number(rounded)) =>
       as_printed(destination.database, size, exact) == rounded
@@ -198,7 +199,7 @@ spec fn is_rounded(
   }
 }
 
-spec fn rounds_to(exact: Number, rounded: Number, scale: Int, mode: Round) -> Bool {
+spec fn number_rounds_to(exact: Number, rounded: Number, scale: Int, mode: Round) -> Bool {
   rounded.scale == scale
     and scale < exact.scale
     and is_neighbor(mode, exact.units(), pow10(exact.scale - scale), rounded.units())

@@ -6,8 +6,7 @@ import ../column { Change }
 import ../stamp { Stamp }
 import ../value { Value }
 import ../zones { Zones }
-import ./digits { fraction_is_below_one, is_fraction, value_of }
-import ./rounding { is_neighbor }
+import ./rounding { seconds_round_to }
 
 pub spec fn is_zoned(zones: Zones, value: Value) -> Bool {
   (zones.source is not none or zones.destination is not none)
@@ -33,7 +32,8 @@ pub spec fn arrives_as(
     and is_shown_as(zones, given, to, arrived)
     and are_reported(changes, is_chosen(zones, exact), is_rounded)
     and if is_rounded {
-      rounding is some(mode) and rounds_to(from, exact.fraction, to, arrived.fraction, places, mode)
+      rounding is some(mode)
+        and instant_rounds_to(from, exact.fraction, to, arrived.fraction, places, mode)
     } else {
       to == from and arrived.fraction == exact.fraction
     }
@@ -115,7 +115,7 @@ spec fn has_offset_at(clocks: Zone, seconds: Int, offset: Int) -> Bool {
 spec fn is_near(seconds: Int) -> Bool { seconds.abs() < 400_000_000_000 }
 
 // An instant is its seconds and the digits after them. It's measured from the start of its minute.
-pub spec fn rounds_to(
+pub spec fn instant_rounds_to(
   seconds: Int,
   fraction: [u8],
   new_seconds: Int,
@@ -124,17 +124,7 @@ pub spec fn rounds_to(
   mode: Round,
 ) -> Bool {
   start = seconds - seconds.floor_mod(60)
-  new_fraction.size <= places < fraction.size
-    and is_neighbor(
-      mode,
-      ticks(seconds - start, fraction, fraction.size),
-      pow10(fraction.size - places),
-      ticks(new_seconds - start, new_fraction, places),
-    )
-}
-
-spec fn ticks(seconds: Int, fraction: [u8], places: Int) -> Int {
-  seconds * pow10(places) + value_of(fraction) * pow10(places - fraction.size)
+  seconds_round_to(seconds - start, fraction, new_seconds - start, new_fraction, places, mode)
 }
 
 // Whether the stamp's whole second may stand for this moment, by its own offset or else on these
@@ -192,18 +182,6 @@ pub proof fn arrives_as_the_same_instant(
 
   // Whoever reads the destination takes its zone as their source.
   offset_gives_the_instant(Zones { source: zones.destination }, arrived, taken)
-  if source_offset(zones, exact) is some(given)
-      and arrived_offset(zones, arrived) is some(shown)
-      and rounding is some(mode) {
-    rounding_gains_at_most_a_second(
-      clock_seconds(exact) - given,
-      exact.fraction,
-      clock_seconds(arrived) - shown,
-      arrived.fraction,
-      places,
-      mode,
-    )
-  }
 }
 
 proof fn offset_gives_the_instant(zones: Zones, stamp: Stamp, moment: Moment) {
@@ -214,49 +192,6 @@ proof fn offset_gives_the_instant(zones: Zones, stamp: Stamp, moment: Moment) {
     (found >= moment.micros() or (is_chosen(zones, stamp) and zones.ambiguous == :earlier))
       and (found <= moment.micros() or (is_chosen(zones, stamp) and zones.ambiguous == :later))
   }
-}
-
-proof fn rounding_gains_at_most_a_second(
-  seconds: Int,
-  fraction: [u8],
-  new_seconds: Int,
-  new_fraction: [u8],
-  places: Int,
-  mode: Round,
-) {
-  claim if rounds_to(seconds, fraction, new_seconds, new_fraction, places, mode)
-      and is_fraction(fraction)
-      and is_fraction(new_fraction) {
-    seconds <= new_seconds <= seconds + 1
-  } by {
-    fraction_is_below_one(fraction, fraction.size)
-    fraction_is_below_one(new_fraction, places)
-    pow10_of_sum(places, fraction.size - places)
-  }
-}
-
-// Any two results of a rounding are in the same second, and both or neither are at its start.
-pub proof fn roundings_agree(
-  seconds: Int,
-  fraction: [u8],
-  first: Int,
-  first_fraction: [u8],
-  second: Int,
-  second_fraction: [u8],
-  places: Int,
-  mode: Round,
-) {
-  about rounds_to(seconds, fraction, first, first_fraction, places, mode),
-    rounds_to(seconds, fraction, second, second_fraction, places, mode)
-  claim if rounds_to(seconds, fraction, first, first_fraction, places, mode)
-      and rounds_to(seconds, fraction, second, second_fraction, places, mode)
-      and is_fraction(first_fraction)
-      and is_fraction(second_fraction) {
-    first == second and (first_fraction.size == 0) == (second_fraction.size == 0)
-  }
-
-  fraction_is_below_one(first_fraction, places)
-  fraction_is_below_one(second_fraction, places)
 }
 
 pub proof fn a_second_has_one_wall(first: Stamp, second: Stamp) {
