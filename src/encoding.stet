@@ -4,7 +4,7 @@
 pub type EncodingName = utf8 | utf8mb3 | latin1 | windows1252 | ascii
 
 // utf8mb3 is MySQL's older "utf8", which lacks emoji and all else that takes four bytes. MySQL's
-// "latin1" is Windows-1252, with control characters for the five bytes that that leaves out.
+// "latin1" is Windows-1252, with a control character for each of its five unassigned bytes.
 pub table Encoding | name_in_plan: EncodingName {
   utf8             | :utf8
   utf8mb3          | :utf8mb3
@@ -24,8 +24,9 @@ const mysql_codes: [u32; 32] = [
 // Whether UTF-8's byte-order mark is true of a file in this encoding.
 pub fn Encoding.is_subset_of_utf8(self) -> Bool { self is :utf8 | :utf8mb3 | :ascii }
 
-// Returns none if the bytes aren't valid in this encoding.
-pub fn Encoding.decode(self, take bytes: List<u8>) -> Text? {
+// Returns none if the bytes aren't valid in this encoding. It's inline because it runs twice for
+// each text, and for a short one the call would cost as much as the work.
+pub inline fn Encoding.decode(self, take bytes: List<u8>) -> Text? {
   claim if self is :utf8 and is_utf8(old bytes) { result is some(text) and text.bytes == old bytes }
 
   if bytes.is_ascii() { return bytes.into_text() }
@@ -63,8 +64,7 @@ pub fn Encoding.prefix_within(self, max_bytes: Size, text: Str) -> Str {
 fn has_four_byte_char(utf8: [u8]) -> Bool { utf8.any(byte => byte >= 0xf0) }
 
 fn mysql_char(byte: u8) -> Char? {
-  code: u32 = if byte is 0x80..=0x9f { mysql_codes[byte - 0x80] } else { byte }
-  Char.of(code)
+  if byte is 0x80..=0x9f { Char.of(mysql_codes[byte - 0x80]) } else { Char(byte) }
 }
 
 fn mysql_byte(char: Char) -> u8? {
@@ -92,6 +92,7 @@ fn decode_each(bytes: [u8], char_for: fn(u8) -> Char?) -> Text? {
 
 fn encode_each(text: Str, byte_for: fn(Char) -> u8?) -> List<u8>? {
   var bytes = List<u8>()
+  bytes.reserve(text.char_count())
   for char in text.chars { bytes.push(try byte_for(char)) }
   bytes
 }
