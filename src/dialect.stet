@@ -68,6 +68,11 @@ pub fn Dialect.read(self, column_type: ColumnType, field: [u8]) -> Value {
 pub fn Dialect.read_content(self, column_type: ColumnType, take content: List<u8>) -> Value {
   claim if succeeds { result.is_read_as(column_type) and result is not :missing }
 
+  // Valid UTF-8 is read as itself. `any_text_reads_back` needs this, as Encoding.decode is inline.
+  claim if column_type is :text(_) and @encoding is :utf8 and is_utf8(old content) {
+    succeeds and result is :text(text) and text.bytes == old content
+  }
+
   match column_type {
     :text(_) => :text(@encoding.decode(content) else fail Problem.bad_encoding)
     :binary(_) => :binary(@binary.decode(content) else fail Problem.unreadable)
