@@ -76,7 +76,7 @@ They also say that February 30 is a slip for February 28, so correct that in the
 Load the chunks of both folders, and the table is complete.
 
 ## What's proved, and what's only tested
-The program is written in Stet, whose compiler proves claims about code for every input. `stet prove` proves them, `stet prove --list-claims` gives their exact words, and `stet test --scripts` runs the tests. The proofs go by the program's own reading of the plan, the dump and the chunks. They don't rule out a crash or a run that never ends, and they [leave out a few cases](#what-the-proofs-leave-out).
+The program is written in Stet, whose compiler proves claims about code for every input. `stet prove` proves them, `stet prove --list-claims` gives their exact words, and `stet test --scripts` runs the tests. The claims' terms, such as what fits a column, are defined in src/spec/. The proofs go by the program's own reading of the plan, the dump and the chunks. They don't rule out a crash or a run that never ends, and they [leave out a few cases](#what-the-proofs-leave-out).
 
 ### Checked on every run
 It's proved that no row is called loadable, and no run succeeds, without these checks.
@@ -85,7 +85,7 @@ It's proved that no row is called loadable, and no run succeeds, without these c
 - Each chunk has room for its header and its first record.
 
 ### Proved
-- **Missing values stay distinct.** A value arrives as missing only if it was missing, or was a zero date whose column says so. Empty text arrives as itself, and nothing else becomes it. A missing value stays missing or becomes its column's stand-in, which never spells either dialect's marker, and no other value is filled in. With one of MySQL's presets and a quote, only a missing value is written as a bare `NULL`.
+- **Missing values stay distinct.** In a loadable row, a value arrives as missing only if it was missing, or was a zero date whose column says so. Empty text arrives as itself, and nothing else becomes it. A missing value stays missing or becomes its column's stand-in, which is never text that spells either dialect's marker, and no other value is filled in. With one of MySQL's presets and a quote, only a missing value is written as a bare `NULL`.
 - **Nothing changes without a rule.** Apart from time zones, a value is changed only if its column can't store it and has a rule for that. A shortened value is the longest prefix that fits. A rounded integer, decimal or time is the neighbor that its mode names. Reading and writing a number keep its value.
 - **Loadable values fit** their columns, and the database's limits that are listed below. For a rounded float, that's only tested. No plan is accepted with a type beyond those limits, or with a stand-in or a `zero_date` that its column can't store.
 - **A time keeps its instant** when it's given a zone or moved, apart from its column's rounding. No instant is guessed without a rule, and no `timestamp` is moved to a time that the clocks show twice.
