@@ -120,7 +120,6 @@ pub fn Stamp.rounded(self, places: Size, mode: Round) -> Stamp? {
     low = second_of_day * pow10(places)
     stays_between(mode, exact.units(), step, units, low, low + pow10(places))
     prove second_of_day <= seconds <= second_of_day + 1
-    prove (seconds < seconds_per_day) == (units < seconds_per_day * pow10(places))
     day_follows_from_ticks(self, places, mode, units)
   }
 
@@ -141,7 +140,6 @@ pub fn Stamp.rounded(self, places: Size, mode: Round) -> Stamp? {
   if seconds < seconds_per_day { return stamp }
   next = try (try @date()).plus_days(1)
   proof if @date() is some(date) {
-    time.date_round_trip_from_day(time.epoch_day(date) + 1)
     prove every other: time.Date { time.date_of_epoch_day(time.epoch_day(other)) == other } by {
       time.epoch_day_round_trip(other)
     }
